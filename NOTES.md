@@ -1,0 +1,19 @@
+# Notes
+
+## Open questions about the spec
+- **What is "rare"?** A summary has no route or service name. So a trace is rare if traces with
+  about its duration, about its size and its error mark were a small share of recent bytes.
+- **What does the budget cover?** It's taken to be bytes for each batch, mandatory traces included.
+  It's a target and not a cap, since dropping what goes over would spoil the estimates.
+- **May the rate be zero?** No. A trace with no chance can't be estimated, so the lowest rate is
+  1 in 2^32.
+
+## Rules that must always hold
+1. A trace that I mark as mandatory is always kept.
+2. Under the same settings, a trace gets the same decision on any machine, in any batch, and in the
+   plain version.
+3. Lowering the rate only ever removes traces.
+4. The weights are honest: every trace has some chance, and its weight is one over that chance.
+5. If a batch goes over my budget, I'm told, and by exactly how much.
+6. On steady traffic, what's kept comes close to my budget.
+7. Being slower, rarer or an error never counts against a trace, other things being equal.
