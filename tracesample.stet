@@ -2,7 +2,11 @@
 
 pub module
 
+import ./sampling/chance
 import ./sampling/trace
+
+pub type Parts = chance.Parts
 
 pub type TraceId = trace.TraceId
 pub type Summary = trace.Summary
+pub type Chance = chance.Chance
