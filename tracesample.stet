@@ -3,10 +3,21 @@
 pub module
 
 import ./sampling/chance
+import ./sampling/kinds
+import ./sampling/settings
 import ./sampling/trace
 
-pub type Parts = chance.Parts
-
+// What goes in.
 pub type TraceId = trace.TraceId
 pub type Summary = trace.Summary
+
+// What a decision depends on.
+pub type Settings = settings.Settings
+pub type Favors = settings.Favors
 pub type Chance = chance.Chance
+
+// Numbers with a range.
+pub type Factor = settings.Factor
+pub type Kind = kinds.Kind
+pub type Parts = chance.Parts
+pub type SlowMicros = settings.SlowMicros

@@ -15,7 +15,7 @@ pub fn Chance.one_in(n: Parts) -> Chance { Chance { parts: all_parts / n } }
 pub fn Chance.probability(self) -> F64 { F64(@parts) / F64(all_parts) }
 
 // Returns the highest draw that wins.
-pub fn Chance.cutoff(self) -> u32 {
+internal fn Chance.cutoff(self) -> u32 {
   // The winning draws are 0 to the cutoff, so there are exactly `parts` of them.
   claim Int(result) + 1 == @parts
 

@@ -1,5 +1,7 @@
 // What the package knows of a trace, and the repeatable random number that its identifier gives.
 
+import ./kinds { Kind }
+
 // A 128-bit identifier, as in W3C Trace Context. A 64-bit one goes in `low`.
 pub data TraceId { high: u64 = 0, low: u64 }
 
@@ -12,6 +14,8 @@ pub data Summary {
   is_error: Bool = false,
   is_mandatory: Bool = false,
 }
+
+pub fn Summary.kind(self) -> Kind { kinds.kind_of(@micros, @bytes, @is_error) }
 
 const prime1: u32 = 0x9e37_79b1
 const prime2: u32 = 0x85eb_ca77
