@@ -2,6 +2,7 @@
 
 pub module
 
+import ./sampling/batch
 import ./sampling/chance
 import ./sampling/kinds
 import ./sampling/settings
@@ -10,6 +11,8 @@ import ./sampling/trace
 // What goes in.
 pub type TraceId = trace.TraceId
 pub type Summary = trace.Summary
+pub type Batch = batch.Batch
+pub type UnevenColumns = batch.UnevenColumns
 
 // What a decision depends on.
 pub type Settings = settings.Settings

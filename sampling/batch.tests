@@ -1,0 +1,29 @@
+test "a batch gives back the summaries that went in" (summaries: List<Summary>) {
+  batch = Batch.of(summaries)
+  expect List.filled_by(batch.size(), position => batch.at(position)) == summaries
+}
+
+test "a batch that's cleared holds only what's added next" (before: List<Summary>, next: Summary) {
+  var batch = Batch.of(before)
+  batch.clear()
+  batch.add(next)
+  expect batch == Batch.of([next])
+}
+
+test "columns make the same batch as summaries" {
+  summary = Summary { id: TraceId { high: 1, low: 2 }, micros: 3, bytes: 4, is_error: true }
+  expect Batch.of_columns([1], [2], [3], [4], [true], [false]) == Batch.of([summary])
+}
+
+test "a column of another size is refused" {
+  odd = each(0..6)
+  sizes = List.filled_by(6, column => if column == odd { 3 } else { 2 })
+  expect Batch.of_columns(
+    List.filled(sizes[0], u64(0)),
+    List.filled(sizes[1], u64(0)),
+    List.filled(sizes[2], u64(0)),
+    List.filled(sizes[3], u32(0)),
+    List.filled(sizes[4], false),
+    List.filled(sizes[5], false),
+  ) fails UnevenColumns { .. }
+}
