@@ -4,6 +4,7 @@ pub module
 
 import ./sampling/batch
 import ./sampling/chance
+import ./sampling/estimates
 import ./sampling/kinds
 import ./sampling/settings
 import ./sampling/trace
@@ -18,6 +19,10 @@ pub type UnevenColumns = batch.UnevenColumns
 pub type Settings = settings.Settings
 pub type Favors = settings.Favors
 pub type Chance = chance.Chance
+
+// What comes out.
+pub type Kept = estimates.Kept
+pub type Estimate = estimates.Estimate
 
 // Numbers with a range.
 pub type Factor = settings.Factor

@@ -1,0 +1,26 @@
+import ./trace { TraceId }
+
+fn kept_one_in(n: Int, bytes: u32, is_error: Bool = false) -> Kept {
+  summary = Summary { id: TraceId { low: 0 }, micros: 1, bytes, is_error }
+  Kept { position: 0, summary, chance: Chance.one_in(n) }
+}
+
+expect kept_one_in(1, 0).weight() == 1.0
+expect kept_one_in(all_parts, 0).weight() == 4_294_967_296.0
+expect Estimate.count([], _ => true) == Estimate { value: 0.0, variance: 0.0 }
+
+test "each trace counts for its weight, and a certain one adds no doubt" {
+  kept = [kept_one_in(1, 100), kept_one_in(4, 10, is_error: true), kept_one_in(2, 1)]
+  expect Estimate.count(kept, _ => true) == Estimate { value: 7.0, variance: 14.0 }
+  expect Estimate.count(kept, summary => summary.is_error)
+    == Estimate { value: 4.0, variance: 12.0 }
+
+  bytes = Estimate.total(kept, summary => F64(summary.bytes))
+  expect bytes == Estimate { value: 142.0, variance: 1202.0 }
+}
+
+test "estimates of separate batches add up" {
+  var estimate = Estimate { value: 10.0, variance: 9.0 }
+  estimate.add(Estimate { value: 5.0, variance: 16.0 })
+  expect estimate.value == 15.0 and estimate.standard_error() == 5.0
+}
