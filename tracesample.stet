@@ -6,6 +6,7 @@ import ./sampling/batch
 import ./sampling/chance
 import ./sampling/estimates
 import ./sampling/kinds
+import ./sampling/scan
 import ./sampling/settings
 import ./sampling/trace
 
@@ -29,3 +30,6 @@ pub type Factor = settings.Factor
 pub type Kind = kinds.Kind
 pub type Parts = chance.Parts
 pub type SlowMicros = settings.SlowMicros
+
+// Returns the traces that fixed settings keep, in the batch's order.
+pub fn select(batch: Batch, settings: Settings) -> List<Kept> { scan.select(batch, settings) }

@@ -1,0 +1,59 @@
+import random
+import tracesample { Batch, Chance, Estimate, Settings, Summary, select }
+import ./inputs
+import ./model
+
+test "generated summaries get the model's decisions" (
+  summaries: List<Summary>,
+  settings: Settings,
+) {
+  expect select(Batch.of(summaries), settings) == model.select(summaries, settings)
+}
+
+test "long batches get the model's decisions" (seed: u32, count: u8) {
+  var rng = random.new(seed)
+  summaries = inputs.odd_summaries(edit rng, 100 + Int(count))
+  settings = inputs.odd_settings(edit rng)
+  expect select(Batch.of(summaries), settings) == model.select(summaries, settings)
+}
+
+test "a decision doesn't depend on the rest of the batch" (seed: u32, cut: u8) {
+  var rng = random.new(seed)
+  summaries = inputs.odd_summaries(edit rng, 256)
+  settings = inputs.odd_settings(edit rng)
+  pieces =
+    select(Batch.of(summaries[..cut]), settings) + select(Batch.of(summaries[cut..]), settings)
+  whole = select(Batch.of(summaries), settings)
+  expect pieces.map(kept => (kept.summary, kept.chance))
+    == whole.map(kept => (kept.summary, kept.chance))
+}
+
+test "a sample can be thinned later by lowering the rate" (seed: u32) {
+  var rng = random.new(seed)
+  batch = Batch.of(inputs.odd_summaries(edit rng, 300))
+  settings = inputs.odd_settings(edit rng)
+  lower = Settings { ..settings, rate: Chance { parts: 1 + rng.below(settings.rate.parts) } }
+  stored = Batch.of(select(batch, settings).map(kept => kept.summary))
+  expect select(stored, lower).map(kept => kept.summary)
+    == select(batch, lower).map(kept => kept.summary)
+}
+
+test "estimates are unbiased, and their standard errors are honest" {
+  set_time_limit(120s)
+  var rng = random.new(1)
+  summaries = inputs.service_traffic(edit rng, 4000)
+  batch = Batch.of(summaries)
+  seeds = 200
+  var sum = Estimate {}, covered = 0
+  for seed in 0..seeds {
+    kept = select(batch, Settings { rate: Chance.one_in(20), seed: u32(seed) })
+    estimate = Estimate.count(kept, _ => true)
+    sum.add(estimate)
+    covered += Int((estimate.value - 4000.0).abs() <= 2.0 * estimate.standard_error())
+  }
+
+  expect (sum.value - F64(4000 * seeds)).abs() <= 3.0 * sum.standard_error()
+
+  // It should be 191 of the 200, with a standard deviation of 3.
+  expect 182 <= covered < seeds
+}
