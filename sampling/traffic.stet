@@ -1,0 +1,76 @@
+// Counts a batch's bytes by kind, and works out which kinds are rare and what rate would fit.
+
+import ./chance { Chance, all_parts }
+import ./kinds { kind_count }
+import ./settings { Factor, Settings }
+import ./trace { Summary }
+
+pub type ByteCount = Int where it >= 0
+
+pub data Traffic {
+  // These leave out the mandatory traces.
+  bytes_by_kind: [ByteCount; kind_count] = [0; kind_count],
+  mandatory_bytes: ByteCount = 0,
+}
+
+pub fn Traffic.add(edit self, summary: Summary) {
+  if summary.is_mandatory {
+    @mandatory_bytes += summary.bytes
+  } else {
+    @bytes_by_kind[summary.kind()] += summary.bytes
+  }
+}
+
+// Moves this running average a quarter of the way toward the latest batch.
+pub fn Traffic.blend(edit self, latest: Traffic) {
+  for kind, edit bytes in @bytes_by_kind { bytes = blended(bytes, latest.bytes_by_kind[kind]) }
+  @mandatory_bytes = blended(@mandatory_bytes, latest.mandatory_bytes)
+}
+
+fn blended(average: ByteCount, latest: ByteCount) -> ByteCount { average + (latest - average) / 4 }
+
+// Returns a factor for each kind. One with 1/100 of the commonest kind's bytes gets 10. The square
+// root is halfway between sampling all kinds alike, which misses the rare ones, and giving them all
+// the same space, which leaves too little to estimate the totals.
+pub fn Traffic.rarity(self, rarest: Factor) -> [Factor; kind_count] {
+  var commonest = 0
+  for bytes in @bytes_by_kind { commonest = max(commonest, bytes) }
+
+  var factors: [Factor; kind_count] = [rarest; kind_count]
+  for kind, bytes in @bytes_by_kind { factors[kind] = rarity_factor(bytes, commonest, rarest) }
+  factors
+}
+
+fn rarity_factor(bytes: ByteCount, commonest: ByteCount, rarest: Factor) -> Factor {
+  require bytes <= commonest
+
+  if bytes == 0 { rarest } else { min((commonest / bytes).isqrt(), rarest) }
+}
+
+// Returns the highest rate at which the traces that aren't mandatory would be expected to take no
+// more than `room` bytes, or the lowest rate if there's none. The settings' own rate is ignored.
+pub fn Traffic.rate_that_fits(self, settings: Settings, room: ByteCount) -> Chance {
+  // The cost rises in a straight line with the rate, and bends down wherever a kind becomes
+  // certain. Following the line never overshoots, and each pass but the last two passes a bend.
+  var rate = Chance { parts: 1 }
+  loop {
+    decreases all_parts - rate.parts
+
+    var room_left = i128(room), slope: i128 = 0
+    for kind, bytes in @bytes_by_kind {
+      if bytes == 0 { continue }
+      boost = settings.boost(kind)
+      if rate.parts * boost >= all_parts {
+        room_left -= bytes
+      } else {
+        slope += i128(bytes) * boost
+      }
+    }
+
+    if room_left < 0 { return rate }
+    if slope == 0 { return Chance.certain() }
+    parts = Int(min(room_left * all_parts / slope, all_parts))
+    if parts <= rate.parts { return rate }
+    rate = Chance { parts }
+  }
+}
