@@ -1,4 +1,4 @@
-// Decides which request traces to keep within a storage budget.
+// Decides which request traces to keep within a storage budget. Start with `Sampler`.
 
 pub module
 
@@ -6,9 +6,11 @@ import ./sampling/batch
 import ./sampling/chance
 import ./sampling/estimates
 import ./sampling/kinds
+import ./sampling/sampler
 import ./sampling/scan
 import ./sampling/settings
 import ./sampling/trace
+import ./sampling/traffic
 
 // What goes in.
 pub type TraceId = trace.TraceId
@@ -16,20 +18,28 @@ pub type Summary = trace.Summary
 pub type Batch = batch.Batch
 pub type UnevenColumns = batch.UnevenColumns
 
+// Sampling to a budget.
+pub type Policy = sampler.Policy
+pub type Sampler = sampler.Sampler
+
 // What a decision depends on.
 pub type Settings = settings.Settings
 pub type Favors = settings.Favors
 pub type Chance = chance.Chance
 
 // What comes out.
+pub type Sample = sampler.Sample
+pub type Overrun = sampler.Overrun
 pub type Kept = estimates.Kept
 pub type Estimate = estimates.Estimate
 
 // Numbers with a range.
+pub type ByteCount = traffic.ByteCount
 pub type Factor = settings.Factor
 pub type Kind = kinds.Kind
 pub type Parts = chance.Parts
+pub type Percent = sampler.Percent
 pub type SlowMicros = settings.SlowMicros
 
 // Returns the traces that fixed settings keep, in the batch's order.
-pub fn select(batch: Batch, settings: Settings) -> List<Kept> { scan.select(batch, settings) }
+pub fn select(batch: Batch, settings: Settings) -> List<Kept> { scan.scan(batch, settings).kept }

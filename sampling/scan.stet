@@ -1,18 +1,21 @@
-// Decides on every trace of a batch.
+// Decides on every trace of a batch, and measures the batch in the same pass.
 
 import ./batch { Batch }
 import ./estimates { Kept }
 import ./settings { Settings }
+import ./traffic { Traffic }
 
-// Returns the traces that these settings keep, in the batch's order.
-pub fn select(batch: Batch, settings: Settings) -> List<Kept> {
-  var kept = List<Kept>()
+pub data Scan { kept: List<Kept> = [], traffic: Traffic = Traffic {} }
+
+pub fn scan(batch: Batch, settings: Settings) -> Scan {
+  var found = Scan {}
   for position in 0..batch.size() {
     summary = batch.at(position)
+    found.traffic.add(summary)
     if settings.keeps(summary) {
-      kept.push(Kept { position, summary, chance: settings.chance(summary) })
+      found.kept.push(Kept { position, summary, chance: settings.chance(summary) })
     }
   }
 
-  kept
+  found
 }

@@ -1,0 +1,122 @@
+// Adjusts the settings between batches to approach a budget, and reports going over it.
+
+import ./batch { Batch }
+import ./chance { Chance }
+import ./estimates { Kept }
+import ./scan { scan }
+import ./settings { Factor, Favors, Settings }
+import ./traffic { ByteCount, Traffic }
+
+pub type Percent = Int where 0 <= it <= 100
+
+pub data Policy {
+  // The bytes to keep from each batch, including mandatory traces.
+  budget: ByteCount,
+  seed: u32 = 0,
+  favors: Favors = Favors {},
+  // The most that a trace is favored for being rare.
+  rarest: Factor = 16,
+  // The share of the budget that other traces get even if mandatory ones leave them less. Without
+  // it, a flood of mandatory traces would leave nothing to estimate the rest from.
+  reserve_percent: Percent = 5,
+}
+
+// What was kept from one batch.
+pub data Sample {
+  kept: List<Kept>,
+  kept_bytes: ByteCount,
+  overrun: Overrun?,
+  // With these, `select` makes the same decisions on any machine.
+  settings: Settings,
+}
+
+pub data Overrun { excess_bytes: ByteCount, mandatory_bytes: ByteCount }
+
+Overrun is Shown {
+  fn text(self) -> Text {
+    "{@excess_bytes} bytes over the budget, with {@mandatory_bytes} bytes of mandatory traces"
+  }
+}
+
+pub type Sampler {
+  pub policy: Policy,
+  // The overruns that later batches haven't yet made up for.
+  pub readonly debt: ByteCount,
+  history: History?,
+}
+
+type History { latest: Traffic, average: Traffic }
+
+pub fn Sampler.new(policy: Policy) -> Sampler {
+  claim result.debt == 0 and result.policy == policy
+
+  Sampler { policy, debt: 0, history: none }
+}
+
+// Samples a batch under settings that come from earlier batches, and learns from it for the next.
+pub fn Sampler.sample(edit self, batch: Batch) -> Sample {
+  claim result.kept_bytes == result.kept.sum(kept => Int(kept.summary.bytes))
+  claim (result.overrun is not none) == (result.kept_bytes > @policy.budget)
+  claim if result.overrun is some(overrun) {
+    overrun.excess_bytes == result.kept_bytes - @policy.budget
+  }
+
+  claim @debt == max(old @debt + result.kept_bytes - @policy.budget, 0)
+  claim @policy == old @policy
+
+  settings = @next_settings() else @first_settings(batch)
+  found = scan(batch, settings)
+
+  // A pause in traffic says nothing about the next batch, so it mustn't raise the rate.
+  if batch.size() > 0 { @remember(found.traffic) }
+
+  kept_bytes = found.kept.sum(kept => Int(kept.summary.bytes))
+  excess_bytes = kept_bytes - @policy.budget
+  @debt = max(@debt + excess_bytes, 0)
+  mandatory_bytes = found.traffic.mandatory_bytes
+  overrun = if excess_bytes > 0 { Overrun { excess_bytes, mandatory_bytes } } else { none }
+  Sample { kept: found.kept, kept_bytes, overrun, settings }
+}
+
+// Returns the settings that the next batch will get, or none until a trace has been seen.
+pub fn Sampler.next_settings(self) -> Settings? { @settings_after(try @history) }
+
+// With no earlier batch to go by, the first is measured before it's sampled. The weights stay
+// honest, since a measurement doesn't depend on identifiers.
+fn Sampler.first_settings(self, batch: Batch) -> Settings {
+  traffic = scan(batch, Settings { rate: Chance { parts: 1 } }).traffic
+  @settings_after(History { latest: traffic, average: traffic })
+}
+
+// The rate has to fit both the latest batch and the average, so it falls at once and rises slowly.
+fn Sampler.settings_after(self, history: History) -> Settings {
+  var settings = Settings {
+    rate: Chance.certain(),
+    seed: @policy.seed,
+    favors: @policy.favors,
+    rarity: history.average.rarity(@policy.rarest),
+  }
+
+  latest = history.latest.rate_that_fits(settings, @room_beside(history.latest))
+  average = history.average.rate_that_fits(settings, @room_beside(history.average))
+  settings.rate = Chance { parts: min(latest.parts, average.parts) }
+  settings
+}
+
+// Returns the bytes to aim for with the traces that aren't mandatory. A batch repays a quarter of
+// the debt, but gives up no more than half of its room.
+fn Sampler.room_beside(self, traffic: Traffic) -> ByteCount {
+  room = max(@policy.budget - traffic.mandatory_bytes, 0)
+  repayment = min(@debt.ceil_div(4), room / 2)
+  reserve = Int(i128(@policy.budget) * @policy.reserve_percent / 100)
+  max(room - repayment, reserve)
+}
+
+fn Sampler.remember(edit self, traffic: Traffic) {
+  if edit @history is some(history) {
+    history.average.blend(traffic)
+    history.latest = traffic
+  } else {
+    @history = History { latest: traffic, average: traffic }
+  }
+}
