@@ -4,7 +4,7 @@
 set -e
 
 expected="301402 kept, digest 4a865de036a9c289"
-source=test/digest/main.stet
+source=tests/digest.stet
 out=$(mktemp -d)
 trap 'rm -rf "$out"' EXIT
 
@@ -34,7 +34,7 @@ if ! command -v node >/dev/null; then
 fi
 
 stet build $source --js "$out/js"
-check "JavaScript" node "$out/js/main.js"
+check "JavaScript" node "$out/js/digest.js"
 
 stet build $source --target wasm32-wasip1 -o "$out/main.wasm"
 check "Wasm" node --no-warnings -e '
