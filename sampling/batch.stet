@@ -40,8 +40,15 @@ pub fn Batch.of_columns(
   take is_error: List<Bool>,
   take is_mandatory: List<Bool>,
 ) -> Batch fails UnevenColumns {
-  sizes = [id_highs.size, id_lows.size, micros.size, bytes.size, is_error.size, is_mandatory.size]
-  if sizes.any(size => size != bytes.size) { fail UnevenColumns { sizes: sizes.map(size => size) } }
+  sizes: List<Int> = [
+    id_highs.size,
+    id_lows.size,
+    micros.size,
+    bytes.size,
+    is_error.size,
+    is_mandatory.size,
+  ]
+  if sizes.any(size => size != bytes.size) { fail UnevenColumns { sizes } }
   Batch { id_highs, id_lows, micros, bytes, is_error, is_mandatory }
 }
 
