@@ -17,3 +17,13 @@
 5. If a batch goes over my budget, I'm told, and by exactly how much.
 6. On steady traffic, what's kept comes close to my budget.
 7. Being slower, rarer or an error never counts against a trace, other things being equal.
+
+## Other rules
+- A Sampler's first batch is measured before it's sampled, as there's no earlier one to go by.
+- An empty batch repays debt, but is left out of what the Sampler knows of the traffic.
+- The running average moves a quarter of the way toward each batch.
+- A batch aims to repay a quarter of the debt, but gives up at most half of the room that mandatory
+  traces leave. Debt never expires, and unused budget isn't saved up.
+- A kind that hasn't been seen counts as the rarest. Mandatory traces don't count toward rarity.
+- Kept traces come back in the batch's order. A summary that's given twice is decided twice, alike.
+- A summary's size is a u32, so a trace is under 4 GiB. Each factor is from 1 to 1,024.

@@ -1,3 +1,115 @@
 # tracesample
 
-Decides which request traces to keep within a storage budget. SPEC.md says what it's for.
+A Stet package that decides which request traces to keep within a storage budget. It favors rare
+traces, slow ones and errors, and gives each kept trace a weight, so that you can still estimate the
+original counts.
+
+Add it to your project with `stet add PATH/TO/THIS/FOLDER local/tracesample`.
+
+```stet
+import local/tracesample { Batch, Estimate, Policy, Sampler, Summary, TraceId }
+
+fn main() {
+  // Keep about 1 MB of each batch.
+  var sampler = Sampler.new(Policy { budget: 1_000_000 })
+
+  for minute in 0..3 {
+    var batch = Batch.new()
+    for n in 0..100_000 {
+      id = TraceId { high: u64(minute), low: u64(n) }
+      batch.add(Summary { id, micros: 20_000, bytes: 2000, is_error: n % 100 == 0 })
+    }
+
+    sample = sampler.sample(batch)
+    if sample.overrun is some(overrun) { Log.line("minute {minute}: {overrun}") }
+
+    // Store each of sample.kept, with its weight().
+    errors = Estimate.count(sample.kept, summary => summary.is_error)
+    Console.print("kept {sample.kept.size}, and about {errors.value.to_fixed(0)} errors happened")
+  }
+}
+```
+
+The demo takes a service through an outage, and compares the estimates with the truth:
+
+    stet build demo/main.stet -o tmp/demo && tmp/demo
+
+| Call | What it does |
+|-|-|
+| `Batch.new()` and `add`, `Batch.of(summaries)`, `Batch.of_columns(…)` | Make a batch. `clear()` lets you use it again. |
+| `sampler.sample(batch)` | Returns the kept traces, their bytes, any overrun and the settings that were used, and adjusts the settings for the next batch. |
+| `sampler.policy` | The budget and the favors, which you can change between batches. |
+| `sampler.debt` | The bytes of overrun that later batches haven't yet made up for. |
+| `sampler.next_settings()` | The settings that the next batch will get. They're plain data, to send to other machines. |
+| `select(batch, settings)` | Samples under fixed settings, such as `Settings { rate: Chance.one_in(100) }`. |
+| `settings.keeps(summary)`, `settings.chance(summary)` | The plain version, for one trace. |
+| `kept.weight()` | How many original traces this one stands for. |
+| `Estimate.count(kept, test)`, `Estimate.total(kept, amount)` | Estimate a count or a sum, with a `standard_error()`. |
+
+## How a trace is decided
+Its **draw** is XXH32 of its 128-bit identifier, least significant byte first, with the settings'
+seed. It's kept if the draw is below its **chance**, which is a whole number of parts in 2^32. Its
+weight is one over that chance. A mandatory trace's chance is 1. Any other's is the rate times three
+factors, up to 1:
+
+| Factor | What it is | By default |
+|-|-|-|
+| Error | `favors.error` for an error, and otherwise 1 | 8 |
+| Slowness | 1 + the longest duration in its band / `favors.slow_micros`, rounded down, up to `favors.slowest` | 250 ms, up to 16 |
+| Rarity | `rarity[kind]`. A Sampler sets it to √(the commonest kind's recent bytes / this kind's), rounded down, up to `policy.rarest` | Up to 16 |
+
+There are 256 **kinds**: the duration band, plus 32 times the size band, plus 128 for an error. The
+duration band is the number of bits in the microseconds, up to 31. Size bands 1, 2 and 3 start at
+4 KiB, 64 KiB and 1 MiB.
+
+Estimates assume that identifiers are distinct, and weren't chosen by their draws. So if traces were
+already sampled by this package, and you want to sample them independently, use another seed. XXH32
+isn't cryptographic, so someone who chooses identifiers may be able to get their traces kept.
+
+## How the budget is approached
+The budget is a target for each batch, and not a cap. After each batch, the Sampler picks the highest
+rate that would have fit both that batch and a running average. Chance alone then takes some batches
+a little over, and a sudden surge takes one far over. Each overrun is reported, and later batches aim
+lower until it's repaid, so the long-run total errs on the low side. In trials with a budget
+of about a thousand traces, it was 93 to 98% of the budget on steady traffic, and 87% when batch sizes
+varied by 80% either way. With a budget of about ten traces, it was 79 to 91%.
+
+Mandatory traces come out of the budget first. If they leave less than `policy.reserve_percent` of it
+(5 by default), the other traces get that much anyway, so that they can still be estimated.
+
+## Speed
+These are millions of traces a second on one core of an AMD EPYC, keeping about 1 in 100.
+
+| Traces in a batch | `keeps` on each | `sample` | `select` | `select` without AVX-512 | Filling a batch with `add` |
+|-:|-:|-:|-:|-:|-:|
+| 16,384 | 140 | 790 | 870 | 520 | 370 |
+| 4,000,000 | 135 | 600 | 600 | 420 | 250 |
+
+A batch takes 30 bytes a trace, and a call costs about 2 µs besides. Filling a batch takes longer than
+sampling it, so use `Batch.of_columns` if your data is already in columns. To time your own machine:
+
+    stet build bench/main.stet -o tmp/bench && tmp/bench 4000000
+
+## What's proved, and what's only tested
+These are proved of the plain version, for all settings and summaries:
+- A mandatory trace is always kept, and so is every trace at the full rate.
+- Lowering the rate, with the other settings unchanged, only ever removes traces.
+- A trace is kept exactly when its draw is below its chance. That chance is never zero, and doesn't
+  depend on the identifier.
+- A trace's chance is never lower than another's if it's at least as slow, has at least the same
+  rarity factor, and has every mark that the other has.
+
+These are proved of `Sampler.sample`:
+- It reports an overrun exactly when the traces that it returns take more than the budget, and by
+  the exact number of bytes.
+- The debt goes up or down by exactly what the batch was over or under, stopping at zero.
+
+These are only tested:
+- `select` and `sample`, which use vector loops, make the plain version's decisions. So for them, the
+  first list rests on tests against the plain version and an independent model.
+- Builds for x86-64 (with AVX-512, AVX2 and no vectors), Wasm and JavaScript give the same decisions,
+  weights and rates. ARM hasn't been tried.
+- The draw is XXH32, weights and estimates are right on average, and standard errors are honest.
+- Rarer kinds get higher factors, the rate is the highest that fits, and the budget is approached.
+
+Indexes and overflow are checked at run time wherever they aren't proved safe.

@@ -1,4 +1,4 @@
-// A slow version of the decision, written from README.md's words. It calls none of the package's
+// A slow version of the decision, as README.md describes it. It calls none of the package's
 // code, and works in exact numbers instead of wrapping ones.
 
 import tracesample { Chance, Kept, Settings, Summary, TraceId }
