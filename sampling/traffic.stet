@@ -51,7 +51,8 @@ fn rarity_factor(bytes: ByteCount, commonest: ByteCount, rarest: Factor) -> Fact
 // more than `room` bytes, or the lowest rate if there's none. The settings' own rate is ignored.
 pub fn Traffic.rate_that_fits(self, settings: Settings, room: ByteCount) -> Chance {
   // The cost rises in a straight line with the rate, and bends down wherever a kind becomes
-  // certain. Following the line never overshoots, and each pass but the last two passes a bend.
+  // certain, so following the line never overshoots. Each pass follows the line through the next
+  // rate up, since the line through this one would miss a bend between the two.
   var rate = Chance { parts: 1 }
   loop {
     decreases all_parts - rate.parts
@@ -60,7 +61,7 @@ pub fn Traffic.rate_that_fits(self, settings: Settings, room: ByteCount) -> Chan
     for kind, bytes in @bytes_by_kind {
       if bytes == 0 { continue }
       boost = settings.boost(kind)
-      if rate.parts * boost >= all_parts {
+      if (rate.parts + 1) * boost >= all_parts {
         room_left -= bytes
       } else {
         slope += i128(bytes) * boost

@@ -1,5 +1,6 @@
 import random
 import ./kinds { Kind, first_error_kind }
+import ./settings { Favors }
 import ./trace { TraceId }
 
 const plain_settings = Settings { rate: Chance.certain() }
@@ -70,4 +71,21 @@ test "the rate is the highest that fits, past many bends" (seed: u32) {
     traffic_of(List.filled_by(100, _ => (rng.below(kind_count), rng.below(1 << rng.below(40)))))
   settings = Settings { ..plain_settings, rarity: traffic.rarity(max(rng.below(1025), 1)) }
   expect_highest_fit(traffic, settings, rng.below(1 << rng.below(42)))
+}
+
+// This kind becomes certain between 31 and 32 parts, and the line through 31 fills the room at
+// 31.99.
+test "the rate gets past a bend that lies between two whole rates" {
+  var settings = Settings {
+    ..plain_settings,
+    favors: Favors { error: 267, slow_micros: 1, slowest: 886 },
+  }
+
+  settings.rarity[223] = 581
+  traffic = traffic_of([(223, 1_833_105_289_571_681_329)])
+  expect traffic.rate_that_fits(settings, 1_877_148_554_401_637_476) == Chance.certain()
+}
+
+test "room for all of the traffic keeps all of it" (settings: Settings, kind: Kind, bytes: u32) {
+  expect traffic_of([(kind, Int(bytes))]).rate_that_fits(settings, bytes) == Chance.certain()
 }
