@@ -1,5 +1,6 @@
 // Holds summaries as a list for each field, which is the layout that vector loops read fastest.
 
+import hint
 import ./trace { Summary, TraceId }
 
 pub type Batch {
@@ -27,7 +28,8 @@ pub fn Batch.new() -> Batch {
 
 pub fn Batch.of(summaries: [Summary]) -> Batch {
   var batch = Batch.new()
-  for summary in summaries { batch.add(summary) }
+  batch.reserve(summaries.size)
+  for summary in summaries { batch.push(summary) }
   batch
 }
 
@@ -66,16 +68,61 @@ pub fn Batch.at(self, position: Size) -> Summary {
   }
 }
 
-pub fn Batch.add(edit self, summary: Summary) {
-  claim @size() == (old self).size() + 1 and @at(@size() - 1) == summary
-  claim every position in 0..(old self).size() { @at(position) == (old self).at(position) }
+pub inline fn Batch.add(edit self, summary: Summary) {
+  tested claim @size() == (old self).size() + 1 and @at(@size() - 1) == summary
+  tested claim every position in 0..(old self).size() { @at(position) == (old self).at(position) }
 
+  if @id_highs.size % traces_per_line == 0 {
+    if @id_highs.size % first_leap == 0 { @leap() }
+    @prefetch_room()
+  }
+
+  @push(summary)
+}
+
+// A new batch would spend a third of its time copying its lists as they double. So at two sizes it
+// leaps to a much larger capacity, which takes only address space until it's used.
+const first_leap = 1024
+const leap_factor = 16
+
+// This has to be inline, or the loop that calls `add` keeps the whole batch in memory and not in
+// registers, and takes a quarter longer.
+inline fn Batch.leap(edit self) {
+  hint.cold_path()
+  if @size() == first_leap or @size() == first_leap * leap_factor {
+    @reserve(@size() * (leap_factor - 1))
+  }
+}
+
+// Adding is limited by its writes to memory, so it asks for the cache lines ahead of them. Asking
+// for the marks' lines too costs more than it saves.
+const traces_per_line = 8
+const prefetch_distance = 64
+
+inline fn Batch.prefetch_room(self) {
+  ahead = @id_highs.size + prefetch_distance
+  @id_highs.prefetch(ahead)
+  @id_lows.prefetch(ahead)
+  @micros.prefetch(ahead)
+  @bytes.prefetch(ahead)
+}
+
+inline fn Batch.push(edit self, summary: Summary) {
   @id_highs.push(summary.id.high)
   @id_lows.push(summary.id.low)
   @micros.push(summary.micros)
   @bytes.push(summary.bytes)
   @is_error.push(summary.is_error)
   @is_mandatory.push(summary.is_mandatory)
+}
+
+inline fn Batch.reserve(edit self, more: Size) {
+  @id_highs.reserve_exact(more)
+  @id_lows.reserve_exact(more)
+  @micros.reserve_exact(more)
+  @bytes.reserve_exact(more)
+  @is_error.reserve_exact(more)
+  @is_mandatory.reserve_exact(more)
 }
 
 // Empties the batch, and keeps its memory for the next one.

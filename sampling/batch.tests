@@ -3,6 +3,21 @@ test "a batch gives back the summaries that went in" (summaries: List<Summary>) 
   expect List.filled_by(batch.size(), position => batch.at(position)) == summaries
 }
 
+test "adding one at a time makes the same batch, on both sides of each leap" {
+  count = each(1, first_leap, first_leap + 1, first_leap * leap_factor + 1)
+  summaries = List.filled_by(count, n => Summary {
+    id: TraceId { high: u64(n), low: u64(n + 1) },
+    micros: u64(n + 2),
+    bytes: u32(n + 3),
+    is_error: n % 2 == 0,
+    is_mandatory: n % 3 == 0,
+  })
+
+  var batch = Batch.new()
+  for summary in summaries { batch.add(summary) }
+  expect batch == Batch.of(summaries)
+}
+
 test "a batch that's cleared holds only what's added next" (before: List<Summary>, next: Summary) {
   var batch = Batch.of(before)
   batch.clear()
