@@ -1,9 +1,10 @@
 import random
 import /tests/inputs
-import ./trace { Summary }
+import ./chance { Chance }
+import ./trace { Summary, TraceId }
 
-test "the vector version agrees with the plain one around the ends of blocks" {
-  count = each(0, 1, 63, 64, 65, 127, 128, 129, 1000)
+test "the vector version agrees with the plain one around the ends of blocks and stretches" {
+  count = each(0, 1, 63, 64, 65, 127, 128, 129, 255, 256, 257, 320, 512, 1000, forecast_size + 65)
   var rng = random.new(count)
   batch = Batch.of(inputs.odd_summaries(edit rng, count))
   settings = inputs.odd_settings(edit rng)
@@ -17,9 +18,55 @@ test "the vector version agrees with the plain one on random batches" (seed: u32
   expect scan(batch, settings) == plain_scan(batch, settings)
 }
 
-test "a lane finds the same kind as the plain version" (summary: Summary) {
-  slot = slot_of(summary.micros, summary.bytes, summary.is_error, summary.is_mandatory)
-  expect Int(slot) == if summary.is_mandatory { mandatory_slot } else { summary.kind() }
+test "a lane finds the same kind as the plain version" (summary: Summary, settings: Settings) {
+  batch = Batch.of(List.filled(block_size, summary))
+  expect scan(batch, settings) == plain_scan(batch, settings)
+}
+
+test "lanes find the same kinds on both sides of every band's edge" {
+  var batch = Batch.new(), rng = random.new(1)
+  for micros_bits in 0..64 {
+    for bytes_bits in 0..32 {
+      for below in 0..2 {
+        batch.add(Summary {
+          id: TraceId { low: rng.next() },
+          micros: (u64(1) << micros_bits) - u64(below),
+          bytes: (u32(1) << bytes_bits) - u32(below),
+          is_error: rng.chance(0.5),
+        })
+      }
+    }
+  }
+
+  settings = inputs.odd_settings(edit rng)
+  expect scan(batch, settings) == plain_scan(batch, settings)
+}
+
+test "any number of winners in a block are all kept" {
+  winners = each(0..=block_size)
+  batch = Batch.of(List.filled_by(stretch_size, n => Summary {
+    id: TraceId { low: u64(n) },
+    micros: 1,
+    bytes: 1,
+    is_mandatory: n * 37 % block_size < winners,
+  }))
+
+  kept = scan(batch, Settings { rate: Chance { parts: 1 } }).kept
+  expect kept.size == winners * (stretch_size / block_size)
+  expect kept.all(one => batch.at(one.position) == one.summary and one.summary.is_mandatory)
+}
+
+test "a forecast that's far out changes nothing" {
+  is_dense_first = each(false, true)
+  batch = Batch.of(List.filled_by(2 * forecast_size, n => Summary {
+    id: TraceId { low: u64(n) },
+    micros: 1,
+    bytes: 1,
+    is_mandatory: (n < forecast_size) == is_dense_first,
+  }))
+
+  settings = Settings { rate: Chance { parts: 1 } }
+  expect scan(batch, settings) == plain_scan(batch, settings)
 }
 
 // Random traces would hit this tie only once in 2^32.

@@ -25,14 +25,19 @@ const id_bytes: u32 = 16
 // Returns the identifier's random number: XXH32 of its 16 bytes, least significant first.
 // Other machines have to get the same number, so this can never change. XXH32 needs only 32-bit
 // multiplication, which every vector unit has.
-pub inline fn TraceId.draw(self, seed: u32) -> u32 {
+pub inline fn TraceId.draw(self, seed: u32) -> u32 { avalanche(@absorbed(seed)) }
+
+// The hash comes in two halves, so that vector loops can run them apart.
+internal inline fn TraceId.absorbed(self, seed: u32) -> u32 {
   first = absorb(seed +% prime1 +% prime2, u32.wrap(@low)).rotate_left(1)
   second = absorb(seed +% prime2, u32.wrap(@low >> 32)).rotate_left(7)
   third = absorb(seed, u32.wrap(@high)).rotate_left(12)
   fourth = absorb(seed -% prime1, u32.wrap(@high >> 32)).rotate_left(18)
+  first +% second +% third +% fourth +% id_bytes
+}
 
-  var hash = first +% second +% third +% fourth +% id_bytes
-  hash = (hash ^ (hash >> 15)) *% prime2
+internal inline fn avalanche(absorbed: u32) -> u32 {
+  var hash = (absorbed ^ (absorbed >> 15)) *% prime2
   hash = (hash ^ (hash >> 13)) *% prime3
   hash ^ (hash >> 16)
 }

@@ -1,0 +1,265 @@
+// The vector loops. They take a batch a stretch at a time, and make several short passes over each,
+// since one long pass would spend most of its time waiting for multiplications.
+
+import hint
+import masks
+import ./batch { Batch }
+import ./chance { Chance }
+import ./estimates { Kept }
+import ./kinds { kind_count }
+import ./settings { Settings }
+import ./trace { Summary, TraceId, avalanche }
+import ./traffic { ByteCount, Traffic }
+
+// A block has a byte for each trace in one wide vector, and a bit for each in one mask.
+pub const block_size = 64
+
+// A longer stretch leaves memory idle during the passes that don't fetch from it.
+pub const stretch_size = 4 * block_size
+
+// One stretch of a batch, which begins at `start`.
+pub type Columns {
+  start: Size,
+  id_highs: [u64],
+  id_lows: [u64],
+  micros: [u64],
+  bytes: [u32],
+  is_error: [Bool],
+  is_mandatory: [Bool],
+}
+  where bytes.size <= stretch_size
+    and id_highs.size == bytes.size
+    and id_lows.size == bytes.size
+    and micros.size == bytes.size
+    and is_error.size == bytes.size
+    and is_mandatory.size == bytes.size
+
+pub inline fn Columns.of(batch: Batch, start: Size, end: Size) -> Columns {
+  Columns {
+    start,
+    id_highs: batch.id_highs[start..end],
+    id_lows: batch.id_lows[start..end],
+    micros: batch.micros[start..end],
+    bytes: batch.bytes[start..end],
+    is_error: batch.is_error[start..end],
+    is_mandatory: batch.is_mandatory[start..end],
+  }
+}
+
+inline fn Columns.block_count(self) -> Size { @bytes.size / block_size }
+
+// One shuffle can look up a byte in a table of this size.
+const shuffle_size = 64
+
+// The settings, as the highest winning draw for each kind.
+pub type Cutoffs {
+  seed: u32,
+  exact: [u32; kind_count],
+  top_bytes: [[u8; shuffle_size]; kind_count / shuffle_size],
+}
+
+pub fn Cutoffs.of(settings: Settings) -> Cutoffs {
+  var exact = [u32(0); kind_count], top_bytes = [[u8(0); shuffle_size]; kind_count / shuffle_size]
+  for kind in 0..kind_count {
+    exact[kind] = settings.chance_of_kind(kind).cutoff()
+    top_bytes[kind / shuffle_size][kind % shuffle_size] = top_byte(exact[kind])
+  }
+
+  Cutoffs { seed: settings.seed, exact, top_bytes }
+}
+
+inline fn top_byte(number: u32) -> u8 { u8(number >> 24) }
+
+// This is written as a choice among four lookups, so that each is a shuffle.
+inline fn Cutoffs.top_byte_for(self, kind: u8) -> u8 {
+  at = kind & (shuffle_size - 1)
+  if kind >= 2 * shuffle_size {
+    if kind >= 3 * shuffle_size { @top_bytes[3][at] } else { @top_bytes[2][at] }
+  } else {
+    if kind >= shuffle_size { @top_bytes[1][at] } else { @top_bytes[0][at] }
+  }
+}
+
+// Most traces are of a few kinds. With one tally for each, every addition would wait for the one
+// before it, so neighbors take turns among several.
+const tallies_per_kind = 4
+
+// The padding keeps a kind's tallies from being 4 KiB apart, which processors mistake for a clash.
+const tally_row_size = kind_count + 8
+
+pub type Scanner {
+  // These cover all the stretches so far.
+  tallies: [[Int; tally_row_size]; tallies_per_kind] = [[0; tally_row_size]; tallies_per_kind],
+  mandatory_bytes: ByteCount = 0,
+
+  // The rest are what one pass leaves for the next.
+  kinds: [u8; stretch_size] = [0; stretch_size],
+  hashes: [u32; stretch_size] = [0; stretch_size],
+  candidate_masks: [u64; stretch_size / block_size] = [0; stretch_size / block_size],
+  candidates: [u16; stretch_size] = [0; stretch_size],
+}
+
+pub inline fn Scanner.new() -> Scanner { Scanner {} }
+
+pub inline fn Scanner.traffic(self) -> Traffic {
+  var traffic = Traffic { mandatory_bytes: @mandatory_bytes }
+  for kind in 0..kind_count { traffic.bytes_by_kind[kind] = @tallies.sum(row => row[kind]) }
+  traffic
+}
+
+// Measures a stretch of whole blocks, and appends its winners to `kept`.
+pub inline fn Scanner.scan(edit self, columns: Columns, cutoffs: Cutoffs, edit kept: List<Kept>) {
+  @find_kinds(columns)
+  @absorb_and_tally(columns, cutoffs.seed)
+  @mark_candidates(columns, cutoffs)
+  count = @list_candidates(columns)
+  @keep_winners(columns, count, cutoffs, edit kept)
+}
+
+// Every duration from here up is in the last band.
+const last_band_micros: u64 = 1 << (kinds.last_duration_band - 1)
+
+// Size bands start at powers of two, so a size's leading zeros say what it adds to the kind.
+const size_terms: [u8; shuffle_size] = size_terms_by_zeros()
+
+fn size_terms_by_zeros() -> [u8; shuffle_size] {
+  var terms = [u8(0); shuffle_size]
+  for zeros in 0..32 {
+    terms[zeros] = u8(kinds.kind_of(0, u32.max_value() >> zeros, false))
+  }
+
+  terms
+}
+
+// This is `kinds.kind_of`, narrowed to bytes as early as it can be.
+inline fn Scanner.find_kinds(edit self, columns: Columns) {
+  for block in 0..columns.block_count() {
+    at = block * block_size
+    var micros = [u32(0); block_size]
+    var micros_zeros = [u8(0); block_size], bytes_zeros = [u8(0); block_size]
+    for k in 0..block_size {
+      micros[k] = u32(min(columns.micros[at + k], last_band_micros))
+    }
+
+    for k in 0..block_size { micros_zeros[k] = u8(micros[k].leading_zeros()) }
+    for k in 0..block_size { bytes_zeros[k] = u8(columns.bytes[at + k].leading_zeros()) }
+    for k in 0..block_size {
+      error_term: u8 = if columns.is_error[at + k] { kinds.first_error_kind } else { 0 }
+      @kinds[at + k] = (32 - micros_zeros[k]) | size_terms[bytes_zeros[k]] | error_term
+    }
+  }
+}
+
+// The 32-bit lanes in one wide vector.
+const row_size = 16
+
+// Tallying has to be scalar, since several traces of a vector may be of one kind. It and the
+// prefetches cost almost nothing here, where the hash keeps only the vector units busy.
+inline fn Scanner.absorb_and_tally(edit self, columns: Columns, seed: u32) {
+  for row in 0..columns.bytes.size / row_size {
+    at = row * row_size
+    columns.prefetch_row(at + stretch_size)
+    for k in 0..row_size {
+      id = TraceId { high: columns.id_highs[at + k], low: columns.id_lows[at + k] }
+      @hashes[at + k] = id.absorbed(seed)
+    }
+
+    for k in 0..row_size {
+      @tallies[k % tallies_per_kind][@kinds[at + k]] += columns.bytes[at + k]
+    }
+  }
+}
+
+// A cache line holds half a row of 64-bit numbers.
+inline fn Columns.prefetch_row(self, at: Int) {
+  @micros.prefetch(at)
+  @micros.prefetch(at + row_size / 2)
+  @bytes.prefetch(at)
+  @id_highs.prefetch(at)
+  @id_highs.prefetch(at + row_size / 2)
+  @id_lows.prefetch(at)
+  @id_lows.prefetch(at + row_size / 2)
+}
+
+// Finishes the hashes, and marks each trace that may win. Comparing only top bytes takes a block in
+// one instruction, misses no winner, and lets through fewer than 1 in 256 traces that then lose.
+inline fn Scanner.mark_candidates(edit self, columns: Columns, cutoffs: Cutoffs) {
+  for block in 0..columns.block_count() {
+    at = block * block_size
+    columns.is_error.prefetch(at + stretch_size)
+    columns.is_mandatory.prefetch(at + stretch_size)
+
+    var draws = [u32(0); block_size], tops = [u8(0); block_size], limits = [u8(0); block_size]
+    for k in 0..block_size { draws[k] = avalanche(@hashes[at + k]) }
+    for k in 0..block_size { @hashes[at + k] = draws[k] }
+    for k in 0..block_size { limits[k] = cutoffs.top_byte_for(@kinds[at + k]) }
+    for k in 0..block_size { tops[k] = top_byte(draws[k]) }
+    @candidate_masks[block] =
+      masks.bitmask_x64(k => (tops[k] <= limits[k]) | columns.is_mandatory[at + k])
+  }
+}
+
+// A block usually has fewer candidates than one of these.
+const few = 4
+const many = 12
+
+// Turns the masks into positions, and returns their count. A loop that stopped at each mask's last
+// bit would be mispredicted, so this writes a fixed number, and the next block overwrites the
+// extras.
+inline fn Scanner.list_candidates(edit self, columns: Columns) -> Size {
+  var count: Size = 0
+  for block in 0..columns.block_count() {
+    var mask = @candidate_masks[block]
+    found = mask.count_ones()
+    edit positions = @candidates[count..count + block_size]
+    for k in 0..few { positions[k] = pop_position(edit mask, block) }
+    if found > few {
+      for k in few..many { positions[k] = pop_position(edit mask, block) }
+      for k in many..found { positions[k] = pop_position(edit mask, block) }
+    }
+
+    count += found
+  }
+
+  count
+}
+
+inline fn pop_position(edit mask: u64, block: Size) -> u16 {
+  lane = masks.first_set_bit(mask)
+  mask = masks.clear_first_set_bit(mask)
+  u16(block * block_size + lane)
+}
+
+inline fn Scanner.keep_winners(
+  edit self,
+  columns: Columns,
+  count: Size,
+  cutoffs: Cutoffs,
+  edit kept: List<Kept>,
+) {
+  for at in @candidates[..count] {
+    kind = @kinds[at]
+    summary = Summary {
+      id: TraceId { high: columns.id_highs[at], low: columns.id_lows[at] },
+      micros: columns.micros[at],
+      bytes: columns.bytes[at],
+      is_error: kinds.is_error_kind(kind),
+      is_mandatory: columns.is_mandatory[at],
+    }
+
+    var cutoff = cutoffs.exact[kind]
+    if summary.is_mandatory {
+      hint.cold_path()
+      cutoff = Chance.certain().cutoff()
+
+      // It was tallied under its kind, like any other trace.
+      @tallies[at % tallies_per_kind][kind] -= summary.bytes
+      @mandatory_bytes += summary.bytes
+    }
+
+    if @hashes[at] <= cutoff {
+      chance = Chance { parts: Int(cutoff) + 1 }
+      kept.push(Kept { position: columns.start + Int(at), summary, chance })
+    }
+  }
+}
