@@ -1,5 +1,5 @@
 // Decides on every trace of a batch, and measures the batch in the same pass.
-// `plain_scan` says what the answer is, and `scan` gets the same one with vector loops.
+// `plain_scan` says what the answer is, and `scan` gets the same one with vector loops and threads.
 
 import cpu/simd512
 import ./batch { Batch }
@@ -26,32 +26,83 @@ fn scan_singly(batch: Batch, settings: Settings, from: Size, edit found: Scan) {
   }
 }
 
-pub fn scan(batch: Batch, settings: Settings) -> Scan {
+// A large batch is cut into parts of this many blocks, which idle cores share. Tests choose less.
+const default_part_blocks = 128
+type PartBlocks = Int where 1 <= it <= default_part_blocks
+
+// With fewer parts, waking the other cores and joining their results takes longer than it saves.
+const fewest_parts = 8
+
+pub fn scan(
+  batch: Batch,
+  settings: Settings,
+  part_blocks: PartBlocks = default_part_blocks,
+) -> Scan {
   tested claim same as plain_scan
 
+  var found = Scan {}
   end = batch.size().round_down(block_size)
-  var found = if end == 0 { Scan {} } else { scan_blocks(batch, 0, end, Cutoffs.of(settings)) }
+  if end > 0 {
+    scan_whole_blocks(batch, end, Cutoffs.of(settings), part_blocks, edit found)
+  }
+
   scan_singly(batch, settings, end, edit found)
   found
 }
 
-// After this many traces, there's enough to go by to make room for all that will be kept.
-const forecast_size = 16 * stretch_size
+fn scan_whole_blocks(
+  batch: Batch,
+  end: Size,
+  cutoffs: Cutoffs,
+  part_blocks: PartBlocks,
+  edit found: Scan,
+) {
+  // A short preview shows how much room the rest will need.
+  start = min(part_blocks.ceil_div(4) * block_size, end)
+  scan_blocks(batch, 0, start, cutoffs, edit found)
+  if start == end { return }
+  preview = Preview { scanned: start, kept: found.kept.size }
 
-simd fn scan_blocks(batch: Batch, from: Size, to: Size, cutoffs: Cutoffs) -> Scan {
+  part_size = part_blocks * block_size
+  if end - start < fewest_parts * part_size {
+    found.kept.reserve_exact(preview.room_for(end - start))
+    scan_blocks(batch, start, end, cutoffs, edit found)
+    return
+  }
+
+  // The parts' lists are allocated here, since each thread that allocated would keep its own heap.
+  var parts = List.filled((end - start).ceil_div(part_size), Scan {})
+  for edit part in parts { part.kept.reserve_exact(preview.room_for(part_size)) }
+  parts.parallel_each((number, edit part) => {
+    from = start + number * part_size
+    scan_blocks(batch, from, min(from + part_size, end), cutoffs, edit part)
+  })
+
+  found.kept.reserve_exact(parts.sum(part => part.kept.size) + batch.size() - end)
+  for part in parts {
+    found.kept.extend(part.kept)
+    found.traffic.merge(part.traffic)
+  }
+}
+
+data Preview { scanned: Size where it > 0, kept: Size }
+
+// Returns how many of `count` more traces are likely to be kept, with a margin for chance.
+fn Preview.room_for(self, count: Size) -> Size {
+  min((@kept + @kept / 8 + 16) * count.ceil_div(@scanned), count)
+}
+
+simd fn scan_blocks(batch: Batch, from: Size, to: Size, cutoffs: Cutoffs, edit found: Scan) {
   require from <= to <= batch.size(), (to - from) % block_size == 0
 
   simd512.enable()
-  var kept = List<Kept>(), state = Scanner.new()
+
+  // As a local, the list's size stays in a register.
+  var kept = found.kept.take(), state = Scanner.new()
   for start in from..to by stretch_size {
-    if start - from == forecast_size { kept.reserve_exact(forecast(kept.size, to - start)) }
     state.scan(Columns.of(batch, start, min(start + stretch_size, to)), cutoffs, edit kept)
   }
 
-  Scan { kept, traffic: state.traffic() }
-}
-
-// Returns how many of the remaining traces are likely to be kept, with a margin for chance.
-fn forecast(kept_so_far: Size, remaining: Size) -> Size {
-  min((kept_so_far + kept_so_far / 8 + 16) * remaining.ceil_div(forecast_size), remaining)
+  found.kept = kept
+  found.traffic.merge(state.traffic())
 }

@@ -4,7 +4,7 @@ import ./chance { Chance }
 import ./trace { Summary, TraceId }
 
 test "the vector version agrees with the plain one around the ends of blocks and stretches" {
-  count = each(0, 1, 63, 64, 65, 127, 128, 129, 255, 256, 257, 320, 512, 1000, forecast_size + 65)
+  count = each(0, 1, 63, 64, 65, 127, 128, 129, 255, 256, 257, 320, 512, 1000, 2048, 2048 + 65)
   var rng = random.new(count)
   batch = Batch.of(inputs.odd_summaries(edit rng, count))
   settings = inputs.odd_settings(edit rng)
@@ -56,17 +56,27 @@ test "any number of winners in a block are all kept" {
   expect kept.all(one => batch.at(one.position) == one.summary and one.summary.is_mandatory)
 }
 
-test "a forecast that's far out changes nothing" {
+test "cutting a batch into parts changes nothing" (seed: u32, extra: u8) {
+  var rng = random.new(seed)
+  part_blocks = 1 + rng.below(3)
+  count = fewest_parts * part_blocks * block_size + Int(extra)
+  batch = Batch.of(inputs.odd_summaries(edit rng, count))
+  settings = inputs.odd_settings(edit rng)
+  expect scan(batch, settings, part_blocks) == plain_scan(batch, settings)
+}
+
+test "a preview that's far out changes nothing" {
   is_dense_first = each(false, true)
-  batch = Batch.of(List.filled_by(2 * forecast_size, n => Summary {
+  part_blocks = each(4, default_part_blocks)
+  batch = Batch.of(List.filled_by(4096, n => Summary {
     id: TraceId { low: u64(n) },
     micros: 1,
     bytes: 1,
-    is_mandatory: (n < forecast_size) == is_dense_first,
+    is_mandatory: (n < part_blocks * block_size / 4) == is_dense_first,
   }))
 
   settings = Settings { rate: Chance { parts: 1 } }
-  expect scan(batch, settings) == plain_scan(batch, settings)
+  expect scan(batch, settings, part_blocks) == plain_scan(batch, settings)
 }
 
 // Random traces would hit this tie only once in 2^32.

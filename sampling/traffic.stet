@@ -21,6 +21,11 @@ pub fn Traffic.add(edit self, summary: Summary) {
   }
 }
 
+pub inline fn Traffic.merge(edit self, other: Traffic) {
+  for kind, edit bytes in @bytes_by_kind { bytes += other.bytes_by_kind[kind] }
+  @mandatory_bytes += other.mandatory_bytes
+}
+
 // Moves this running average a quarter of the way toward the latest batch.
 pub fn Traffic.blend(edit self, latest: Traffic) {
   for kind, edit bytes in @bytes_by_kind { bytes = blended(bytes, latest.bytes_by_kind[kind]) }
