@@ -12,25 +12,43 @@ pub data Kept {
 }
 
 // Returns how many of the original traces this one stands for.
-pub fn Kept.weight(self) -> F64 { F64(all_parts) / F64(@chance.parts) }
+pub fn Kept.weight(self) -> F64 { weight_of(@chance) }
+
+fn weight_of(chance: Chance) -> F64 { F64(all_parts) / F64(chance.parts) }
 
 pub data Estimate { value: F64 = 0.0, variance: F64 = 0.0 }
 
+const chunk_size = 128
+
 // Estimates how many of the original traces pass a test.
 pub fn Estimate.count(kept: [Kept], matches: fn(Summary) -> Bool) -> Estimate {
-  Estimate.total(kept, summary => if matches(summary) { 1.0 } else { 0.0 })
+  // Only the matches need a division. They're collected without a branch, which would be
+  // mispredicted.
+  var estimate = Estimate {}, chances = [Chance.certain(); chunk_size]
+  for chunk in kept.chunks(chunk_size) {
+    var found = 0
+    for one in chunk {
+      chances[found] = one.chance
+      found += Int(matches(one.summary))
+    }
+
+    for chance in chances[..found] { estimate.include(1.0, chance) }
+  }
+
+  estimate
 }
 
 // Estimates the sum of some amount over the original traces.
 pub fn Estimate.total(kept: [Kept], amount: fn(Summary) -> F64) -> Estimate {
   var estimate = Estimate {}
-  for one in kept {
-    weighted = amount(one.summary) * one.weight()
-    estimate.value += weighted
-    estimate.variance += weighted * weighted * (1.0 - one.chance.probability())
-  }
-
+  for one in kept { estimate.include(amount(one.summary), one.chance) }
   estimate
+}
+
+inline fn Estimate.include(edit self, amount: F64, chance: Chance) {
+  weighted = amount * weight_of(chance)
+  @value += weighted
+  @variance += weighted * weighted * (1.0 - chance.probability())
 }
 
 // Adds the estimate for other traces, such as another batch's.

@@ -1,3 +1,4 @@
+import random
 import ./trace { TraceId }
 
 fn kept_one_in(n: Int, bytes: u32, is_error: Bool = false) -> Kept {
@@ -17,6 +18,17 @@ test "each trace counts for its weight, and a certain one adds no doubt" {
 
   bytes = Estimate.total(kept, summary => F64(summary.bytes))
   expect bytes == Estimate { value: 142.0, variance: 1202.0 }
+}
+
+test "a count is exactly a total of ones and zeros" (seed: u32, extra: u8) {
+  var rng = random.new(seed)
+  share = each(0.0, 0.1, 1.0)
+  kept = List.filled_by(2 * Int(extra), _ => {
+    kept_one_in(1 + rng.below(1 << rng.below(33)), 0, is_error: rng.chance(share))
+  })
+
+  expect Estimate.count(kept, summary => summary.is_error)
+    == Estimate.total(kept, summary => if summary.is_error { 1.0 } else { 0.0 })
 }
 
 test "estimates of separate batches add up" {
