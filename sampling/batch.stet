@@ -1,6 +1,5 @@
 // Holds summaries as a list for each field, which is the layout that vector loops read fastest.
 
-import hint
 import ./trace { Summary, TraceId }
 
 pub type Batch {
@@ -69,8 +68,8 @@ pub fn Batch.at(self, position: Size) -> Summary {
 }
 
 pub inline fn Batch.add(edit self, summary: Summary) {
-  tested claim @size() == (old self).size() + 1 and @at(@size() - 1) == summary
-  tested claim every position in 0..(old self).size() { @at(position) == (old self).at(position) }
+  claim @size() == (old self).size() + 1 and @at(@size() - 1) == summary
+  claim every position in 0..(old self).size() { @at(position) == (old self).at(position) }
 
   if @id_highs.size % traces_per_line == 0 {
     if @id_highs.size % first_leap == 0 { @leap() }
@@ -88,7 +87,6 @@ const leap_factor = 16
 // This has to be inline, or the loop that calls `add` keeps the whole batch in memory and not in
 // registers, and takes a quarter longer.
 inline fn Batch.leap(edit self) {
-  hint.cold_path()
   if @size() == first_leap or @size() == first_leap * leap_factor {
     @reserve(@size() * (leap_factor - 1))
   }

@@ -1,10 +1,9 @@
 // Decides on every trace of a batch, and measures the batch in the same pass.
 // `plain_scan` says what the answer is, and `scan` gets the same one with vector loops and threads.
 
-import cpu/simd512
 import ./batch { Batch }
-import ./scanner { Columns, Cutoffs, Scanner, block_size, stretch_size }
 import ./estimates { Kept }
+import ./scanner { Columns, Cutoffs, Scanner, block_size, stretch_size }
 import ./settings { Settings }
 import ./traffic { Traffic }
 
@@ -94,8 +93,6 @@ fn Preview.room_for(self, count: Size) -> Size {
 
 simd fn scan_blocks(batch: Batch, from: Size, to: Size, cutoffs: Cutoffs, edit found: Scan) {
   require from <= to <= batch.size(), (to - from) % block_size == 0
-
-  simd512.enable()
 
   // As a local, the list's size stays in a register.
   var kept = found.kept.take(), state = Scanner.new()

@@ -1,7 +1,6 @@
 // The vector loops. They take a batch a stretch at a time, and make several short passes over each,
 // since one long pass would spend most of its time waiting for multiplications.
 
-import hint
 import masks
 import ./batch { Batch }
 import ./chance { Chance }
@@ -92,7 +91,7 @@ pub type Scanner {
   tallies: [[Int; tally_row_size]; tallies_per_kind] = [[0; tally_row_size]; tallies_per_kind],
   mandatory_bytes: ByteCount = 0,
 
-  // The rest are what one pass leaves for the next.
+  // The rest are what one pass leaves for the next. A hash is half done, and then becomes the draw.
   kinds: [u8; stretch_size] = [0; stretch_size],
   hashes: [u32; stretch_size] = [0; stretch_size],
   candidate_masks: [u64; stretch_size / block_size] = [0; stretch_size / block_size],
@@ -199,7 +198,7 @@ inline fn Scanner.mark_candidates(edit self, columns: Columns, cutoffs: Cutoffs)
   }
 }
 
-// A block usually has fewer candidates than one of these.
+// A block seldom has more candidates than these, when 1 in 100 or 1 in 8 traces are kept.
 const few = 4
 const many = 12
 
@@ -249,7 +248,6 @@ inline fn Scanner.keep_winners(
 
     var cutoff = cutoffs.exact[kind]
     if summary.is_mandatory {
-      hint.cold_path()
       cutoff = Chance.certain().cutoff()
 
       // It was tallied under its kind, like any other trace.
