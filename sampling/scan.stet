@@ -56,39 +56,76 @@ fn scan_whole_blocks(
   part_blocks: PartBlocks,
   edit found: Scan,
 ) {
-  // A short preview shows how much room the rest will need.
+  // A short preview shows about how many traces will be kept.
   start = min(part_blocks.ceil_div(4) * block_size, end)
   scan_blocks(batch, 0, start, cutoffs, edit found)
   if start == end { return }
   preview = Preview { scanned: start, kept: found.kept.size }
 
   part_size = part_blocks * block_size
-  if end - start < fewest_parts * part_size {
+  if end - start >= fewest_parts * part_size and preview.is_sparse() {
+    scan_in_parts(batch, end, cutoffs, part_size, preview, edit found)
+  } else {
     found.kept.reserve_exact(preview.room_for(end - start))
     scan_blocks(batch, start, end, cutoffs, edit found)
-    return
-  }
-
-  // The parts' lists are allocated here, since each thread that allocated would keep its own heap.
-  var parts = List.filled((end - start).ceil_div(part_size), Scan {})
-  for edit part in parts { part.kept.reserve_exact(preview.room_for(part_size)) }
-  parts.parallel_each((number, edit part) => {
-    from = start + number * part_size
-    scan_blocks(batch, from, min(from + part_size, end), cutoffs, edit part)
-  })
-
-  found.kept.reserve_exact(parts.sum(part => part.kept.size) + batch.size() - end)
-  for part in parts {
-    found.kept.extend(part.kept)
-    found.traffic.merge(part.traffic)
   }
 }
 
+// Until they're joined, kept traces take twice their space, so only this many parts run at a time.
+const parts_per_wave = 32
+
+// Scans from the end of the preview to `end`.
+fn scan_in_parts(
+  batch: Batch,
+  end: Size,
+  cutoffs: Cutoffs,
+  part_size: Size,
+  preview: Preview,
+  edit found: Scan,
+) {
+  require part_size > 0, preview.scanned < end
+
+  // The parts' lists are allocated here, since each thread that allocated would keep its own heap.
+  var parts = List.filled(min((end - preview.scanned).ceil_div(part_size), parts_per_wave), Scan {})
+  for edit part in parts { part.kept.reserve_exact(preview.room_for(part_size)) }
+
+  wave_size = parts.size * part_size
+  for start in preview.scanned..end by wave_size {
+    parts.parallel_each((number, edit part) => {
+      from = start + number * part_size
+      part.kept.clear()
+      if from < end {
+        scan_blocks(batch, from, min(from + part_size, end), cutoffs, edit part)
+      }
+    })
+
+    // The first wave is a much better guide than the preview was.
+    if start == preview.scanned {
+      wave = Preview {
+        scanned: min(wave_size, end - start),
+        kept: parts.sum(part => part.kept.size),
+      }
+
+      found.kept.reserve_exact(wave.kept + wave.room_for(batch.size() - start - wave.scanned))
+    }
+
+    for part in parts { found.kept.extend(part.kept) }
+  }
+
+  for part in parts { found.traffic.merge(part.traffic) }
+}
+
+// What was kept from some traces, as a guide to the rest.
 data Preview { scanned: Size where it > 0, kept: Size }
 
-// Returns how many of `count` more traces are likely to be kept, with a margin for chance.
+// Where more than a quarter are kept, joining the parts would take longer than sharing them saves.
+fn Preview.is_sparse(self) -> Bool { 4 * @kept <= @scanned }
+
+// Returns how many of `count` more traces to make room for, with a margin for chance. Any of the
+// few after the last whole block may be kept.
 fn Preview.room_for(self, count: Size) -> Size {
-  min((@kept + @kept / 8 + 16) * count.ceil_div(@scanned), count)
+  likely = i128(@kept + @kept / 8 + 16) * count / @scanned
+  Int(min(likely + block_size, count))
 }
 
 simd fn scan_blocks(batch: Batch, from: Size, to: Size, cutoffs: Cutoffs, edit found: Scan) {

@@ -56,13 +56,29 @@ test "any number of winners in a block are all kept" {
   expect kept.all(one => batch.at(one.position) == one.summary and one.summary.is_mandatory)
 }
 
+// Its preview keeps nothing, so it's cut into parts, however many of the other traces are kept.
+fn batch_for_parts(edit rng: random.Rng, count: Size, settings: Settings) -> Batch {
+  loser = Summary { id: TraceId { low: 0 }, micros: 0, bytes: 1 }
+  losers = List.filled_by(1000, n => Summary { ..loser, id: TraceId { low: u64(n) } })
+  preview = List.filled(block_size, losers.first_where(one => not settings.keeps(one)) else loser)
+  Batch.of(preview + inputs.odd_summaries(edit rng, count))
+}
+
 test "cutting a batch into parts changes nothing" (seed: u32, extra: u8) {
   var rng = random.new(seed)
   part_blocks = 1 + rng.below(3)
-  count = fewest_parts * part_blocks * block_size + Int(extra)
-  batch = Batch.of(inputs.odd_summaries(edit rng, count))
   settings = inputs.odd_settings(edit rng)
+  batch = batch_for_parts(edit rng, fewest_parts * part_blocks * block_size + Int(extra), settings)
   expect scan(batch, settings, part_blocks) == plain_scan(batch, settings)
+}
+
+test "the last wave of parts may be of any length" {
+  wave_size = parts_per_wave * block_size
+  count = wave_size + each(-1, 0, 1, block_size, wave_size, wave_size + 3 * block_size + 1)
+  var rng = random.new(count)
+  settings = Settings { rate: Chance.one_in(100) }
+  batch = batch_for_parts(edit rng, count, settings)
+  expect scan(batch, settings, part_blocks: 1) == plain_scan(batch, settings)
 }
 
 test "a preview that's far out changes nothing" {
