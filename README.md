@@ -78,16 +78,25 @@ Mandatory traces come out of the budget first. If they leave less than `policy.r
 (5 by default), the other traces get that much anyway, so that they can still be estimated.
 
 ## Speed
-These are millions of traces a second on one core of an AMD EPYC, keeping about 1 in 100.
+These are seconds for a billion summaries, in batches of 2,000 to 1,000,000, on a shared Intel Xeon
+with AVX-512. Half of the batches are filled with `add`, and the rest come as columns. Times there
+drift by a quarter or more with the machine's load.
 
-| Traces in a batch | `keeps` on each | `sample` | `select` | `select` without AVX-512 | Filling a batch with `add` |
-|-:|-:|-:|-:|-:|-:|
-| 16,384 | 140 | 790 | 870 | 520 | 370 |
-| 4,000,000 | 135 | 600 | 600 | 420 | 250 |
+| Budget | `add`, for half of them | `sample` on four cores | `sample` on one | Reading and two estimates |
+|-:|-:|-:|-:|-:|
+| 1% of the bytes | 1.8 | 1.0 | 1.7 | 0.05 |
+| 10% | 2.2 | 2.2 | 3.0 | 0.7 |
 
-A batch takes 30 bytes a trace, and a call costs about 2 µs besides. Filling a batch takes longer than
-sampling it, so use `Batch.of_columns` if your data is already in columns. To time your own machine:
+- Filling a batch takes longer than sampling it. Use `Batch.of_columns` if your data is already in
+  columns, and otherwise `clear()` a batch and use it again.
+- A batch of about 70,000 traces or more is shared among idle cores, unless it looks as if over a
+  quarter will be kept. That never changes an answer. `STET_CORES=1` keeps it on one.
+- Without AVX-512, `sample` takes up to twice as long. Wasm and JavaScript are much slower.
+- A batch takes 30 bytes a trace, and a kept trace takes 48. A call costs about 2 µs besides.
 
+To time your own machine on that stream at a budget of 1%, or on each call with one size of batch:
+
+    stet build bench/stream.stet -o tmp/stream && tmp/stream 1 1000000000
     stet build bench/main.stet -o tmp/bench && tmp/bench 4000000
 
 ## What's proved, and what's only tested
@@ -105,8 +114,9 @@ These are proved of `Sampler.sample`:
 - The debt goes up or down by exactly what the batch was over or under, stopping at zero.
 
 These are only tested:
-- `select` and `sample`, which use vector loops, make the plain version's decisions. So for them, the
-  first list rests on tests against the plain version and an independent model.
+- `select` and `sample`, which use vector loops and threads, make the plain version's decisions, on
+  any number of cores. So for them, the first list rests on tests against the plain version and an
+  independent model.
 - Builds for x86-64 (with AVX-512, AVX2 and no vectors), Wasm and JavaScript give the same decisions,
   weights and rates. ARM hasn't been tried.
 - The draw is XXH32, weights and estimates are right on average, and standard errors are honest.
