@@ -91,7 +91,7 @@ drift by a quarter or more with the machine's load.
   columns, and otherwise `clear()` a batch and use it again.
 - A batch of about 70,000 traces or more is shared among idle cores, unless it looks as if over a
   quarter will be kept. That never changes an answer. `STET_CORES=1` keeps it on one.
-- Without AVX-512, `sample` takes up to twice as long. Wasm and JavaScript are much slower.
+- Without AVX-512, `sample` takes about twice as long. Wasm and JavaScript are much slower.
 - A batch takes 30 bytes a trace, and a kept trace takes 48. A call costs about 2 µs besides.
 
 To time your own machine on that stream at a budget of 1%, or on each call with one size of batch:
