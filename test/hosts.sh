@@ -37,7 +37,9 @@ stet build $source --js "$out/js"
 check "JavaScript" node "$out/js/digest.js"
 
 stet build $source --target wasm32-wasip1 -o "$out/main.wasm"
-check "Wasm" node --no-warnings -e '
+
+# With its fast calls into WASI, node 22 itself often ends with a segfault on a busy machine.
+check "Wasm" node --no-warnings --no-turbo-fast-api-calls -e '
   const wasi = new (require("node:wasi").WASI)({ version: "preview1" });
   const code = require("node:fs").readFileSync(process.argv[1]);
   WebAssembly.instantiate(code, wasi.getImportObject()).then(({ instance }) => wasi.start(instance));
