@@ -1,0 +1,100 @@
+// How a Sampler chooses each batch's settings. These state the rules in README.md and NOTES.md one
+// by one, in numbers that can be worked out by hand.
+
+import tracesample { Batch, Chance, Policy, Sampler, Settings, Summary, TraceId }
+
+// Nothing favors a trace of these kinds, other than being rare.
+fn quick(bytes: u32, micros: u64 = 1) -> Summary {
+  Summary { id: TraceId { low: 0 }, micros, bytes }
+}
+
+fn mandatory(bytes: u32) -> Summary { Summary { ..quick(bytes), is_mandatory: true } }
+
+fn next_settings(sampler: Sampler) -> Settings {
+  sampler.next_settings() else panic("it has seen traffic")
+}
+
+// As a power of two, this makes every rate for it a whole number of parts.
+const flood_bytes = 1 << 30
+
+// The bytes that these settings would be expected to keep of a flood.
+fn aim(settings: Settings) -> F64 {
+  F64(flood_bytes) * settings.chance(quick(flood_bytes)).probability()
+}
+
+test "a kind is favored for being rare up to the policy's limit, and so is one that's new" {
+  (rarest, scarce_factor) = each((1, 1), (3, 3), (16, 16), (40, 30), (1024, 30))
+  var sampler = Sampler.new(Policy { budget: 0, rarest })
+  (common, scarce, unseen) = (quick(900, micros: 1), quick(1, micros: 2), quick(1, micros: 4))
+  first = sampler.sample(Batch.of([common, scarce])).settings
+  for settings in [first, next_settings(sampler)] {
+    expect [common, scarce, unseen].map(summary => settings.rarity[summary.kind()])
+      == [1, scarce_factor, rarest]
+  }
+}
+
+test "rarity goes by the running average, and not by the latest batch" {
+  var sampler = Sampler.new(Policy { budget: 0, rarest: 100 })
+  (usual, new) = (quick(3600, micros: 1), quick(1200, micros: 2))
+  _ = sampler.sample(Batch.of([usual]))
+  _ = sampler.sample(Batch.of([new]))
+
+  // The averages are now 2,700 and 300 bytes.
+  rarity = next_settings(sampler).rarity
+  expect rarity[usual.kind()] == 1 and rarity[new.kind()] == 3
+}
+
+test "mandatory traces don't make their kind common" {
+  var sampler = Sampler.new(Policy { budget: 0 })
+  batch = Batch.of([quick(400, micros: 2), quick(100), mandatory(4000)])
+  expect sampler.sample(batch).settings.rarity[quick(100).kind()] == 2
+}
+
+test "when mandatory traces take the whole budget, the others get the policy's reserve" {
+  reserve_percent = each(1, 5, 37, 100)
+  var sampler = Sampler.new(Policy { budget: 1000, reserve_percent })
+  first = sampler.sample(Batch.of([mandatory(each(1000, 5000)), quick(flood_bytes)])).settings
+  expect aim(first) == F64(10 * reserve_percent)
+  expect aim(next_settings(sampler)) == F64(10 * reserve_percent)
+}
+
+test "with no reserve, the others get the lowest rate" {
+  var sampler = Sampler.new(Policy { budget: 1000, reserve_percent: 0 })
+  expect sampler.sample(Batch.of([mandatory(1000), quick(10)])).settings.rate.parts == 1
+}
+
+test "a batch repays a quarter of the debt, but gives up at most half of its room" {
+  (debt, repayment) = each((0, 0), (1, 1), (400, 100), (1996, 499), (2000, 500), (3000, 500))
+  var sampler = Sampler.new(Policy { budget: 3000 - debt })
+  _ = sampler.sample(Batch.of([mandatory(3000), quick(flood_bytes)]))
+  expect sampler.debt == debt
+
+  // This leaves 1,000 bytes beside the mandatory trace.
+  sampler.policy.budget = 4000
+  expect aim(next_settings(sampler)) == F64(1000 - repayment)
+}
+
+test "the rate falls at once after a larger batch, and rises slowly after a smaller one" {
+  // After five floods and then one, the average is four.
+  (floods, planned_for) = each((8, 8), (1, 4))
+  var sampler = Sampler.new(Policy { budget: 1024 })
+  _ = sampler.sample(Batch.of(List.filled(5, quick(flood_bytes))))
+  _ = sampler.sample(Batch.of(List.filled(floods, quick(flood_bytes))))
+  expect aim(next_settings(sampler)) == F64(1024 / planned_for)
+}
+
+test "one trace is enough to learn from, even one of no size" {
+  var sampler = Sampler.new(Policy { budget: 1000 })
+  _ = sampler.sample(Batch.of([quick(0)]))
+  expect next_settings(sampler).rate == Chance.certain()
+}
+
+test "an empty batch teaches nothing" {
+  var sampler = Sampler.new(Policy { budget: 1000 })
+  _ = sampler.sample(Batch.new())
+  expect sampler.next_settings() is none
+
+  _ = sampler.sample(Batch.of([quick(flood_bytes)]))
+  _ = sampler.sample(Batch.new())
+  expect aim(next_settings(sampler)) == 1000.0
+}
