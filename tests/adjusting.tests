@@ -1,7 +1,10 @@
 // How a Sampler chooses each batch's settings. These state the rules in README.md and NOTES.md one
-// by one, in numbers that can be worked out by hand.
+// by one, in numbers that can be worked out by hand, and then try them together against the model.
 
+import random
 import tracesample { Batch, Chance, Policy, Sampler, Settings, Summary, TraceId }
+import ./inputs
+import ./model
 
 // Nothing favors a trace of these kinds, other than being rare.
 fn quick(bytes: u32, micros: u64 = 1) -> Summary {
@@ -97,4 +100,41 @@ test "an empty batch teaches nothing" {
   _ = sampler.sample(Batch.of([quick(flood_bytes)]))
   _ = sampler.sample(Batch.new())
   expect aim(next_settings(sampler)) == 1000.0
+}
+
+// Runs each batch under its own policy.
+fn expect_the_models_settings(steps: [(Policy, List<Summary>)]) {
+  var sampler = Sampler.new(Policy { budget: 0 }), seen = List<List<Summary>>(), debt = 0
+  for (policy, summaries) in steps {
+    guides = if seen.is_empty() { [summaries] } else { seen }
+    expected = model.settings_after(guides, policy, debt)
+    sampler.policy = policy
+    expect sampler.sample(Batch.of(summaries)).settings == expected
+
+    kept_bytes = model.select(summaries, expected).sum(kept => Int(kept.summary.bytes))
+    debt = max(debt + kept_bytes - policy.budget, 0)
+    if not summaries.is_empty() { seen.push(summaries) }
+  }
+}
+
+test "generated policies and batches get the model's settings" (
+  steps: List<(Policy, List<Summary>)>,
+) {
+  expect_the_models_settings(steps)
+}
+
+// Generated budgets are seldom near a batch's size, where debt, room and the reserve all matter.
+test "tight budgets get the model's settings" (seed: u32) {
+  var rng = random.new(seed)
+  expect_the_models_settings(List.filled_by(6, _ => {
+    summaries = inputs.odd_summaries(edit rng, rng.below(1 << rng.below(8)))
+    policy = Policy {
+      budget: rng.below(2 + summaries.sum(summary => Int(summary.bytes))) >> rng.below(6),
+      favors: inputs.odd_settings(edit rng).favors,
+      rarest: 1 + rng.below(40),
+      reserve_percent: rng.below(101) >> rng.below(5),
+    }
+
+    (policy, summaries)
+  }))
 }

@@ -1,7 +1,7 @@
-// A slow version of the decision, as README.md describes it. It calls none of the package's
-// code, and works in exact numbers instead of wrapping ones.
+// A slow version of the decision and of the Sampler, as README.md and NOTES.md describe them. It
+// calls none of the package's code, and works in exact numbers instead of wrapping ones.
 
-import tracesample { Chance, Kept, Settings, Summary, TraceId }
+import tracesample { Chance, Kept, Policy, Settings, Summary, TraceId }
 
 const word: i128 = 1 << 32
 
@@ -24,19 +24,25 @@ fn draw(id: TraceId, seed: i128) -> i128 {
   folded(folded(folded(sum, 15) * primes[1], 13) * primes[2], 16)
 }
 
-fn parts(settings: Settings, summary: Summary) -> Int {
-  if summary.is_mandatory { return 1 << 32 }
-
+fn kind_of(summary: Summary) -> Int {
   var band = 0
   while band < 31 and summary.micros >= u64(1) << band { band += 1 }
-  longest = if band == 31 { i128(u64.max_value()) } else { i128((1 << band) - 1) }
   size_band = [4096, 65_536, 1_048_576].count(start => summary.bytes >= start)
+  band + 32 * size_band + if summary.is_error { 128 } else { 0 }
+}
 
+fn parts_for_kind(settings: Settings, kind: Int) -> Int {
+  band = kind % 32
+  longest = if band == 31 { i128(u64.max_value()) } else { i128((1 << band) - 1) }
   var product = i128(settings.rate.parts)
   product *= min(1 + longest / settings.favors.slow_micros, settings.favors.slowest)
-  product *= settings.rarity[band + 32 * size_band + if summary.is_error { 128 } else { 0 }]
-  if summary.is_error { product *= settings.favors.error }
+  product *= settings.rarity[kind]
+  if kind >= 128 { product *= settings.favors.error }
   Int(min(product, word))
+}
+
+fn parts(settings: Settings, summary: Summary) -> Int {
+  if summary.is_mandatory { 1 << 32 } else { parts_for_kind(settings, kind_of(summary)) }
 }
 
 pub fn select(summaries: [Summary], settings: Settings) -> List<Kept> {
@@ -49,4 +55,55 @@ pub fn select(summaries: [Summary], settings: Settings) -> List<Kept> {
   }
 
   kept
+}
+
+// A batch's bytes for each kind, and last its mandatory ones.
+type Bytes = [Int; 257]
+const mandatory = 256
+
+fn measured(summaries: [Summary]) -> Bytes {
+  var bytes = [0; 257]
+  for summary in summaries {
+    bytes[if summary.is_mandatory { mandatory } else { kind_of(summary) }] += summary.bytes
+  }
+
+  bytes
+}
+
+// Returns the settings for a Sampler that has learned from these batches.
+pub fn settings_after(batches: [List<Summary>], policy: Policy, debt: Int) -> Settings {
+  var latest = [0; 257], average = [0; 257]
+  for number, summaries in batches {
+    latest = measured(summaries)
+    for at, edit bytes in average {
+      bytes += (latest[at] - bytes) / if number == 0 { 1 } else { 4 }
+    }
+  }
+
+  var settings = Settings { rate: Chance { parts: 1 }, seed: policy.seed, favors: policy.favors }
+  commonest = average[..mandatory].max() else 0
+  for kind, edit factor in settings.rarity {
+    while factor < policy.rarest and (factor + 1).pow(2) * average[kind] <= commonest {
+      factor += 1
+    }
+  }
+
+  // Each bit of the rate is set if it then still fits.
+  for bit in reverse 0..32 {
+    higher = Settings { ..settings, rate: Chance { parts: settings.rate.parts + (1 << bit) } }
+    if [latest, average].all(bytes => fits(bytes, higher, policy, debt)) { settings = higher }
+  }
+
+  settings
+}
+
+fn fits(bytes: Bytes, settings: Settings, policy: Policy, debt: Int) -> Bool {
+  var cost: i128 = 0
+  for kind in 0..mandatory {
+    if bytes[kind] > 0 { cost += i128(bytes[kind]) * parts_for_kind(settings, kind) }
+  }
+
+  left = max(policy.budget - bytes[mandatory], 0)
+  after_repaying = max(left - (debt + 3) / 4, left - left / 2)
+  cost <= word * max(i128(policy.budget) * policy.reserve_percent / 100, after_repaying)
 }
