@@ -1,6 +1,7 @@
 // Decides on every trace of a batch, and measures the batch in the same pass.
 // `plain_scan` says what the answer is, and `scan` gets the same one with vector loops and threads.
 
+import ./answer { is_selection, measures, winners }
 import ./batch { Batch }
 import ./estimates { Kept }
 import ./scanner { Columns, Cutoffs, Scanner, block_size, stretch_size }
@@ -9,14 +10,32 @@ import ./traffic { Traffic }
 
 pub data Scan { kept: List<Kept> = [], traffic: Traffic = Traffic {} }
 
+// This is what the traces before `to` come to.
+spec fn Scan.covers(self, batch: Batch, settings: Settings, to: Int) -> Bool {
+  0 <= to <= batch.size()
+    and @kept == winners(batch, settings, 0, to)
+    and measures(@traffic, batch, 0, to)
+}
+
 pub fn plain_scan(batch: Batch, settings: Settings) -> Scan {
+  claim result.covers(batch, settings, batch.size())
+  claim is_selection(result.kept, batch, settings) by {
+    answer.winners_are_the_selection(batch, settings)
+  }
+
   var found = Scan {}
   scan_singly(batch, settings, 0, edit found)
   found
 }
 
 fn scan_singly(batch: Batch, settings: Settings, from: Size, edit found: Scan) {
+  claim if (old found).covers(batch, settings, from) { found.covers(batch, settings, batch.size()) }
+
   for position in from..batch.size() {
+    invariant if (old found).covers(batch, settings, from) {
+      found.covers(batch, settings, position)
+    }
+
     summary = batch.at(position)
     found.traffic.add(summary)
     if settings.keeps(summary) {

@@ -1,0 +1,96 @@
+// What a scan has to find, in the words that its claims use. None of this is compiled.
+
+import ./batch { Batch }
+import ./estimates { Kept }
+import ./kinds { kind_count }
+import ./settings { Settings }
+import ./traffic { Traffic }
+
+// The list has just the traces that the settings keep, once each, in the batch's order, and each
+// with its plain chance.
+pub spec fn is_selection(kept: [Kept], batch: Batch, settings: Settings) -> Bool {
+  (every one in kept { is_rightly_kept(one, batch, settings) })
+    and is_in_order(kept)
+    and every position in 0..batch.size() {
+      if settings.keeps(batch.at(position)) { has_position(kept, position) }
+    }
+}
+
+pub spec fn is_rightly_kept(one: Kept, batch: Batch, settings: Settings) -> Bool {
+  one.position < batch.size()
+    and one.summary == batch.at(one.position)
+    and settings.keeps(one.summary)
+    and one.chance == settings.chance(one.summary)
+}
+
+pub spec fn is_in_order(kept: [Kept]) -> Bool {
+  every later in 0..kept.size {
+    every earlier in 0..later { kept[earlier].position < kept[later].position }
+  }
+}
+
+pub spec fn has_position(kept: [Kept], position: Int) -> Bool {
+  any one in kept { one.position == position }
+}
+
+// The traces in `from..to` that the settings keep.
+pub spec fn winners(batch: Batch, settings: Settings, from: Int, to: Int) -> [Kept] {
+  require 0 <= from, to <= batch.size()
+  decreases to - from
+  claim result.size <= max(to - from, 0)
+
+  if to <= from { return [] }
+  summary = batch.at(to - 1)
+  last = Kept { position: to - 1, summary, chance: settings.chance(summary) }
+  winners(batch, settings, from, to - 1) + if settings.keeps(summary) { [last] } else { [] }
+}
+
+// The bytes in `from..to` of the traces of one kind that aren't mandatory.
+pub spec fn bytes_of_kind(batch: Batch, kind: Int, from: Int, to: Int) -> Int {
+  require 0 <= from, to <= batch.size()
+  decreases to - from
+  claim result >= 0
+
+  if to <= from { return 0 }
+  last = batch.at(to - 1)
+  counts = last.kind() == kind and not last.is_mandatory
+  bytes_of_kind(batch, kind, from, to - 1) + if counts { last.bytes } else { 0 }
+}
+
+pub spec fn mandatory_bytes_in(batch: Batch, from: Int, to: Int) -> Int {
+  require 0 <= from, to <= batch.size()
+  decreases to - from
+  claim result >= 0
+
+  if to <= from { return 0 }
+  last = batch.at(to - 1)
+  mandatory_bytes_in(batch, from, to - 1) + if last.is_mandatory { last.bytes } else { 0 }
+}
+
+// The traffic is that of the traces in `from..to`.
+pub spec fn measures(traffic: Traffic, batch: Batch, from: Int, to: Int) -> Bool {
+  require 0 <= from, to <= batch.size()
+
+  traffic.mandatory_bytes == mandatory_bytes_in(batch, from, to) and every kind in 0..kind_count {
+    traffic.bytes_by_kind[kind] == bytes_of_kind(batch, kind, from, to)
+  }
+}
+
+pub proof fn winners_are_the_selection(batch: Batch, settings: Settings) {
+  claim is_selection(winners(batch, settings, 0, batch.size()), batch, settings)
+
+  winners_so_far(batch, settings, batch.size())
+}
+
+proof fn winners_so_far(batch: Batch, settings: Settings, to: Int) {
+  require 0 <= to <= batch.size()
+
+  spec kept = winners(batch, settings, 0, to)
+  claim every one in kept { one.position < to and is_rightly_kept(one, batch, settings) }
+  claim is_in_order(kept)
+  claim every position in 0..to {
+    if settings.keeps(batch.at(position)) { has_position(kept, position) }
+  }
+
+  if to > 0 { winners_so_far(batch, settings, to - 1) }
+}
