@@ -18,7 +18,8 @@ pub const stretch_size = 4 * block_size
 
 // One stretch of a batch, which begins at `start`.
 pub type Columns {
-  start: Size,
+  pub readonly batch: ProofOnly<Batch>,
+  pub readonly start: Size,
   id_highs: [u64],
   id_lows: [u64],
   micros: [u64],
@@ -32,9 +33,26 @@ pub type Columns {
     and micros.size == bytes.size
     and is_error.size == bytes.size
     and is_mandatory.size == bytes.size
+  claim @bytes.size % block_size == 0, @start + @bytes.size <= @batch.size()
+  claim every at in 0..@bytes.size { @at(at) == @batch.at(@start + at) }
+
+spec fn Columns.at(self, at: Int) -> Summary {
+  require 0 <= at < @bytes.size
+
+  Summary {
+    id: TraceId { high: @id_highs[at], low: @id_lows[at] },
+    micros: @micros[at],
+    bytes: @bytes[at],
+    is_error: @is_error[at],
+    is_mandatory: @is_mandatory[at],
+  }
+}
 
 pub inline fn Columns.of(batch: Batch, start: Size, end: Size) -> Columns {
+  proved require (end - start) % block_size == 0
+
   Columns {
+    batch: proof_only(batch),
     start,
     id_highs: batch.id_highs[start..end],
     id_lows: batch.id_lows[start..end],
@@ -52,25 +70,35 @@ const shuffle_size = 64
 
 // The settings, as the highest winning draw for each kind.
 pub type Cutoffs {
+  pub readonly settings: ProofOnly<Settings>,
   seed: u32,
   exact: [u32; kind_count],
   top_bytes: [[u8; shuffle_size]; kind_count / shuffle_size],
 }
+  claim @seed == @settings.seed
+  claim every kind in 0..kind_count { @exact[kind] + 1 == @settings.chance_of_kind(kind).parts }
+  claim every kind in 0..kind_count {
+    @top_bytes[kind / shuffle_size][kind % shuffle_size] == top_byte(@exact[kind])
+  }
 
 pub fn Cutoffs.of(settings: Settings) -> Cutoffs {
+  claim result.settings == settings
+
   var exact = [u32(0); kind_count], top_bytes = [[u8(0); shuffle_size]; kind_count / shuffle_size]
   for kind in 0..kind_count {
     exact[kind] = settings.chance_of_kind(kind).cutoff()
     top_bytes[kind / shuffle_size][kind % shuffle_size] = top_byte(exact[kind])
   }
 
-  Cutoffs { seed: settings.seed, exact, top_bytes }
+  Cutoffs { settings: proof_only(settings), seed: settings.seed, exact, top_bytes }
 }
 
 inline fn top_byte(number: u32) -> u8 { u8(number >> 24) }
 
 // This is written as a choice among four lookups, so that each is a shuffle.
 inline fn Cutoffs.top_byte_for(self, kind: u8) -> u8 {
+  claim result == top_byte(@exact[kind])
+
   at = kind & (shuffle_size - 1)
   if kind >= 2 * shuffle_size {
     if kind >= 3 * shuffle_size { @top_bytes[3][at] } else { @top_bytes[2][at] }
@@ -130,9 +158,24 @@ fn size_terms_by_zeros() -> [u8; shuffle_size] {
   terms
 }
 
+spec fn has_kinds(found: [u8; stretch_size], columns: Columns, end: Int) -> Bool {
+  end <= columns.bytes.size and every at in 0..end { found[at] == columns.at(at).kind() }
+}
+
+proof fn terms_make_the_kind(micros: u64, bytes: u32, is_error: Bool) {
+  spec duration_term = 32 - u8(u32(min(micros, last_band_micros)).leading_zeros())
+  spec error_term = u8(if is_error { kinds.first_error_kind } else { 0 })
+  claim (u8(duration_term) | size_terms[bytes.leading_zeros()] | error_term)
+    == kinds.kind_of(micros, bytes, is_error)
+}
+
 // This is `kinds.kind_of`, narrowed to bytes as early as it can be.
 inline fn Scanner.find_kinds(edit self, columns: Columns) {
+  claim has_kinds(@kinds, columns, columns.bytes.size)
+
   for block in 0..columns.block_count() {
+    invariant has_kinds(@kinds, columns, block * block_size)
+
     at = block * block_size
     var micros = [u32(0); block_size]
     var micros_zeros = [u8(0); block_size], bytes_zeros = [u8(0); block_size]
@@ -143,6 +186,13 @@ inline fn Scanner.find_kinds(edit self, columns: Columns) {
     for k in 0..block_size { micros_zeros[k] = u8(micros[k].leading_zeros()) }
     for k in 0..block_size { bytes_zeros[k] = u8(columns.bytes[at + k].leading_zeros()) }
     for k in 0..block_size {
+      invariant has_kinds(@kinds, columns, at + k)
+
+      proof terms_make_the_kind(
+        columns.micros[at + k],
+        columns.bytes[at + k],
+        columns.is_error[at + k],
+      )
       error_term: u8 = if columns.is_error[at + k] { kinds.first_error_kind } else { 0 }
       @kinds[at + k] = (32 - micros_zeros[k]) | size_terms[bytes_zeros[k]] | error_term
     }
