@@ -1,6 +1,8 @@
 // The vector loops. They take a batch a stretch at a time, and make several short passes over each,
 // since one long pass would spend most of its time waiting for multiplications.
 
+part proofs/passes
+
 import masks
 import ./batch { Batch }
 import ./chance { Chance }
@@ -114,6 +116,9 @@ const tallies_per_kind = 4
 // The padding keeps a kind's tallies from being 4 KiB apart, which processors mistake for a clash.
 const tally_row_size = kind_count + 8
 
+// A bit for each trace of a stretch.
+type Marks = [u64; stretch_size / block_size]
+
 pub type Scanner {
   // These cover all the stretches so far.
   tallies: [[Int; tally_row_size]; tallies_per_kind] = [[0; tally_row_size]; tallies_per_kind],
@@ -122,7 +127,7 @@ pub type Scanner {
   // The rest are what one pass leaves for the next. A hash is half done, and then becomes the draw.
   kinds: [u8; stretch_size] = [0; stretch_size],
   hashes: [u32; stretch_size] = [0; stretch_size],
-  candidate_masks: [u64; stretch_size / block_size] = [0; stretch_size / block_size],
+  candidate_masks: Marks = [0; stretch_size / block_size],
   candidates: [u16; stretch_size] = [0; stretch_size],
 }
 
@@ -156,17 +161,6 @@ fn size_terms_by_zeros() -> [u8; shuffle_size] {
   }
 
   terms
-}
-
-spec fn has_kinds(found: [u8; stretch_size], columns: Columns, end: Int) -> Bool {
-  end <= columns.bytes.size and every at in 0..end { found[at] == columns.at(at).kind() }
-}
-
-proof fn terms_make_the_kind(micros: u64, bytes: u32, is_error: Bool) {
-  spec duration_term = 32 - u8(u32(min(micros, last_band_micros)).leading_zeros())
-  spec error_term = u8(if is_error { kinds.first_error_kind } else { 0 })
-  claim (u8(duration_term) | size_terms[bytes.leading_zeros()] | error_term)
-    == kinds.kind_of(micros, bytes, is_error)
 }
 
 // This is `kinds.kind_of`, narrowed to bytes as early as it can be.
@@ -205,10 +199,16 @@ const row_size = 16
 // Tallying has to be scalar, since several traces of a vector may be of one kind. It and the
 // prefetches cost almost nothing here, where the hash keeps only the vector units busy.
 inline fn Scanner.absorb_and_tally(edit self, columns: Columns, seed: u32) {
+  claim has_absorbed(@hashes, columns, seed, 0, columns.bytes.size)
+
   for row in 0..columns.bytes.size / row_size {
+    invariant has_absorbed(@hashes, columns, seed, 0, row * row_size)
+
     at = row * row_size
     columns.prefetch_row(at + stretch_size)
     for k in 0..row_size {
+      invariant has_absorbed(@hashes, columns, seed, 0, at + k)
+
       id = TraceId { high: columns.id_highs[at + k], low: columns.id_lows[at + k] }
       @hashes[at + k] = id.absorbed(seed)
     }
@@ -233,7 +233,16 @@ inline fn Columns.prefetch_row(self, at: Int) {
 // Finishes the hashes, and marks each trace that may win. Comparing only top bytes takes a block in
 // one instruction, misses no winner, and lets through fewer than 1 in 256 traces that then lose.
 inline fn Scanner.mark_candidates(edit self, columns: Columns, cutoffs: Cutoffs) {
+  proved require has_kinds(@kinds, columns, columns.bytes.size)
+  proved require has_absorbed(@hashes, columns, cutoffs.seed, 0, columns.bytes.size)
+  claim has_draws(@hashes, columns, cutoffs.seed, columns.bytes.size)
+  claim marks_winners(@candidate_masks, columns, cutoffs.settings, columns.bytes.size)
+
   for block in 0..columns.block_count() {
+    invariant has_draws(@hashes, columns, cutoffs.seed, block * block_size)
+    invariant has_absorbed(@hashes, columns, cutoffs.seed, block * block_size, columns.bytes.size)
+    invariant marks_winners(@candidate_masks, columns, cutoffs.settings, block * block_size)
+
     at = block * block_size
     columns.is_error.prefetch(at + stretch_size)
     columns.is_mandatory.prefetch(at + stretch_size)
@@ -256,21 +265,51 @@ const many = 12
 // bit would be mispredicted, so this writes a fixed number, and the next block overwrites the
 // extras.
 inline fn Scanner.list_candidates(edit self, columns: Columns) -> Size {
+  claim result <= columns.bytes.size
+  claim lists_marks(@candidates[..result], @candidate_masks, columns.bytes.size)
+
   var count: Size = 0
   for block in 0..columns.block_count() {
-    var mask = @candidate_masks[block]
-    found = mask.count_ones()
-    edit positions = @candidates[count..count + block_size]
-    for k in 0..few { positions[k] = pop_position(edit mask, block) }
-    if found > few {
-      for k in few..many { positions[k] = pop_position(edit mask, block) }
-      for k in many..found { positions[k] = pop_position(edit mask, block) }
-    }
+    invariant count <= block * block_size
+    invariant lists_marks(@candidates[..count], @candidate_masks, block * block_size)
 
+    spec before = @candidates[..count]
+    found = list_block(edit @candidates[count..count + block_size], @candidate_masks[block], block)
     count += found
+    proof lists_another_block(before, @candidates[..count], @candidate_masks, block)
   }
 
   count
+}
+
+inline fn list_block(edit positions: [u16], marks: u64, block: Size) -> Size {
+  require positions.size == block_size, block < stretch_size / block_size
+  claim result == marks.count_ones()
+  claim has_lanes(positions, marks, block, result)
+
+  var mask = marks
+  found = mask.count_ones()
+  for k in 0..few {
+    invariant mask == without_lanes(marks, k) and has_lanes(positions, marks, block, k)
+
+    positions[k] = pop_position(edit mask, block)
+  }
+
+  if found > few {
+    for k in few..many {
+      invariant mask == without_lanes(marks, k) and has_lanes(positions, marks, block, k)
+
+      positions[k] = pop_position(edit mask, block)
+    }
+
+    for k in many..found {
+      invariant mask == without_lanes(marks, k) and has_lanes(positions, marks, block, k)
+
+      positions[k] = pop_position(edit mask, block)
+    }
+  }
+
+  found
 }
 
 inline fn pop_position(edit mask: u64, block: Size) -> u16 {

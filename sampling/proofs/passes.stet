@@ -1,0 +1,126 @@
+// What each of the scanner's passes leaves for the next, and the lemmas that show it.
+
+part of scanner
+
+spec fn has_kinds(found: [u8; stretch_size], columns: Columns, end: Int) -> Bool {
+  end <= columns.bytes.size and every at in 0..end { found[at] == columns.at(at).kind() }
+}
+
+proof fn terms_make_the_kind(micros: u64, bytes: u32, is_error: Bool) {
+  spec duration_term = 32 - u8(u32(min(micros, last_band_micros)).leading_zeros())
+  spec error_term = u8(if is_error { kinds.first_error_kind } else { 0 })
+  claim (u8(duration_term) | size_terms[bytes.leading_zeros()] | error_term)
+    == kinds.kind_of(micros, bytes, is_error)
+}
+
+spec fn has_absorbed(
+  hashes: [u32; stretch_size],
+  columns: Columns,
+  seed: u32,
+  from: Int,
+  to: Int,
+) -> Bool {
+  0 <= from
+    and to <= columns.bytes.size
+    and every at in from..to { hashes[at] == columns.at(at).id.absorbed(seed) }
+}
+
+spec fn has_draws(hashes: [u32; stretch_size], columns: Columns, seed: u32, end: Int) -> Bool {
+  end <= columns.bytes.size and every at in 0..end { hashes[at] == columns.at(at).id.draw(seed) }
+}
+
+spec fn is_marked(marks: Marks, at: Int) -> Bool {
+  0 <= at < stretch_size and has_bit(marks[at / block_size], at % block_size)
+}
+
+// Every winner before `end` is marked, and some losers may be too.
+spec fn marks_winners(marks: Marks, columns: Columns, settings: Settings, end: Int) -> Bool {
+  end <= columns.bytes.size and every at in 0..end {
+    if settings.keeps(columns.at(at)) { is_marked(marks, at) }
+  }
+}
+
+// Where the traces begin that come after the first `count` candidates.
+spec fn past(candidates: [u16], count: Int) -> Int {
+  if 0 < count <= candidates.size { candidates[count - 1] + 1 } else { 0 }
+}
+
+spec fn has_no_marks(marks: Marks, from: Int, to: Int) -> Bool {
+  from <= to and every at in from..to { not is_marked(marks, at) }
+}
+
+// The candidates rise, and leave out nothing that's marked before `end`.
+spec fn lists_marks(candidates: [u16], marks: Marks, end: Int) -> Bool {
+  has_no_marks(marks, past(candidates, candidates.size), end) and every k in 0..candidates.size {
+    candidates[k] < end and has_no_marks(marks, past(candidates, k), candidates[k])
+  }
+}
+
+// The mask without its first `count` set bits.
+spec fn without_lanes(mask: u64, count: Int) -> u64 {
+  decreases count
+
+  if count <= 0 { mask } else { masks.clear_first_set_bit(without_lanes(mask, count - 1)) }
+}
+
+// The lane of the mask's set bit number `k`, or 64 if it has too few.
+spec fn lane(mask: u64, k: Int) -> Int { masks.first_set_bit(without_lanes(mask, k)) }
+
+spec fn past_lanes(mask: u64, count: Int) -> Int {
+  if count > 0 { lane(mask, count - 1) + 1 } else { 0 }
+}
+
+spec fn has_lanes(positions: [u16], mask: u64, block: Int, count: Int) -> Bool {
+  count <= positions.size
+    and every k in 0..count { positions[k] == block * block_size + lane(mask, k) }
+}
+
+proof fn clearing_a_bit_counts_down(mask: u64) {
+  claim (mask == 0) == (mask.count_ones() == 0)
+  claim mask == 0 or masks.clear_first_set_bit(mask).count_ones() == mask.count_ones() - 1
+}
+
+proof fn lanes_left(mask: u64, count: Int) {
+  require 0 <= count <= mask.count_ones()
+  decreases count
+  claim without_lanes(mask, count).count_ones() == mask.count_ones() - count
+  claim past_lanes(mask, count) <= lane(mask, count)
+  claim (lane(mask, count) == block_size) == (count == mask.count_ones())
+  claim every k in 0..block_size {
+    has_bit(without_lanes(mask, count), k) == (has_bit(mask, k) and k >= past_lanes(mask, count))
+  }
+
+  clearing_a_bit_counts_down(without_lanes(mask, count))
+  if count > 0 {
+    lanes_left(mask, count - 1)
+    clearing_a_bit_counts_down(without_lanes(mask, count - 1))
+  }
+}
+
+proof fn nothing_between_lanes(marks: Marks, block: Int, count: Int) {
+  require 0 <= block < marks.size, 0 <= count <= marks[block].count_ones()
+
+  spec start = block * block_size
+  claim has_no_marks(
+    marks,
+    start + past_lanes(marks[block], count),
+    start + lane(marks[block], count),
+  )
+  claim (lane(marks[block], count) == block_size) == (count == marks[block].count_ones())
+
+  lanes_left(marks[block], count)
+}
+
+proof fn lists_another_block(before: [u16], now: [u16], marks: Marks, block: Int) {
+  require 0 <= block < marks.size, lists_marks(before, marks, block * block_size)
+  require now.size == before.size + marks[block].count_ones(), now[..before.size] == before
+  require has_lanes(now[before.size..], marks[block], block, marks[block].count_ones())
+  claim lists_marks(now, marks, (block + 1) * block_size)
+
+  nothing_between_lanes(marks, block, marks[block].count_ones())
+  prove every k in before.size..now.size {
+    now[k] < (block + 1) * block_size and has_no_marks(marks, past(now, k), now[k])
+  } by {
+    nothing_between_lanes(marks, block, k - before.size)
+  }
+}
