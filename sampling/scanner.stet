@@ -4,6 +4,7 @@
 part proofs/passes
 
 import masks
+import ./answer { bytes_of_kind, mandatory_bytes_in, measures, winners }
 import ./batch { Batch }
 import ./chance { Chance }
 import ./estimates { Kept }
@@ -119,9 +120,12 @@ const tally_row_size = kind_count + 8
 // A bit for each trace of a stretch.
 type Marks = [u64; stretch_size / block_size]
 
+// A tally is unsigned because it briefly has mandatory traces too, which may take it past an Int.
+type Tallies = [[u64; tally_row_size]; tallies_per_kind]
+
 pub type Scanner {
   // These cover all the stretches so far.
-  tallies: [[Int; tally_row_size]; tallies_per_kind] = [[0; tally_row_size]; tallies_per_kind],
+  tallies: Tallies = [[0; tally_row_size]; tallies_per_kind],
   mandatory_bytes: ByteCount = 0,
 
   // The rest are what one pass leaves for the next. A hash is half done, and then becomes the draw.
@@ -134,13 +138,30 @@ pub type Scanner {
 pub inline fn Scanner.new() -> Scanner { Scanner {} }
 
 pub inline fn Scanner.traffic(self) -> Traffic {
+  claim result.mandatory_bytes == @mandatory_bytes
+  claim every kind in 0..kind_count { result.bytes_by_kind[kind] == total(@tallies, kind) }
+
   var traffic = Traffic { mandatory_bytes: @mandatory_bytes }
-  for kind in 0..kind_count { traffic.bytes_by_kind[kind] = @tallies.sum(row => row[kind]) }
+  for kind in 0..kind_count {
+    traffic.bytes_by_kind[kind] = Int(@tallies.sum(row => row[kind]))
+  }
+
   traffic
 }
 
 // Measures a stretch of whole blocks, and appends its winners to `kept`.
 pub inline fn Scanner.scan(edit self, columns: Columns, cutoffs: Cutoffs, edit kept: List<Kept>) {
+  spec batch = columns.batch
+  spec end = columns.start + columns.bytes.size
+  claim kept == old kept + winners(batch, cutoffs.settings, columns.start, end)
+  claim @mandatory_bytes == old @mandatory_bytes + mandatory_bytes_in(batch, columns.start, end)
+  claim every kind in 0..kind_count {
+    total(@tallies, kind)
+      == total(old @tallies, kind) + bytes_of_kind(batch, kind, columns.start, end)
+  } by {
+    shares_add_up(columns, kind, columns.bytes.size)
+  }
+
   @find_kinds(columns)
   @absorb_and_tally(columns, cutoffs.seed)
   @mark_candidates(columns, cutoffs)
@@ -199,10 +220,13 @@ const row_size = 16
 // Tallying has to be scalar, since several traces of a vector may be of one kind. It and the
 // prefetches cost almost nothing here, where the hash keeps only the vector units busy.
 inline fn Scanner.absorb_and_tally(edit self, columns: Columns, seed: u32) {
+  proved require has_kinds(@kinds, columns, columns.bytes.size)
   claim has_absorbed(@hashes, columns, seed, 0, columns.bytes.size)
+  claim has_tallied(@tallies, old @tallies, columns, columns.bytes.size)
 
   for row in 0..columns.bytes.size / row_size {
     invariant has_absorbed(@hashes, columns, seed, 0, row * row_size)
+    invariant has_tallied(@tallies, old @tallies, columns, row * row_size)
 
     at = row * row_size
     columns.prefetch_row(at + stretch_size)
@@ -214,6 +238,8 @@ inline fn Scanner.absorb_and_tally(edit self, columns: Columns, seed: u32) {
     }
 
     for k in 0..row_size {
+      invariant has_tallied(@tallies, old @tallies, columns, at + k)
+
       @tallies[k % tallies_per_kind][@kinds[at + k]] += columns.bytes[at + k]
     }
   }
@@ -325,7 +351,26 @@ inline fn Scanner.keep_winners(
   cutoffs: Cutoffs,
   edit kept: List<Kept>,
 ) {
-  for at in @candidates[..count] {
+  spec batch = columns.batch
+  spec start = columns.start
+  spec size = columns.bytes.size
+  proved require has_kinds(@kinds, columns, size), has_draws(@hashes, columns, cutoffs.seed, size)
+  proved require marks_winners(@candidate_masks, columns, cutoffs.settings, size)
+  proved require count <= size, lists_marks(@candidates[..count], @candidate_masks, size)
+  claim kept == old kept + winners(batch, cutoffs.settings, start, start + size)
+  claim @mandatory_bytes == old @mandatory_bytes + mandatory_bytes_in(batch, start, start + size)
+  claim has_taken_back(@tallies, old @tallies, columns, size)
+
+  for k, at in @candidates[..count] {
+    spec done = past(@candidates[..count], k)
+
+    invariant done <= size
+    invariant kept == old kept + winners(batch, cutoffs.settings, start, start + done)
+    invariant @mandatory_bytes
+      == old @mandatory_bytes + mandatory_bytes_in(batch, start, start + done)
+    invariant has_taken_back(@tallies, old @tallies, columns, done)
+
+    proof losers_change_nothing(columns, cutoffs.settings, done, at)
     kind = @kinds[at]
     summary = Summary {
       id: TraceId { high: columns.id_highs[at], low: columns.id_lows[at] },
@@ -335,6 +380,7 @@ inline fn Scanner.keep_winners(
       is_mandatory: columns.is_mandatory[at],
     }
 
+    prove summary == columns.at(at)
     var cutoff = cutoffs.exact[kind]
     if summary.is_mandatory {
       cutoff = Chance.certain().cutoff()
@@ -349,4 +395,6 @@ inline fn Scanner.keep_winners(
       kept.push(Kept { position: columns.start + Int(at), summary, chance })
     }
   }
+
+  proof losers_change_nothing(columns, cutoffs.settings, past(@candidates[..count], count), size)
 }

@@ -124,3 +124,77 @@ proof fn lists_another_block(before: [u16], now: [u16], marks: Marks, block: Int
     nothing_between_lanes(marks, block, k - before.size)
   }
 }
+
+spec fn total(tallies: Tallies, kind: Int) -> Int {
+  require 0 <= kind < kind_count
+
+  tallies[0][kind] + tallies[1][kind] + tallies[2][kind] + tallies[3][kind]
+}
+
+// What goes to one tally from the traces before `end`: either the mandatory ones, or the others.
+spec fn share(columns: Columns, turn: Int, kind: Int, is_mandatory: Bool, end: Int) -> Int {
+  require end <= columns.bytes.size
+  decreases end
+  claim result >= 0
+
+  if end <= 0 { return 0 }
+  last = columns.at(end - 1)
+  counts = (end - 1) % tallies_per_kind == turn
+    and last.kind() == kind
+    and last.is_mandatory == is_mandatory
+  share(columns, turn, kind, is_mandatory, end - 1) + if counts { last.bytes } else { 0 }
+}
+
+// All the traces before `end` have been added.
+spec fn has_tallied(now: Tallies, before: Tallies, columns: Columns, end: Int) -> Bool {
+  end <= columns.bytes.size and every turn in 0..tallies_per_kind {
+    every kind in 0..kind_count {
+      now[turn][kind]
+        == before[turn][kind]
+          + share(columns, turn, kind, false, end)
+          + share(columns, turn, kind, true, end)
+    }
+  }
+}
+
+// The mandatory traces before `end` have been taken out again.
+spec fn has_taken_back(now: Tallies, before: Tallies, columns: Columns, end: Int) -> Bool {
+  end <= columns.bytes.size and every turn in 0..tallies_per_kind {
+    every kind in 0..kind_count {
+      now[turn][kind] == before[turn][kind] - share(columns, turn, kind, true, end)
+    }
+  }
+}
+
+proof fn shares_add_up(columns: Columns, kind: Int, end: Int) {
+  require 0 <= end <= columns.bytes.size
+  decreases end
+  claim bytes_of_kind(columns.batch, kind, columns.start, columns.start + end)
+    == share(columns, 0, kind, false, end)
+      + share(columns, 1, kind, false, end)
+      + share(columns, 2, kind, false, end)
+      + share(columns, 3, kind, false, end)
+
+  if end > 0 { shares_add_up(columns, kind, end - 1) }
+}
+
+// This is why the traces between two candidates can be skipped.
+proof fn losers_change_nothing(columns: Columns, settings: Settings, from: Int, to: Int) {
+  spec batch = columns.batch
+  spec start = columns.start
+
+  require 0 <= from <= to <= columns.bytes.size
+  require every at in from..to { not settings.keeps(columns.at(at)) }
+  decreases to - from
+
+  claim winners(batch, settings, start, start + to) == winners(batch, settings, start, start + from)
+  claim mandatory_bytes_in(batch, start, start + to)
+    == mandatory_bytes_in(batch, start, start + from)
+  claim every turn in 0..tallies_per_kind {
+    every kind in 0..kind_count {
+      share(columns, turn, kind, true, to) == share(columns, turn, kind, true, from)
+    }
+  }
+
+  if from < to { losers_change_nothing(columns, settings, from, to - 1) }
+}
