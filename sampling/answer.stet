@@ -94,3 +94,18 @@ proof fn winners_so_far(batch: Batch, settings: Settings, to: Int) {
 
   if to > 0 { winners_so_far(batch, settings, to - 1) }
 }
+
+pub proof fn ranges_join(batch: Batch, settings: Settings, from: Int, middle: Int, to: Int) {
+  require 0 <= from <= middle <= to <= batch.size()
+  decreases to - middle
+  claim winners(batch, settings, from, to)
+    == winners(batch, settings, from, middle) + winners(batch, settings, middle, to)
+  claim mandatory_bytes_in(batch, from, to)
+    == mandatory_bytes_in(batch, from, middle) + mandatory_bytes_in(batch, middle, to)
+  claim every kind in 0..kind_count {
+    bytes_of_kind(batch, kind, from, to)
+      == bytes_of_kind(batch, kind, from, middle) + bytes_of_kind(batch, kind, middle, to)
+  }
+
+  if middle < to { ranges_join(batch, settings, from, middle, to - 1) }
+}

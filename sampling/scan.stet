@@ -1,9 +1,10 @@
 // Decides on every trace of a batch, and measures the batch in the same pass.
 // `plain_scan` says what the answer is, and `scan` gets the same one with vector loops and threads.
 
-import ./answer { is_selection, measures, winners }
+import ./answer { bytes_of_kind, is_selection, mandatory_bytes_in, measures, ranges_join, winners }
 import ./batch { Batch }
 import ./estimates { Kept }
+import ./kinds { kind_count }
 import ./scanner { Columns, Cutoffs, Scanner, block_size, stretch_size }
 import ./settings { Settings }
 import ./traffic { Traffic }
@@ -57,6 +58,7 @@ pub fn scan(
   part_blocks: PartBlocks = default_part_blocks,
 ) -> Scan {
   tested claim same as plain_scan
+  claim result.covers(batch, settings, batch.size())
 
   var found = Scan {}
   end = batch.size().round_down(block_size)
@@ -75,6 +77,11 @@ fn scan_whole_blocks(
   part_blocks: PartBlocks,
   edit found: Scan,
 ) {
+  proved require end % block_size == 0,
+    0 < end <= batch.size(),
+    found.covers(batch, cutoffs.settings, 0)
+  claim found.covers(batch, cutoffs.settings, end)
+
   // A short preview shows about how many traces will be kept.
   start = min(part_blocks.ceil_div(4) * block_size, end)
   scan_blocks(batch, 0, start, cutoffs, edit found)
@@ -87,6 +94,7 @@ fn scan_whole_blocks(
   } else {
     found.kept.reserve_exact(preview.room_for(end - start))
     scan_blocks(batch, start, end, cutoffs, edit found)
+    proof ranges_join(batch, cutoffs.settings, 0, start, end)
   }
 }
 
@@ -103,6 +111,8 @@ fn scan_in_parts(
   edit found: Scan,
 ) {
   require part_size > 0, preview.scanned < end
+  proved require end <= batch.size(), found.covers(batch, cutoffs.settings, preview.scanned)
+  claim found.covers(batch, cutoffs.settings, end)
 
   // The parts' lists are allocated here, since each thread that allocated would keep its own heap.
   var parts = List.filled(min((end - preview.scanned).ceil_div(part_size), parts_per_wave), Scan {})
@@ -110,11 +120,32 @@ fn scan_in_parts(
 
   wave_size = parts.size * part_size
   for start in preview.scanned..end by wave_size {
+    invariant parts.size * part_size == wave_size
+    invariant found.kept == winners(batch, cutoffs.settings, 0, min(start, end))
+    invariant have_measured(parts, batch, preview.scanned, min(start, end))
+
     parts.parallel_each((number, edit part) => {
+      invariant have_measured(parts, batch, preview.scanned, min(start + number * part_size, end))
+      invariant every k in 0..number {
+        parts[k].kept == winners(
+          batch,
+          cutoffs.settings,
+          min(start + k * part_size, end),
+          min(start + k * part_size + part_size, end),
+        )
+      }
+
       from = start + number * part_size
       part.kept.clear()
       if from < end {
         scan_blocks(batch, from, min(from + part_size, end), cutoffs, edit part)
+        proof ranges_join(
+          batch,
+          cutoffs.settings,
+          preview.scanned,
+          from,
+          min(from + part_size, end),
+        )
       }
     })
 
@@ -128,10 +159,38 @@ fn scan_in_parts(
       found.kept.reserve_exact(wave.kept + wave.room_for(batch.size() - start - wave.scanned))
     }
 
-    for part in parts { found.kept.extend(part.kept) }
+    for number, part in parts {
+      spec from = min(start + number * part_size, end)
+
+      invariant found.kept == winners(batch, cutoffs.settings, 0, from)
+
+      found.kept.extend(part.kept)
+      proof ranges_join(batch, cutoffs.settings, 0, from, min(from + part_size, end))
+    }
   }
 
-  for part in parts { found.traffic.merge(part.traffic) }
+  for number, part in parts {
+    invariant found.traffic.mandatory_bytes
+      == old found.traffic.mandatory_bytes + parts[..number].sum(one => one.traffic.mandatory_bytes)
+    invariant every kind in 0..kind_count {
+      found.traffic.bytes_by_kind[kind]
+        == (old found).traffic.bytes_by_kind[kind]
+          + parts[..number].sum(one => one.traffic.bytes_by_kind[kind])
+    }
+
+    found.traffic.merge(part.traffic)
+  }
+
+  proof ranges_join(batch, cutoffs.settings, 0, preview.scanned, end)
+}
+
+// Between them, the parts have measured the traces in `from..to`.
+spec fn have_measured(parts: [Scan], batch: Batch, from: Int, to: Int) -> Bool {
+  0 <= from <= to <= batch.size()
+    and parts.sum(one => one.traffic.mandatory_bytes) == mandatory_bytes_in(batch, from, to)
+    and every kind in 0..kind_count {
+      parts.sum(one => one.traffic.bytes_by_kind[kind]) == bytes_of_kind(batch, kind, from, to)
+    }
 }
 
 // What was kept from some traces, as a guide to the rest.
@@ -149,11 +208,23 @@ fn Preview.room_for(self, count: Size) -> Size {
 
 simd fn scan_blocks(batch: Batch, from: Size, to: Size, cutoffs: Cutoffs, edit found: Scan) {
   require from <= to <= batch.size(), (to - from) % block_size == 0
+  claim found.kept == old found.kept + winners(batch, cutoffs.settings, from, to)
+  claim found.traffic.mandatory_bytes
+    == old found.traffic.mandatory_bytes + mandatory_bytes_in(batch, from, to)
+  claim every kind in 0..kind_count {
+    found.traffic.bytes_by_kind[kind]
+      == (old found).traffic.bytes_by_kind[kind] + bytes_of_kind(batch, kind, from, to)
+  }
 
   // As a local, the list's size stays in a register.
   var kept = found.kept.take(), state = Scanner.new()
   for start in from..to by stretch_size {
-    state.scan(Columns.of(batch, start, min(start + stretch_size, to)), cutoffs, edit kept)
+    invariant kept == old found.kept + winners(batch, cutoffs.settings, from, min(start, to))
+    invariant state.has_measured(batch, from, min(start, to))
+
+    end = min(start + stretch_size, to)
+    state.scan(Columns.of(batch, start, end), cutoffs, edit kept)
+    proof ranges_join(batch, cutoffs.settings, from, start, end)
   }
 
   found.kept = kept

@@ -135,6 +135,15 @@ pub type Scanner {
   candidates: [u16; stretch_size] = [0; stretch_size],
 }
 
+// The scanner has measured the traces in `from..to`, and no others.
+pub spec fn Scanner.has_measured(self, batch: Batch, from: Int, to: Int) -> Bool {
+  0 <= from <= to <= batch.size()
+    and @mandatory_bytes == mandatory_bytes_in(batch, from, to)
+    and every kind in 0..kind_count {
+      total(@tallies, kind) == bytes_of_kind(batch, kind, from, to)
+    }
+}
+
 pub inline fn Scanner.new() -> Scanner { Scanner {} }
 
 pub inline fn Scanner.traffic(self) -> Traffic {

@@ -22,6 +22,11 @@ pub fn Traffic.add(edit self, summary: Summary) {
 }
 
 pub inline fn Traffic.merge(edit self, other: Traffic) {
+  claim @mandatory_bytes == old @mandatory_bytes + other.mandatory_bytes
+  claim every kind in 0..kind_count {
+    @bytes_by_kind[kind] == (old self).bytes_by_kind[kind] + other.bytes_by_kind[kind]
+  }
+
   for kind, edit bytes in @bytes_by_kind { bytes += other.bytes_by_kind[kind] }
   @mandatory_bytes += other.mandatory_bytes
 }
