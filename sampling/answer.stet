@@ -49,7 +49,7 @@ pub spec fn winners(batch: Batch, settings: Settings, from: Int, to: Int) -> [Ke
 pub spec fn bytes_of_kind(batch: Batch, kind: Int, from: Int, to: Int) -> Int {
   require 0 <= from, to <= batch.size()
   decreases to - from
-  claim result >= 0
+  claim 0 <= result <= max(to - from, 0) * u32.max_value()
 
   if to <= from { return 0 }
   last = batch.at(to - 1)
@@ -60,7 +60,7 @@ pub spec fn bytes_of_kind(batch: Batch, kind: Int, from: Int, to: Int) -> Int {
 pub spec fn mandatory_bytes_in(batch: Batch, from: Int, to: Int) -> Int {
   require 0 <= from, to <= batch.size()
   decreases to - from
-  claim result >= 0
+  claim 0 <= result <= max(to - from, 0) * u32.max_value()
 
   if to <= from { return 0 }
   last = batch.at(to - 1)
@@ -108,4 +108,11 @@ pub proof fn ranges_join(batch: Batch, settings: Settings, from: Int, middle: In
   }
 
   if middle < to { ranges_join(batch, settings, from, middle, to - 1) }
+}
+
+// The batch's totals fit in Ints. That's so unless it has billions of the largest traces.
+pub spec fn is_measurable(batch: Batch) -> Bool {
+  mandatory_bytes_in(batch, 0, batch.size()) <= Int.max_value() and every kind in 0..kind_count {
+    bytes_of_kind(batch, kind, 0, batch.size()) <= Int.max_value()
+  }
 }

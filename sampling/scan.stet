@@ -1,7 +1,11 @@
 // Decides on every trace of a batch, and measures the batch in the same pass.
 // `plain_scan` says what the answer is, and `scan` gets the same one with vector loops and threads.
 
-import ./answer { bytes_of_kind, is_selection, mandatory_bytes_in, measures, ranges_join, winners }
+part proofs/parts
+
+import ./answer {
+  bytes_of_kind, is_measurable, is_selection, mandatory_bytes_in, measures, ranges_join, winners,
+}
 import ./batch { Batch }
 import ./estimates { Kept }
 import ./kinds { kind_count }
@@ -30,14 +34,19 @@ pub fn plain_scan(batch: Batch, settings: Settings) -> Scan {
 }
 
 fn scan_singly(batch: Batch, settings: Settings, from: Size, edit found: Scan) {
-  claim if (old found).covers(batch, settings, from) { found.covers(batch, settings, batch.size()) }
+  proved require found.covers(batch, settings, from)
+  claim found.covers(batch, settings, batch.size())
 
   for position in from..batch.size() {
-    invariant if (old found).covers(batch, settings, from) {
-      found.covers(batch, settings, position)
-    }
+    invariant found.covers(batch, settings, position)
 
     summary = batch.at(position)
+    proof ranges_join(batch, settings, 0, position + 1, batch.size())
+    prove if is_measurable(batch) {
+      mandatory_bytes_in(batch, 0, position + 1) <= Int.max_value()
+        and bytes_of_kind(batch, summary.kind(), 0, position + 1) <= Int.max_value()
+    }
+
     found.traffic.add(summary)
     if settings.keeps(summary) {
       found.kept.push(Kept { position, summary, chance: settings.chance(summary) })
@@ -52,145 +61,177 @@ type PartBlocks = Int where 1 <= it <= default_part_blocks
 // With fewer parts, waking the other cores and joining their results takes longer than it saves.
 const fewest_parts = 8
 
+// Within a span of this many traces, no total can overflow, however large they are. So only joining
+// spans can, and only where the plain scan would. Nearly every batch is one span.
+const longest_span = 1 << 31
+
+spec fn is_span(batch: Batch, from: Int, to: Int) -> Bool {
+  0 <= from <= to <= batch.size() and (to - from) % block_size == 0 and to - from <= longest_span
+}
+
 pub fn scan(
   batch: Batch,
   settings: Settings,
   part_blocks: PartBlocks = default_part_blocks,
 ) -> Scan {
-  tested claim same as plain_scan
+  claim same as plain_scan
   claim result.covers(batch, settings, batch.size())
+
+  prove if plain_scan(batch, settings) returns plain {
+    plain.covers(batch, settings, batch.size()) and is_measurable(batch)
+  }
 
   var found = Scan {}
   end = batch.size().round_down(block_size)
-  if end > 0 {
-    scan_whole_blocks(batch, end, Cutoffs.of(settings), part_blocks, edit found)
+  for from in 0..end by longest_span {
+    invariant from % block_size == 0, found.covers(batch, settings, min(from, end))
+
+    to = min(from + longest_span, end)
+    traffic = scan_span(batch, from, to, Cutoffs.of(settings), part_blocks, edit found.kept)
+    proof ranges_join(batch, settings, 0, from, to)
+    proof ranges_join(batch, settings, 0, to, batch.size())
+    prove if is_measurable(batch) { found.traffic.can_merge(traffic) }
+    found.traffic.merge(traffic)
   }
 
   scan_singly(batch, settings, end, edit found)
   found
 }
 
-fn scan_whole_blocks(
+// Like the scans that it calls, this appends the winners to `kept`, and returns the traffic.
+fn scan_span(
   batch: Batch,
-  end: Size,
+  from: Size,
+  to: Size,
   cutoffs: Cutoffs,
   part_blocks: PartBlocks,
-  edit found: Scan,
-) {
-  proved require end % block_size == 0,
-    0 < end <= batch.size(),
-    found.covers(batch, cutoffs.settings, 0)
-  claim found.covers(batch, cutoffs.settings, end)
+  edit kept: List<Kept>,
+) -> Traffic {
+  proved require is_span(batch, from, to)
+  claim never panics
+  claim kept == old kept + winners(batch, cutoffs.settings, from, to)
+  claim measures(result, batch, from, to)
 
   // A short preview shows about how many traces will be kept.
-  start = min(part_blocks.ceil_div(4) * block_size, end)
-  scan_blocks(batch, 0, start, cutoffs, edit found)
-  if start == end { return }
-  preview = Preview { scanned: start, kept: found.kept.size }
+  start = min(from + part_blocks.ceil_div(4) * block_size, to)
+  kept_before = kept.size
+  var traffic = scan_blocks(batch, from, start, cutoffs, edit kept)
+  if start == to { return traffic }
+  preview = Preview { scanned: start - from, kept: kept.size - kept_before }
 
+  proof ranges_join(batch, cutoffs.settings, from, start, to)
   part_size = part_blocks * block_size
-  if end - start >= fewest_parts * part_size and preview.is_sparse() {
-    scan_in_parts(batch, end, cutoffs, part_size, preview, edit found)
+  if to - start >= fewest_parts * part_size and preview.is_sparse() {
+    traffic.merge(scan_in_parts(batch, start, to, cutoffs, part_size, preview, edit kept))
   } else {
-    found.kept.reserve_exact(preview.room_for(end - start))
-    scan_blocks(batch, start, end, cutoffs, edit found)
-    proof ranges_join(batch, cutoffs.settings, 0, start, end)
+    kept.reserve_exact(preview.room_for(to - start))
+    traffic.merge(scan_blocks(batch, start, to, cutoffs, edit kept))
   }
+
+  traffic
 }
 
 // Until they're joined, kept traces take twice their space, so only this many parts run at a time.
 const parts_per_wave = 32
 
-// Scans from the end of the preview to `end`.
 fn scan_in_parts(
   batch: Batch,
-  end: Size,
+  from: Size,
+  to: Size,
   cutoffs: Cutoffs,
   part_size: Size,
   preview: Preview,
-  edit found: Scan,
-) {
-  require part_size > 0, preview.scanned < end
-  proved require end <= batch.size(), found.covers(batch, cutoffs.settings, preview.scanned)
-  claim found.covers(batch, cutoffs.settings, end)
+  edit kept: List<Kept>,
+) -> Traffic {
+  require part_size > 0, from < to
+  proved require is_span(batch, from, to), part_size <= longest_span, part_size % block_size == 0
+  claim never panics
+  claim kept == old kept + winners(batch, cutoffs.settings, from, to)
+  claim measures(result, batch, from, to)
 
   // The parts' lists are allocated here, since each thread that allocated would keep its own heap.
-  var parts = List.filled(min((end - preview.scanned).ceil_div(part_size), parts_per_wave), Scan {})
+  var parts = List.filled(min((to - from).ceil_div(part_size), parts_per_wave), Scan {})
   for edit part in parts { part.kept.reserve_exact(preview.room_for(part_size)) }
 
   wave_size = parts.size * part_size
-  for start in preview.scanned..end by wave_size {
-    invariant parts.size * part_size == wave_size
-    invariant found.kept == winners(batch, cutoffs.settings, 0, min(start, end))
-    invariant have_measured(parts, batch, preview.scanned, min(start, end))
+  proof multiples_are_whole_blocks(parts.size, part_size)
+  for start in from..to by wave_size {
+    invariant parts.size * part_size == wave_size, parts.size <= parts_per_wave
+    invariant (start - from) % block_size == 0
+    invariant kept == old kept + winners(batch, cutoffs.settings, from, min(start, to))
+    invariant have_measured(parts, batch, from, min(start, to))
 
-    parts.parallel_each((number, edit part) => {
-      invariant have_measured(parts, batch, preview.scanned, min(start + number * part_size, end))
-      invariant every k in 0..number {
-        parts[k].kept == winners(
-          batch,
-          cutoffs.settings,
-          min(start + k * part_size, end),
-          min(start + k * part_size + part_size, end),
-        )
-      }
-
-      from = start + number * part_size
-      part.kept.clear()
-      if from < end {
-        scan_blocks(batch, from, min(from + part_size, end), cutoffs, edit part)
-        proof ranges_join(
-          batch,
-          cutoffs.settings,
-          preview.scanned,
-          from,
-          min(from + part_size, end),
-        )
-      }
-    })
+    proof every_part_has_room(parts, batch, from, start, to)
+    scan_wave(batch, start, to, cutoffs, part_size, edit parts)
+    proof ranges_join(batch, cutoffs.settings, from, start, min(start + wave_size, to))
 
     // The first wave is a much better guide than the preview was.
-    if start == preview.scanned {
+    if start == from {
+      proof sum_bounds(parts, part => part.kept.size, 0, 1 << 56)
       wave = Preview {
-        scanned: min(wave_size, end - start),
+        scanned: min(wave_size, to - start),
         kept: parts.sum(part => part.kept.size),
       }
 
-      found.kept.reserve_exact(wave.kept + wave.room_for(batch.size() - start - wave.scanned))
+      kept.reserve_exact(wave.kept + wave.room_for(batch.size() - start - wave.scanned))
     }
 
     for number, part in parts {
-      spec from = min(start + number * part_size, end)
+      spec done = min(start + number * part_size, to)
 
-      invariant found.kept == winners(batch, cutoffs.settings, 0, from)
+      invariant kept == old kept + winners(batch, cutoffs.settings, from, done)
 
-      found.kept.extend(part.kept)
-      proof ranges_join(batch, cutoffs.settings, 0, from, min(from + part_size, end))
+      kept.extend(part.kept)
+      proof ranges_join(batch, cutoffs.settings, from, done, min(done + part_size, to))
     }
   }
 
+  var traffic = Traffic {}
   for number, part in parts {
-    invariant found.traffic.mandatory_bytes
-      == old found.traffic.mandatory_bytes + parts[..number].sum(one => one.traffic.mandatory_bytes)
-    invariant every kind in 0..kind_count {
-      found.traffic.bytes_by_kind[kind]
-        == (old found).traffic.bytes_by_kind[kind]
-          + parts[..number].sum(one => one.traffic.bytes_by_kind[kind])
-    }
+    invariant is_total(traffic, parts[..number])
 
-    found.traffic.merge(part.traffic)
+    proof a_prefix_has_no_more(parts, number)
+    traffic.merge(part.traffic)
   }
 
-  proof ranges_join(batch, cutoffs.settings, 0, preview.scanned, end)
+  traffic
 }
 
-// Between them, the parts have measured the traces in `from..to`.
-spec fn have_measured(parts: [Scan], batch: Batch, from: Int, to: Int) -> Bool {
-  0 <= from <= to <= batch.size()
-    and parts.sum(one => one.traffic.mandatory_bytes) == mandatory_bytes_in(batch, from, to)
-    and every kind in 0..kind_count {
-      parts.sum(one => one.traffic.bytes_by_kind[kind]) == bytes_of_kind(batch, kind, from, to)
+// Gives each part the next traces from `start`, for as long as there are any before `end`.
+fn scan_wave(
+  batch: Batch,
+  start: Size,
+  end: Size,
+  cutoffs: Cutoffs,
+  part_size: Size,
+  edit parts: [Scan],
+) {
+  proved require is_span(batch, start, end),
+    0 < part_size <= longest_span,
+    part_size % block_size == 0
+  proved require parts.size <= parts_per_wave,
+    every part in parts { has_room(part.traffic, end - start) }
+  claim never panics
+  claim have_added(parts, old parts, batch, start, min(start + parts.size * part_size, end))
+  claim every number in 0..parts.size {
+    has_winners(parts[number], batch, cutoffs.settings, start + number * part_size, part_size, end)
+  }
+
+  parts.parallel_each((number, edit part) => {
+    invariant have_added(parts, old parts, batch, start, min(start + number * part_size, end))
+    invariant every k in 0..number {
+      has_winners(parts[k], batch, cutoffs.settings, start + k * part_size, part_size, end)
     }
+
+    from = start + number * part_size
+    part.kept.clear()
+    if from < end {
+      to = min(from + part_size, end)
+      proof multiples_are_whole_blocks(number, part_size)
+      proof ranges_join(batch, cutoffs.settings, start, from, to)
+      part.traffic.merge(scan_blocks(batch, from, to, cutoffs, edit part.kept))
+    }
+  })
 }
 
 // What was kept from some traces, as a guide to the rest.
@@ -206,27 +247,31 @@ fn Preview.room_for(self, count: Size) -> Size {
   Int(min(likely + block_size, count))
 }
 
-simd fn scan_blocks(batch: Batch, from: Size, to: Size, cutoffs: Cutoffs, edit found: Scan) {
+simd fn scan_blocks(
+  batch: Batch,
+  from: Size,
+  to: Size,
+  cutoffs: Cutoffs,
+  edit kept: List<Kept>,
+) -> Traffic {
   require from <= to <= batch.size(), (to - from) % block_size == 0
-  claim found.kept == old found.kept + winners(batch, cutoffs.settings, from, to)
-  claim found.traffic.mandatory_bytes
-    == old found.traffic.mandatory_bytes + mandatory_bytes_in(batch, from, to)
-  claim every kind in 0..kind_count {
-    found.traffic.bytes_by_kind[kind]
-      == (old found).traffic.bytes_by_kind[kind] + bytes_of_kind(batch, kind, from, to)
-  }
+  proved require to - from <= longest_span
+  claim never panics
+  claim terminates
+  claim kept == old kept + winners(batch, cutoffs.settings, from, to)
+  claim measures(result, batch, from, to)
 
   // As a local, the list's size stays in a register.
-  var kept = found.kept.take(), state = Scanner.new()
+  var local_kept = kept.take(), state = Scanner.new()
   for start in from..to by stretch_size {
-    invariant kept == old found.kept + winners(batch, cutoffs.settings, from, min(start, to))
+    invariant local_kept == old kept + winners(batch, cutoffs.settings, from, min(start, to))
     invariant state.has_measured(batch, from, min(start, to))
 
     end = min(start + stretch_size, to)
-    state.scan(Columns.of(batch, start, end), cutoffs, edit kept)
     proof ranges_join(batch, cutoffs.settings, from, start, end)
+    state.scan(Columns.of(batch, start, end), cutoffs, edit local_kept)
   }
 
-  found.kept = kept
-  found.traffic.merge(state.traffic())
+  kept = local_kept
+  state.traffic()
 }

@@ -144,9 +144,16 @@ pub spec fn Scanner.has_measured(self, batch: Batch, from: Int, to: Int) -> Bool
     }
 }
 
+// Any tally can take another stretch, and the totals would still make a Traffic.
+pub spec fn Scanner.is_in_range(self) -> Bool {
+  every kind in 0..kind_count { total(@tallies, kind) <= Int.max_value() }
+}
+
 pub inline fn Scanner.new() -> Scanner { Scanner {} }
 
 pub inline fn Scanner.traffic(self) -> Traffic {
+  proved require @is_in_range()
+  claim never panics
   claim result.mandatory_bytes == @mandatory_bytes
   claim every kind in 0..kind_count { result.bytes_by_kind[kind] == total(@tallies, kind) }
 
@@ -162,6 +169,9 @@ pub inline fn Scanner.traffic(self) -> Traffic {
 pub inline fn Scanner.scan(edit self, columns: Columns, cutoffs: Cutoffs, edit kept: List<Kept>) {
   spec batch = columns.batch
   spec end = columns.start + columns.bytes.size
+  proved require @is_in_range()
+  proved require @mandatory_bytes + mandatory_bytes_in(batch, columns.start, end) <= Int.max_value()
+  claim never panics
   claim kept == old kept + winners(batch, cutoffs.settings, columns.start, end)
   claim @mandatory_bytes == old @mandatory_bytes + mandatory_bytes_in(batch, columns.start, end)
   claim every kind in 0..kind_count {
@@ -169,6 +179,10 @@ pub inline fn Scanner.scan(edit self, columns: Columns, cutoffs: Cutoffs, edit k
       == total(old @tallies, kind) + bytes_of_kind(batch, kind, columns.start, end)
   } by {
     shares_add_up(columns, kind, columns.bytes.size)
+  }
+
+  prove every turn in 0..tallies_per_kind {
+    every kind in 0..kind_count { @tallies[turn][kind] <= total(@tallies, kind) }
   }
 
   @find_kinds(columns)
@@ -230,6 +244,8 @@ const row_size = 16
 // prefetches cost almost nothing here, where the hash keeps only the vector units busy.
 inline fn Scanner.absorb_and_tally(edit self, columns: Columns, seed: u32) {
   proved require has_kinds(@kinds, columns, columns.bytes.size)
+  proved require @is_in_range()
+  claim never panics
   claim has_absorbed(@hashes, columns, seed, 0, columns.bytes.size)
   claim has_tallied(@tallies, old @tallies, columns, columns.bytes.size)
 
@@ -249,6 +265,8 @@ inline fn Scanner.absorb_and_tally(edit self, columns: Columns, seed: u32) {
     for k in 0..row_size {
       invariant has_tallied(@tallies, old @tallies, columns, at + k)
 
+      prove @tallies[k % tallies_per_kind][@kinds[at + k]]
+        <= (old @tallies)[k % tallies_per_kind][@kinds[at + k]] + 2 * stretch_size * u32.max_value()
       @tallies[k % tallies_per_kind][@kinds[at + k]] += columns.bytes[at + k]
     }
   }
@@ -366,6 +384,15 @@ inline fn Scanner.keep_winners(
   proved require has_kinds(@kinds, columns, size), has_draws(@hashes, columns, cutoffs.seed, size)
   proved require marks_winners(@candidate_masks, columns, cutoffs.settings, size)
   proved require count <= size, lists_marks(@candidates[..count], @candidate_masks, size)
+  proved require every turn in 0..tallies_per_kind {
+    every kind in 0..kind_count {
+      @tallies[turn][kind] >= share(columns, turn, kind, true, size)
+    }
+  }
+
+  proved require @mandatory_bytes + mandatory_bytes_in(batch, start, start + size)
+    <= Int.max_value()
+  claim never panics
   claim kept == old kept + winners(batch, cutoffs.settings, start, start + size)
   claim @mandatory_bytes == old @mandatory_bytes + mandatory_bytes_in(batch, start, start + size)
   claim has_taken_back(@tallies, old @tallies, columns, size)
@@ -395,6 +422,11 @@ inline fn Scanner.keep_winners(
       cutoff = Chance.certain().cutoff()
 
       // It was tallied under its kind, like any other trace.
+      proof shares_only_grow(columns, at % tallies_per_kind, kind, at + 1, size)
+      proof answer.ranges_join(batch, cutoffs.settings, start, start + at + 1, start + size)
+      prove @tallies[at % tallies_per_kind][kind] >= summary.bytes
+      prove @mandatory_bytes + summary.bytes
+        <= old @mandatory_bytes + mandatory_bytes_in(batch, start, start + size)
       @tallies[at % tallies_per_kind][kind] -= summary.bytes
       @mandatory_bytes += summary.bytes
     }

@@ -21,6 +21,12 @@ pub fn Traffic.add(edit self, summary: Summary) {
   }
 }
 
+pub spec fn Traffic.can_merge(self, other: Traffic) -> Bool {
+  @mandatory_bytes + other.mandatory_bytes <= Int.max_value() and every kind in 0..kind_count {
+    @bytes_by_kind[kind] + other.bytes_by_kind[kind] <= Int.max_value()
+  }
+}
+
 pub inline fn Traffic.merge(edit self, other: Traffic) {
   claim @mandatory_bytes == old @mandatory_bytes + other.mandatory_bytes
   claim every kind in 0..kind_count {

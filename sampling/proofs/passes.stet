@@ -135,7 +135,7 @@ spec fn total(tallies: Tallies, kind: Int) -> Int {
 spec fn share(columns: Columns, turn: Int, kind: Int, is_mandatory: Bool, end: Int) -> Int {
   require end <= columns.bytes.size
   decreases end
-  claim result >= 0
+  claim 0 <= result <= max(end, 0) * u32.max_value()
 
   if end <= 0 { return 0 }
   last = columns.at(end - 1)
@@ -197,4 +197,12 @@ proof fn losers_change_nothing(columns: Columns, settings: Settings, from: Int, 
   }
 
   if from < to { losers_change_nothing(columns, settings, from, to - 1) }
+}
+
+proof fn shares_only_grow(columns: Columns, turn: Int, kind: Int, from: Int, to: Int) {
+  require from <= to <= columns.bytes.size
+  decreases to - from
+  claim share(columns, turn, kind, true, from) <= share(columns, turn, kind, true, to)
+
+  if from < to { shares_only_grow(columns, turn, kind, from, to - 1) }
 }
