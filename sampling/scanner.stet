@@ -158,8 +158,10 @@ pub inline fn Scanner.traffic(self) -> Traffic {
   claim every kind in 0..kind_count { result.bytes_by_kind[kind] == total(@tallies, kind) }
 
   var traffic = Traffic { mandatory_bytes: @mandatory_bytes }
+
+  // Converting the sum, and not each tally, makes the compiler halve the width of all the vectors.
   for kind in 0..kind_count {
-    traffic.bytes_by_kind[kind] = Int(@tallies.sum(row => row[kind]))
+    traffic.bytes_by_kind[kind] = @tallies.sum(row => Int(row[kind]))
   }
 
   traffic
