@@ -1,8 +1,12 @@
 // Rules that compare one decision with another.
 
+import ./sampling/answer { has_position }
+import ./sampling/batch { Batch }
 import ./sampling/chance { Chance }
 import ./sampling/settings { Settings }
 import ./sampling/trace { Summary, TraceId }
+import ./sampling/sampler { Sampler }
+import ./tracesample { select }
 
 pub proof fn lowering_the_rate_only_removes(settings: Settings, lower: Chance, summary: Summary) {
   require lower.parts <= settings.rate.parts
@@ -26,4 +30,48 @@ pub proof fn favored_traces_never_lose(settings: Settings, better: Summary, wors
   require better.is_mandatory or not worse.is_mandatory
   require settings.rarity[better.kind()] >= settings.rarity[worse.kind()]
   claim settings.chance(better).parts >= settings.chance(worse).parts
+}
+
+// The rest are about `select` and `sample` themselves, with their vector loops and threads.
+
+pub proof fn select_keeps_mandatory_traces(batch: Batch, settings: Settings, position: Size) {
+  require position < batch.size(), batch.is_mandatory[position]
+  claim any one in select(batch, settings) {
+    one.position == position and one.chance.parts == 1 << 32
+  }
+}
+
+pub proof fn a_lower_rate_selects_a_subset(batch: Batch, settings: Settings, lower: Chance) {
+  require lower.parts <= settings.rate.parts
+
+  spec before = select(batch, settings)
+  spec after = select(batch, Settings { ..settings, rate: lower })
+  claim every one in after { has_position(before, one.position) }
+}
+
+// A summary gets one decision and one chance, whatever batch it's in, and wherever it is there.
+pub proof fn a_summary_is_decided_alike(
+  a: Batch,
+  in_a: Size,
+  b: Batch,
+  in_b: Size,
+  settings: Settings,
+) {
+  require in_a < a.size(), in_b < b.size(), a.at(in_a) == b.at(in_b)
+
+  spec from_a = select(a, settings)
+  spec from_b = select(b, settings)
+  claim has_position(from_a, in_a) == has_position(from_b, in_b)
+  claim every one in from_a {
+    every other in from_b {
+      if one.position == in_a and other.position == in_b { one.chance == other.chance }
+    }
+  }
+}
+
+pub fn select_repeats_a_sample(edit sampler: Sampler, batch: Batch) -> Bool {
+  claim result
+
+  sample = sampler.sample(batch)
+  select(batch, sample.settings) == sample.kept
 }

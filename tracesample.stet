@@ -2,6 +2,7 @@
 
 pub module
 
+import ./sampling/answer
 import ./sampling/batch
 import ./sampling/chance
 import ./sampling/estimates
@@ -42,4 +43,9 @@ pub type Percent = sampler.Percent
 pub type SlowMicros = settings.SlowMicros
 
 // Returns the traces that fixed settings keep, in the batch's order.
-pub fn select(batch: Batch, settings: Settings) -> List<Kept> { scan.scan(batch, settings).kept }
+pub fn select(batch: Batch, settings: Settings) -> List<Kept> {
+  claim answer.is_selection(result, batch, settings)
+  claim result == answer.winners(batch, settings, 0, batch.size())
+
+  scan.scan(batch, settings).kept
+}

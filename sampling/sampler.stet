@@ -1,5 +1,6 @@
 // Adjusts the settings between batches to approach a budget, and reports going over it.
 
+import ./answer { has_position, is_selection, mandatory_bytes_in, winners }
 import ./batch { Batch }
 import ./chance { Chance }
 import ./estimates { Kept }
@@ -55,10 +56,20 @@ pub fn Sampler.new(policy: Policy) -> Sampler {
 
 // Samples a batch under settings that come from earlier batches, and learns from it for the next.
 pub fn Sampler.sample(edit self, batch: Batch) -> Sample {
+  claim is_selection(result.kept, batch, result.settings)
+  claim result.kept == winners(batch, result.settings, 0, batch.size())
+  claim every position in 0..batch.size() {
+    if batch.is_mandatory[position] { has_position(result.kept, position) }
+  }
+
+  // The settings are the ones that were announced, so nothing in this batch sways them.
+  claim if (old self).next_settings() is some(announced) { result.settings == announced }
+
   claim result.kept_bytes == result.kept.sum(kept => Int(kept.summary.bytes))
   claim (result.overrun is not none) == (result.kept_bytes > @policy.budget)
   claim if result.overrun is some(overrun) {
     overrun.excess_bytes == result.kept_bytes - @policy.budget
+      and overrun.mandatory_bytes == mandatory_bytes_in(batch, 0, batch.size())
   }
 
   claim @debt == max(old @debt + result.kept_bytes - @policy.budget, 0)

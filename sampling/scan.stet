@@ -76,6 +76,9 @@ pub fn scan(
 ) -> Scan {
   claim same as plain_scan
   claim result.covers(batch, settings, batch.size())
+  claim is_selection(result.kept, batch, settings) by {
+    answer.winners_are_the_selection(batch, settings)
+  }
 
   prove if plain_scan(batch, settings) returns plain {
     plain.covers(batch, settings, batch.size()) and is_measurable(batch)
