@@ -1,5 +1,7 @@
 // Counts a batch's bytes by kind, and works out which kinds are rare and what rate would fit.
 
+part proofs/rates
+
 import ./chance { Chance, all_parts }
 import ./kinds { kind_count }
 import ./settings { Factor, Settings }
@@ -63,18 +65,44 @@ fn rarity_factor(bytes: ByteCount, commonest: ByteCount, rarest: Factor) -> Fact
   if bytes == 0 { rarest } else { min((commonest / bytes).isqrt(), rarest) }
 }
 
+// What the traces of the first `count` kinds would be expected to take at a rate of `parts`, in
+// bytes times `all_parts`.
+pub spec fn Traffic.cost(self, settings: Settings, parts: Int, count: Int) -> Int {
+  require count <= kind_count
+  decreases count
+
+  if count <= 0 { return 0 }
+  kind = count - 1
+  @cost(settings, parts, kind) + @bytes_by_kind[kind] * min(parts * settings.boost(kind), all_parts)
+}
+
+pub spec fn Traffic.fits(self, settings: Settings, parts: Int, room: Int) -> Bool {
+  @cost(settings, parts, kind_count) <= room * all_parts
+}
+
 // Returns the highest rate at which the traces that aren't mandatory would be expected to take no
 // more than `room` bytes, or the lowest rate if there's none. The settings' own rate is ignored.
 pub fn Traffic.rate_that_fits(self, settings: Settings, room: ByteCount) -> Chance {
+  claim never panics
+  claim terminates
+  claim result.parts == 1 or @fits(settings, result.parts, room)
+  claim every higher in result.parts + 1..=all_parts { not @fits(settings, higher, room) } by {
+    cost_rises(self, settings, result.parts + 1, higher, kind_count)
+  }
+
   // The cost rises in a straight line with the rate, and bends down wherever a kind becomes
   // certain, so following the line never overshoots. Each pass follows the line through the next
   // rate up, since the line through this one would miss a bend between the two.
   var rate = Chance { parts: 1 }
   loop {
+    invariant rate.parts == 1 or @fits(settings, rate.parts, room)
     decreases all_parts - rate.parts
 
     var room_left = i128(room), slope: i128 = 0
     for kind, bytes in @bytes_by_kind {
+      invariant room_left == room - certain_bytes(self, settings, rate.parts + 1, kind)
+      invariant slope == slope_at(self, settings, rate.parts + 1, kind)
+
       if bytes == 0 { continue }
       boost = settings.boost(kind)
       if (rate.parts + 1) * boost >= all_parts {
@@ -84,9 +112,12 @@ pub fn Traffic.rate_that_fits(self, settings: Settings, room: ByteCount) -> Chan
       }
     }
 
+    proof cost_meets_the_line(self, settings, rate.parts + 1, kind_count)
+    proof cost_is_under_the_line(self, settings, rate.parts + 1, all_parts, kind_count)
     if room_left < 0 { return rate }
     if slope == 0 { return Chance.certain() }
     parts = Int(min(room_left * all_parts / slope, all_parts))
+    proof cost_is_under_the_line(self, settings, rate.parts + 1, parts, kind_count)
     if parts <= rate.parts { return rate }
     rate = Chance { parts }
   }
