@@ -1,12 +1,13 @@
 // Adjusts the settings between batches to approach a budget, and reports going over it.
 
-import ./answer { has_position, is_selection, mandatory_bytes_in, winners }
+import ./answer { has_position, is_selection, mandatory_bytes_in, measures, winners }
 import ./batch { Batch }
-import ./chance { Chance }
+import ./chance { Chance, all_parts }
 import ./estimates { Kept }
+import ./kinds { kind_count }
 import ./scan { scan }
 import ./settings { Factor, Favors, Settings }
-import ./traffic { ByteCount, Traffic }
+import ./traffic { ByteCount, Traffic, cost_ignores_the_rate, cost_rises }
 
 pub type Percent = Int where 0 <= it <= 100
 
@@ -65,6 +66,18 @@ pub fn Sampler.sample(edit self, batch: Batch) -> Sample {
   // The settings are the ones that were announced, so nothing in this batch sways them.
   claim if (old self).next_settings() is some(announced) { result.settings == announced }
 
+  // The first batch's are suited to the batch itself.
+  claim if old @history is none and @history is some(first) {
+    (old self).are_suited(result.settings, first)
+  }
+
+  // Any batch that has a trace becomes the latest, and an empty one teaches nothing.
+  claim if batch.size() == 0 {
+    @history == old @history
+  } else {
+    @history is some(history) and measures(history.latest, batch, 0, batch.size())
+  }
+
   claim result.kept_bytes == result.kept.sum(kept => Int(kept.summary.bytes))
   claim (result.overrun is not none) == (result.kept_bytes > @policy.budget)
   claim if result.overrun is some(overrun) {
@@ -90,7 +103,27 @@ pub fn Sampler.sample(edit self, batch: Batch) -> Sample {
 }
 
 // Returns the settings that the next batch will get, or none until a trace has been seen.
-pub fn Sampler.next_settings(self) -> Settings? { @settings_after(try @history) }
+pub fn Sampler.next_settings(self) -> Settings? {
+  claim (result is none) == (@history is none)
+  claim if @history is some(history) and result is some(settings) { @are_suited(settings, history) }
+
+  @settings_after(try @history)
+}
+
+// The settings follow the policy, rank kinds by the running average, and have the highest rate that
+// fits both it and the latest batch, or else the lowest rate of all.
+spec fn Sampler.are_suited(self, settings: Settings, history: History) -> Bool {
+  settings.seed == @policy.seed
+    and settings.favors == @policy.favors
+    and history.average.is_ranked_by(settings.rarity, @policy.rarest)
+    and (settings.rate.parts == 1 or @fits(settings, settings.rate.parts, history))
+    and every higher in settings.rate.parts + 1..=all_parts { not @fits(settings, higher, history) }
+}
+
+spec fn Sampler.fits(self, settings: Settings, parts: Int, history: History) -> Bool {
+  history.latest.fits(settings, parts, @room_beside(history.latest))
+    and history.average.fits(settings, parts, @room_beside(history.average))
+}
 
 // With no earlier batch to go by, the first is measured before it's sampled. The weights stay
 // honest, since a measurement doesn't depend on identifiers.
@@ -101,6 +134,8 @@ fn Sampler.first_settings(self, batch: Batch) -> Settings {
 
 // The rate has to fit both the latest batch and the average, so it falls at once and rises slowly.
 fn Sampler.settings_after(self, history: History) -> Settings {
+  claim @are_suited(result, history)
+
   var settings = Settings {
     rate: Chance.certain(),
     seed: @policy.seed,
@@ -110,13 +145,33 @@ fn Sampler.settings_after(self, history: History) -> Settings {
 
   latest = history.latest.rate_that_fits(settings, @room_beside(history.latest))
   average = history.average.rate_that_fits(settings, @room_beside(history.average))
+  spec draft = settings
   settings.rate = Chance { parts: min(latest.parts, average.parts) }
+  proof {
+    cost_rises(history.latest, draft, settings.rate.parts, latest.parts, kind_count)
+    cost_rises(history.average, draft, settings.rate.parts, average.parts, kind_count)
+    cost_ignores_the_rate(history.latest, draft, settings, kind_count)
+    cost_ignores_the_rate(history.average, draft, settings, kind_count)
+  }
+
   settings
 }
 
 // Returns the bytes to aim for with the traces that aren't mandatory. A batch repays a quarter of
 // the debt, but gives up no more than half of its room.
 fn Sampler.room_beside(self, traffic: Traffic) -> ByteCount {
+  spec left = @policy.budget - traffic.mandatory_bytes
+  spec promised = @policy.budget * @policy.reserve_percent / 100
+
+  // However deep the debt, the other traces aren't starved.
+  claim result >= promised and 2 * result >= left
+
+  // Only the reserve is ever a reason to aim over the budget.
+  claim result <= max(left, promised)
+
+  // Only debt is a reason to aim under it.
+  claim if @debt == 0 { result >= left }
+
   room = max(@policy.budget - traffic.mandatory_bytes, 0)
   repayment = min(@debt.ceil_div(4), room / 2)
   reserve = Int(i128(@policy.budget) * @policy.reserve_percent / 100)

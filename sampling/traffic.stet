@@ -47,15 +47,30 @@ pub fn Traffic.blend(edit self, latest: Traffic) {
 
 fn blended(average: ByteCount, latest: ByteCount) -> ByteCount { average + (latest - average) / 4 }
 
+// No factor is over the limit, a kind with no bytes is at it, and a kind with fewer bytes than
+// another never has a lower one.
+pub spec fn Traffic.is_ranked_by(self, factors: [Factor; kind_count], rarest: Factor) -> Bool {
+  every kind in 0..kind_count {
+    factors[kind] <= rarest
+      and (@bytes_by_kind[kind] > 0 or factors[kind] == rarest)
+      and every other in 0..kind_count {
+        if @bytes_by_kind[kind] <= @bytes_by_kind[other] { factors[kind] >= factors[other] }
+      }
+  }
+}
+
 // Returns a factor for each kind. One with 1/100 of the commonest kind's bytes gets 10. The square
 // root is halfway between sampling all kinds alike, which misses the rare ones, and giving them all
 // the same space, which leaves too little to estimate the totals.
 pub fn Traffic.rarity(self, rarest: Factor) -> [Factor; kind_count] {
+  claim @is_ranked_by(result, rarest)
+
   var commonest = 0
   for bytes in @bytes_by_kind { commonest = max(commonest, bytes) }
 
   var factors: [Factor; kind_count] = [rarest; kind_count]
   for kind, bytes in @bytes_by_kind { factors[kind] = rarity_factor(bytes, commonest, rarest) }
+  proof scarcer_is_rarer(commonest, rarest)
   factors
 }
 
