@@ -1,4 +1,4 @@
-// Rules that compare one decision with another.
+// Rules that aren't about just one call.
 
 import ./sampling/answer { has_position }
 import ./sampling/batch { Batch }
@@ -30,6 +30,26 @@ pub proof fn favored_traces_never_lose(settings: Settings, better: Summary, wors
   require better.is_mandatory or not worse.is_mandatory
   require settings.rarity[better.kind()] >= settings.rarity[worse.kind()]
   claim settings.chance(better).parts >= settings.chance(worse).parts
+}
+
+// The other claims use `kind` and `chance`, so these two hold them to README.md's own numbers.
+
+pub proof fn a_kind_is_as_documented(summary: Summary, band: Int) {
+  require 0 <= band <= 31
+  require band == 0 or summary.micros >= 1 << (band - 1), band == 31 or summary.micros < 1 << band
+
+  spec size_band = [4096, 65_536, 1_048_576].count(start => summary.bytes >= start)
+  claim summary.kind() == band + 32 * size_band + if summary.is_error { 128 } else { 0 }
+}
+
+pub proof fn a_chance_is_as_documented(settings: Settings, summary: Summary) {
+  spec band = summary.kind() % 32
+  spec longest = if band == 31 { (1 << 64) - 1 } else { (1 << band) - 1 }
+  spec slowness = min(1 + longest / settings.favors.slow_micros, settings.favors.slowest)
+  spec error = if summary.is_error { settings.favors.error } else { 1 }
+  spec parts = settings.rate.parts * error * slowness * settings.rarity[summary.kind()]
+  claim settings.chance(summary).parts
+    == if summary.is_mandatory { 1 << 32 } else { min(parts, 1 << 32) }
 }
 
 // The rest are about `select` and `sample` themselves, with their vector loops and threads.

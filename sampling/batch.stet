@@ -22,10 +22,15 @@ UnevenColumns is Shown {
 }
 
 pub fn Batch.new() -> Batch {
+  claim result.size() == 0
+
   Batch { id_highs: [], id_lows: [], micros: [], bytes: [], is_error: [], is_mandatory: [] }
 }
 
 pub fn Batch.of(summaries: [Summary]) -> Batch {
+  claim result.size() == summaries.size
+  claim every position, summary in summaries { result.at(position) == summary }
+
   var batch = Batch.new()
   batch.reserve(summaries.size)
   for summary in summaries { batch.push(summary) }
@@ -41,6 +46,22 @@ pub fn Batch.of_columns(
   take is_error: List<Bool>,
   take is_mandatory: List<Bool>,
 ) -> Batch fails UnevenColumns {
+  claim succeeds
+    == [id_highs.size, id_lows.size, micros.size, is_error.size, is_mandatory.size].all(
+      size => size == bytes.size
+    )
+  claim if succeeds {
+    result.size() == bytes.size and every position in 0..bytes.size {
+      result.at(position) == Summary {
+        id: TraceId { high: id_highs[position], low: id_lows[position] },
+        micros: micros[position],
+        bytes: bytes[position],
+        is_error: is_error[position],
+        is_mandatory: is_mandatory[position],
+      }
+    }
+  }
+
   sizes: List<Int> = [
     id_highs.size,
     id_lows.size,

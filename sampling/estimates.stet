@@ -12,7 +12,11 @@ pub data Kept {
 }
 
 // Returns how many of the original traces this one stands for.
-pub fn Kept.weight(self) -> F64 { weight_of(@chance) }
+pub fn Kept.weight(self) -> F64 {
+  claim identical(result, 4_294_967_296.0 / F64(@chance.parts))
+
+  weight_of(@chance)
+}
 
 fn weight_of(chance: Chance) -> F64 { F64(all_parts) / F64(chance.parts) }
 
