@@ -7,7 +7,7 @@ import ./estimates { Kept }
 import ./kinds { kind_count }
 import ./scan { scan }
 import ./settings { Factor, Favors, Settings }
-import ./traffic { ByteCount, Traffic, cost_ignores_the_rate, cost_rises }
+import ./traffic { ByteCount, Traffic, cost_rises }
 
 pub type Percent = Int where 0 <= it <= 100
 
@@ -150,8 +150,6 @@ fn Sampler.settings_after(self, history: History) -> Settings {
   proof {
     cost_rises(history.latest, draft, settings.rate.parts, latest.parts, kind_count)
     cost_rises(history.average, draft, settings.rate.parts, average.parts, kind_count)
-    cost_ignores_the_rate(history.latest, draft, settings, kind_count)
-    cost_ignores_the_rate(history.average, draft, settings, kind_count)
   }
 
   settings

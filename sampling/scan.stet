@@ -80,6 +80,7 @@ pub fn scan(
     answer.winners_are_the_selection(batch, settings)
   }
 
+  // `same as` only covers batches on which the plain scan returns.
   prove if plain_scan(batch, settings) returns plain {
     plain.covers(batch, settings, batch.size()) and is_measurable(batch)
   }
@@ -93,6 +94,8 @@ pub fn scan(
     traffic = scan_span(batch, from, to, Cutoffs.of(settings), part_blocks, edit found.kept)
     proof ranges_join(batch, settings, 0, from, to)
     proof ranges_join(batch, settings, 0, to, batch.size())
+
+    // The totals so far are no more than the whole batch's.
     prove if is_measurable(batch) { found.traffic.can_merge(traffic) }
     found.traffic.merge(traffic)
   }
@@ -267,8 +270,9 @@ simd fn scan_blocks(
   // As a local, the list's size stays in a register.
   var local_kept = kept.take(), state = Scanner.new()
   for start in from..to by stretch_size {
-    invariant local_kept == old kept + winners(batch, cutoffs.settings, from, min(start, to))
-    invariant state.has_measured(batch, from, min(start, to))
+    // All that's before this stretch has been decided and measured.
+    invariant local_kept == old kept + winners(batch, cutoffs.settings, from, min(start, to)),
+      state.has_measured(batch, from, min(start, to))
 
     end = min(start + stretch_size, to)
     proof ranges_join(batch, cutoffs.settings, from, start, end)

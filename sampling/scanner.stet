@@ -180,11 +180,8 @@ pub inline fn Scanner.scan(edit self, columns: Columns, cutoffs: Cutoffs, edit k
     total(@tallies, kind)
       == total(old @tallies, kind) + bytes_of_kind(batch, kind, columns.start, end)
   } by {
+    // Once the mandatory traces are taken back, the tallies have just the others' shares.
     shares_add_up(columns, kind, columns.bytes.size)
-  }
-
-  prove every turn in 0..tallies_per_kind {
-    every kind in 0..kind_count { @tallies[turn][kind] <= total(@tallies, kind) }
   }
 
   @find_kinds(columns)
@@ -214,8 +211,6 @@ inline fn Scanner.find_kinds(edit self, columns: Columns) {
   claim has_kinds(@kinds, columns, columns.bytes.size)
 
   for block in 0..columns.block_count() {
-    invariant has_kinds(@kinds, columns, block * block_size)
-
     at = block * block_size
     var micros = [u32(0); block_size]
     var micros_zeros = [u8(0); block_size], bytes_zeros = [u8(0); block_size]
@@ -252,14 +247,11 @@ inline fn Scanner.absorb_and_tally(edit self, columns: Columns, seed: u32) {
   claim has_tallied(@tallies, old @tallies, columns, columns.bytes.size)
 
   for row in 0..columns.bytes.size / row_size {
-    invariant has_absorbed(@hashes, columns, seed, 0, row * row_size)
     invariant has_tallied(@tallies, old @tallies, columns, row * row_size)
 
     at = row * row_size
     columns.prefetch_row(at + stretch_size)
     for k in 0..row_size {
-      invariant has_absorbed(@hashes, columns, seed, 0, at + k)
-
       id = TraceId { high: columns.id_highs[at + k], low: columns.id_lows[at + k] }
       @hashes[at + k] = id.absorbed(seed)
     }
@@ -267,8 +259,6 @@ inline fn Scanner.absorb_and_tally(edit self, columns: Columns, seed: u32) {
     for k in 0..row_size {
       invariant has_tallied(@tallies, old @tallies, columns, at + k)
 
-      prove @tallies[k % tallies_per_kind][@kinds[at + k]]
-        <= (old @tallies)[k % tallies_per_kind][@kinds[at + k]] + 2 * stretch_size * u32.max_value()
       @tallies[k % tallies_per_kind][@kinds[at + k]] += columns.bytes[at + k]
     }
   }
@@ -326,6 +316,8 @@ inline fn Scanner.list_candidates(edit self, columns: Columns) -> Size {
   var count: Size = 0
   for block in 0..columns.block_count() {
     invariant count <= block * block_size
+
+    // No mark in an earlier block has been missed.
     invariant lists_marks(@candidates[..count], @candidate_masks, block * block_size)
 
     spec before = @candidates[..count]
@@ -427,8 +419,6 @@ inline fn Scanner.keep_winners(
       proof shares_only_grow(columns, at % tallies_per_kind, kind, at + 1, size)
       proof answer.ranges_join(batch, cutoffs.settings, start, start + at + 1, start + size)
       prove @tallies[at % tallies_per_kind][kind] >= summary.bytes
-      prove @mandatory_bytes + summary.bytes
-        <= old @mandatory_bytes + mandatory_bytes_in(batch, start, start + size)
       @tallies[at % tallies_per_kind][kind] -= summary.bytes
       @mandatory_bytes += summary.bytes
     }

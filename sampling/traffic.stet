@@ -70,7 +70,6 @@ pub fn Traffic.rarity(self, rarest: Factor) -> [Factor; kind_count] {
 
   var factors: [Factor; kind_count] = [rarest; kind_count]
   for kind, bytes in @bytes_by_kind { factors[kind] = rarity_factor(bytes, commonest, rarest) }
-  proof scarcer_is_rarer(commonest, rarest)
   factors
 }
 
@@ -110,6 +109,7 @@ pub fn Traffic.rate_that_fits(self, settings: Settings, room: ByteCount) -> Chan
   // rate up, since the line through this one would miss a bend between the two.
   var rate = Chance { parts: 1 }
   loop {
+    // It never overshoots.
     invariant rate.parts == 1 or @fits(settings, rate.parts, room)
     decreases all_parts - rate.parts
 

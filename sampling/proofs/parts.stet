@@ -61,21 +61,15 @@ proof fn a_prefix_has_no_more(parts: [Scan], number: Int) {
     kind_total(parts[..number], kind) + parts[number].traffic.bytes_by_kind[kind]
       <= kind_total(parts, kind)
   }
-
-  prove parts == parts[..number] + [parts[number]] + parts[number + 1..]
 }
 
 proof fn multiples_are_whole_blocks(count: Int, size: Int) {
   require size % block_size == 0
   claim count * size % block_size == 0
-
-  prove count * size == count * (size / block_size) * block_size
 }
 
 // A part may run before the others of its wave, so each has room for all that's left.
 proof fn every_part_has_room(parts: [Scan], batch: Batch, from: Int, done: Int, to: Int) {
   require have_measured(parts, batch, from, done), to - from <= longest_span
-  claim every number in 0..parts.size { has_room(parts[number].traffic, to - done) } by {
-    a_prefix_has_no_more(parts, number)
-  }
+  claim every number in 0..parts.size { has_room(parts[number].traffic, to - done) }
 }

@@ -166,6 +166,7 @@ spec fn has_taken_back(now: Tallies, before: Tallies, columns: Columns, end: Int
   }
 }
 
+// Each trace goes to just one of its kind's tallies.
 proof fn shares_add_up(columns: Columns, kind: Int, end: Int) {
   require 0 <= end <= columns.bytes.size
   decreases end

@@ -1,5 +1,4 @@
-// The straight line that `rate_that_fits` follows, how the true cost lies against it, and other
-// lemmas about traffic.
+// The straight line that `rate_that_fits` follows, and how the true cost lies against it.
 
 part of traffic
 
@@ -67,22 +66,4 @@ pub proof fn cost_rises(traffic: Traffic, settings: Settings, lower: Int, higher
   claim traffic.cost(settings, lower, count) <= traffic.cost(settings, higher, count)
 
   if count > 0 { cost_rises(traffic, settings, lower, higher, count - 1) }
-}
-
-pub proof fn cost_ignores_the_rate(traffic: Traffic, a: Settings, b: Settings, count: Int) {
-  require count <= kind_count, a.favors == b.favors, a.rarity == b.rarity
-  decreases count
-  claim every parts in 1..=all_parts {
-    traffic.cost(a, parts, count) == traffic.cost(b, parts, count)
-  }
-
-  if count > 0 { cost_ignores_the_rate(traffic, a, b, count - 1) }
-}
-
-proof fn scarcer_is_rarer(commonest: ByteCount, rarest: Factor) {
-  claim every more in 0..=commonest {
-    every fewer in 0..=more {
-      rarity_factor(fewer, commonest, rarest) >= rarity_factor(more, commonest, rarest)
-    }
-  }
 }
