@@ -24,6 +24,7 @@
 - The running average moves a quarter of the way toward each batch.
 - A batch aims to repay a quarter of the debt, but gives up at most half of the room that mandatory
   traces leave. Debt never expires, and unused budget isn't saved up.
-- A kind that hasn't been seen counts as the rarest. Mandatory traces don't count toward rarity.
+- Rarity goes by the running average. A kind that hasn't been seen counts as the rarest.
+  Mandatory traces don't count toward rarity.
 - Kept traces come back in the batch's order. A summary that's given twice is decided twice, alike.
 - A summary's size is a u32, so a trace is under 4 GiB. Each factor is from 1 to 1,024.

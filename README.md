@@ -100,7 +100,10 @@ To time your own machine on that stream at a budget of 1%, or on each call with 
     stet build bench/main.stet -o tmp/bench && tmp/bench 4000000
 
 ## What's proved, and what's only tested
+`stet prove --list-claims` lists the claims. The words that they use are in sampling/answer.stet.
+
 These are proved of the plain version, for all settings and summaries:
+- A trace's kind, chance and weight are as given above.
 - A mandatory trace is always kept, and so is every trace at the full rate.
 - Lowering the rate, with the other settings unchanged, only ever removes traces.
 - A trace is kept exactly when its draw is below its chance. That chance is never zero, and doesn't
@@ -108,18 +111,40 @@ These are proved of the plain version, for all settings and summaries:
 - A trace's chance is never lower than another's if it's at least as slow, has at least the same
   rarity factor, and has every mark that the other has.
 
-These are proved of `Sampler.sample`:
-- It reports an overrun exactly when the traces that it returns take more than the budget, and by
-  the exact number of bytes.
+These are proved of `select` and `Sampler.sample`, with their vector loops and threads:
+- A batch holds exactly the summaries that it was given, by `add`, `of` or `of_columns`.
+- The list has exactly the traces that the plain version keeps under the settings, once each, in the
+  batch's order, and each with its plain chance.
+- So mandatory traces are kept, a lower rate selects a subset, and a summary is decided alike in any
+  batch. `select` with a sample's settings gives that sample's list.
+- The fast scan that they share also measures the same bytes as the plain one, and returns wherever
+  that does.
+
+These are proved of a `Sampler`:
+- It reports an overrun exactly when the traces that it returns take more than the budget, with the
+  exact excess and the batch's exact mandatory bytes.
 - The debt goes up or down by exactly what the batch was over or under, stopping at zero.
+- A batch gets the settings that `next_settings()` announced, if it announced any. They have the
+  policy's seed and favors.
+- The rate is the highest at which the expected bytes fit the room in both the latest batch that
+  wasn't empty and the running average. If none does, it's the lowest. The first batch stands in for
+  both.
+- That room is at least the reserve, and at least half of what mandatory traces leave of the budget,
+  or all of it if there's no debt. Only the reserve takes it above what they leave.
+- No rarity factor is above `policy.rarest`, and a kind with fewer bytes in the running average never
+  has a lower one than a kind with more.
+
+The proofs are about the source code, and about calls that return. They trust Stet's compiler and
+standard library, and that threads give a plain loop's result.
 
 These are only tested:
-- `select` and `sample`, which use vector loops and threads, make the plain version's decisions, on
-  any number of cores. So for them, the first list rests on tests against the plain version and an
-  independent model.
 - Builds for x86-64 (with AVX-512, AVX2 and no vectors), Wasm and JavaScript give the same decisions,
-  weights and rates. ARM hasn't been tried.
-- The draw is XXH32, weights and estimates are right on average, and standard errors are honest.
-- Rarer kinds get higher factors, the rate is the highest that fits, and the budget is approached.
+  weights and rates, and so do one, two and four cores. ARM hasn't been tried.
+- The draw is XXH32, and is evenly spread. So it's only tested that weights and estimates are right
+  on average, and that standard errors are honest.
+- How the running average moves, that rarity is a square root, and that a batch repays a quarter of
+  the debt. Each has its own test, and whole runs are compared with an independent model.
+- What's really kept comes close to the budget.
 
-Indexes and overflow are checked at run time wherever they aren't proved safe.
+Indexes and overflow are checked at run time wherever they aren't proved safe. A count of bytes can
+overflow only if a batch or the debt reaches 2^63 of them, and the call then panics.
