@@ -131,8 +131,8 @@ These are proved of a `Sampler`:
   both.
 - That room is at least the reserve, and at least half of what mandatory traces leave of the budget,
   or all of it if there's no debt. Only the reserve takes it above what they leave.
-- No rarity factor is above `policy.rarest`, and a kind with fewer bytes in the running average never
-  has a lower one than a kind with more.
+- No rarity factor is above `policy.rarest`, and a kind with fewer bytes in the running average
+  never has a lower one than a kind with more.
 
 The proofs are about the source code, and about calls that return. They trust Stet's compiler and
 standard library, and that threads give a plain loop's result.

@@ -68,7 +68,7 @@ pub fn Sampler.sample(edit self, batch: Batch) -> Sample {
 
   // The first batch's are suited to the batch itself.
   claim if old @history is none and @history is some(first) {
-    (old self).are_suited(result.settings, first)
+    first.average == first.latest and (old self).are_suited(result.settings, first)
   }
 
   // Any batch that has a trace becomes the latest, and an empty one teaches nothing.
