@@ -96,6 +96,23 @@ test "a surge is reported, is cut back in the next batch, and is repaid" {
   expect sampler.sample(service_batch(edit rng)).kept_bytes > budget * 80 / 100
 }
 
+test "kinds of trace that have stopped coming give their room back" {
+  var rng = random.new(9), sampler = Sampler.new(Policy { budget: 100 })
+  tiny = Summary { id: TraceId { low: 0 }, micros: 20_000, bytes: 1 }
+  _ = sampler.sample(Batch.of(List.filled_by(200, n => {
+    Summary { ..tiny, id: TraceId { low: rng.next() }, micros: u64(1) << (n % 28), is_error: true }
+  })))
+
+  var total = 0
+  for number in 0..50 {
+    steady = List.filled_by(200, _ => Summary { ..tiny, id: TraceId { low: rng.next() } })
+    sample = sampler.sample(Batch.of(steady))
+    if number >= 30 { total += sample.kept_bytes }
+  }
+
+  expect 20 * 90 <= total <= 20 * 105
+}
+
 test "a pause or one small batch doesn't let the next batch flood in" {
   var rng = random.new(6), sampler = Sampler.new(Policy { budget })
   _ = sampler.sample(service_batch(edit rng))
