@@ -78,6 +78,11 @@ pub fn Sampler.sample(edit self, batch: Batch) -> Sample {
     @history is some(history) and measures(history.latest, batch, 0, batch.size())
   }
 
+  // The running average follows it.
+  claim if batch.size() > 0 and old @history is some(before) and @history is some(after) {
+    after.average.has_followed(before.average, after.latest)
+  }
+
   claim result.kept_bytes == result.kept.sum(kept => Int(kept.summary.bytes))
   claim (result.overrun is not none) == (result.kept_bytes > @policy.budget)
   claim if result.overrun is some(overrun) {

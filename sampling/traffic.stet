@@ -39,13 +39,34 @@ pub inline fn Traffic.merge(edit self, other: Traffic) {
   @mandatory_bytes += other.mandatory_bytes
 }
 
+// Each count has moved from `before` toward `latest`.
+pub spec fn Traffic.has_followed(self, before: Traffic, latest: Traffic) -> Bool {
+  is_quarter_way(@mandatory_bytes, before.mandatory_bytes, latest.mandatory_bytes)
+    and every kind in 0..kind_count {
+      is_quarter_way(@bytes_by_kind[kind], before.bytes_by_kind[kind], latest.bytes_by_kind[kind])
+    }
+}
+
+// No more than three quarters of the gap is left, however small it was, so old traffic is forgotten
+// in the end. Less than a byte more is closed.
+spec fn is_quarter_way(now: Int, from: Int, to: Int) -> Bool {
+  min(from, to) <= now <= max(from, to)
+    and 4 * (to - now).abs() <= 3 * (to - from).abs() < 4 * ((to - now).abs() + 1)
+}
+
 // Moves this running average a quarter of the way toward the latest batch.
 pub fn Traffic.blend(edit self, latest: Traffic) {
+  claim @has_followed(old self, latest)
+
   for kind, edit bytes in @bytes_by_kind { bytes = blended(bytes, latest.bytes_by_kind[kind]) }
   @mandatory_bytes = blended(@mandatory_bytes, latest.mandatory_bytes)
 }
 
-fn blended(average: ByteCount, latest: ByteCount) -> ByteCount { average + (latest - average) / 4 }
+fn blended(average: ByteCount, latest: ByteCount) -> ByteCount {
+  claim is_quarter_way(result, average, latest)
+
+  average + (latest - average) / 4
+}
 
 // No factor is over the limit, a kind with no bytes is at it, and a kind with fewer bytes than
 // another never has a lower one.

@@ -102,6 +102,21 @@ test "an empty batch teaches nothing" {
   expect aim(next_settings(sampler)) == 1000.0
 }
 
+test "steady traffic ends up with the same settings, whatever came before it" (seed: u32) {
+  var rng = random.new(seed)
+  past = Batch.of(inputs.odd_summaries(edit rng, 4))
+  steady = Batch.of(inputs.odd_summaries(edit rng, 4))
+
+  // With the whole budget in reserve, debt makes no difference.
+  policy = Policy { budget: rng.below(1 << rng.below(34)), reserve_percent: 100 }
+  var veteran = Sampler.new(policy), newcomer = Sampler.new(policy)
+  _ = veteran.sample(past)
+
+  // Four traces have under 2^34 bytes, and that times (3/4)^82 is under one.
+  for _ in 0..82 { _ = veteran.sample(steady) }
+  expect veteran.sample(steady).settings == newcomer.sample(steady).settings
+}
+
 // Runs each batch under its own policy.
 fn expect_the_models_settings(steps: [(Policy, List<Summary>)]) {
   var sampler = Sampler.new(Policy { budget: 0 }), seen = List<List<Summary>>(), debt = 0
