@@ -131,6 +131,7 @@ These are proved of a `Sampler`:
   both.
 - That room is at least the reserve, and at least half of what mandatory traces leave of the budget,
   or all of it if there's no debt. Only the reserve takes it above what they leave.
+- The running average moves a quarter of the way toward each batch that isn't empty.
 - No rarity factor is above `policy.rarest`, and a kind with fewer bytes in the running average
   never has a lower one than a kind with more.
 
@@ -142,8 +143,8 @@ These are only tested:
   weights and rates, and so do one, two and four cores. ARM hasn't been tried.
 - The draw is XXH32, and is evenly spread. So it's only tested that weights and estimates are right
   on average, and that standard errors are honest.
-- How the running average moves, that rarity is a square root, and that a batch repays a quarter of
-  the debt. Each has its own test, and whole runs are compared with an independent model.
+- That rarity is a square root, and that a batch repays a quarter of the debt. Each has its own
+  test, and whole runs are compared with an independent model.
 - What's really kept comes close to the budget.
 
 Indexes and overflow are checked at run time wherever they aren't proved safe. A count of bytes can

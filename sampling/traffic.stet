@@ -65,7 +65,8 @@ pub fn Traffic.blend(edit self, latest: Traffic) {
 fn blended(average: ByteCount, latest: ByteCount) -> ByteCount {
   claim is_quarter_way(result, average, latest)
 
-  average + (latest - average) / 4
+  step = (latest - average).abs().ceil_div(4)
+  if latest > average { average + step } else { average - step }
 }
 
 // No factor is over the limit, a kind with no bytes is at it, and a kind with fewer bytes than

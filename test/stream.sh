@@ -1,6 +1,6 @@
 #!/bin/sh
 # Stet's tests run a parallel loop in order, so this runs the benchmark's stream on real threads.
-# The answers are those of the version before it had threads, and mustn't depend on the cores.
+# The answers are those of a scan that has no threads, and mustn't depend on the cores.
 set -e
 
 out=$(mktemp -d)
@@ -17,10 +17,10 @@ check() {
   done
 }
 
-check 1 "kept 251742 of 20083887 traces, 1.01% of the bytes, digest a89c4c70063e0c94
-errors: 292350.5078416478 ± 1920.7947032118661
-bytes: 146719974557.28308 ± 2156213857.7711515"
+check 1 "kept 251742 of 20083887 traces, 1.01% of the bytes, digest f1178a4d9b59f032
+errors: 292349.7825389874 ± 1920.79260657248
+bytes: 146719436495.5146 ± 2156207477.167516"
 
-check 10 "kept 2587609 of 20083887 traces, 9.96% of the bytes, digest d5075a7d0869a683
-errors: 295727.91825123783 ± 593.372324844013
-bytes: 147203940322.03827 ± 570507416.9351323"
+check 10 "kept 2587611 of 20083887 traces, 9.96% of the bytes, digest 14469d5f97cba068
+errors: 295727.89563345764 ± 593.3722631379856
+bytes: 147203852540.69052 ± 570506849.6062917"

@@ -76,7 +76,8 @@ pub fn settings_after(batches: [List<Summary>], policy: Policy, debt: Int) -> Se
   for number, summaries in batches {
     latest = measured(summaries)
     for at, edit bytes in average {
-      bytes += (latest[at] - bytes) / if number == 0 { 1 } else { 4 }
+      gap_left = if number == 0 { 0 } else { (bytes - latest[at]) * 3 / 4 }
+      bytes = latest[at] + gap_left
     }
   }
 
