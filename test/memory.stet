@@ -1,19 +1,57 @@
 // Holds on to samples under a memory limit, which counts a list's spare room as well as its items.
 
+import random
 import tasks
-import tracesample { Batch, Policy, Sample, Sampler, Summary, TraceId }
+import tracesample { Batch, Chance, Policy, Sample, Sampler, Settings, Summary, TraceId, select }
 
-fn main() { mandatory_traces_first() }
+// This is README.md's size.
+const kept_trace_bytes = 48
+
+// A list that grows by doubling has up to as much again to spare, and a forecast may be a bit out.
+const spare_factor = 3
+
+// This is for the stack, the allocator and whatever else doesn't grow with the traces.
+const overhead_bytes = 1 << 20
+
+fn main() {
+  mandatory_traces_first()
+  for seed in 0..60 { selections_take_about_their_size(seed) }
+}
 
 // The batch takes 6 MB, and the samples 10 MB in all.
 fn mandatory_traces_first() {
   _ = tasks.isolated(limits: tasks.Limits { memory: 64 << 20 }, () => {
-    batch = Batch.of(List.filled_by(200_000, n => {
-      Summary { id: TraceId { low: u64(n) }, micros: 1, bytes: 2000, is_mandatory: n < 2000 }
-    }))
-
+    batch = batch_with_run(200_000, from: 0, to: 2000)
     var sampler = Sampler.new(Policy { budget: 4_000_000 }), samples = List<Sample>()
     for _ in 0..100 { samples.push(sampler.sample(batch)) }
     samples.size
   })
+}
+
+// A run of winners, of any length and in any place, may mislead whatever forecasts the list's size.
+fn selections_take_about_their_size(seed: Int) {
+  var rng = random.new(seed)
+  size = (1 << (12 + seed % 10)) + rng.below(4096)
+  from = rng.below(size) >> rng.below(12)
+  batch = batch_with_run(size, from, to: from + (size >> (5 + rng.below(4))))
+  settings = Settings { rate: Chance.one_in(1 << (7 + rng.below(20))) }
+
+  // A call may set aside room for its whole batch while it runs.
+  copies = 32
+  traces = size + spare_factor * copies * select(batch, settings).size
+  limits = tasks.Limits { memory: overhead_bytes + traces * kept_trace_bytes }
+  _ = tasks.isolated(
+    limits: limits,
+    () => List.filled_by(copies, _ => select(batch, settings)).size,
+  )
+}
+
+// The traces in `from..to` are mandatory.
+fn batch_with_run(size: Size, from: Int, to: Int) -> Batch {
+  Batch.of(List.filled_by(size, n => Summary {
+    id: TraceId { low: u64(n) },
+    micros: 1,
+    bytes: 2000,
+    is_mandatory: from <= n < to,
+  }))
 }
