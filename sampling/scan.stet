@@ -130,8 +130,10 @@ fn scan_span(
   if to - start >= fewest_parts * part_size and preview.is_sparse() {
     traffic.merge(scan_in_parts(batch, start, to, cutoffs, part_size, preview, edit kept))
   } else {
-    kept.reserve_exact(preview.room_for(to - start))
+    room = preview.room_for(to - start)
+    kept.reserve_exact(room)
     traffic.merge(scan_blocks(batch, start, to, cutoffs, edit kept))
+    release_if_unused(edit kept, room)
   }
 
   traffic
@@ -160,6 +162,7 @@ fn scan_in_parts(
   for edit part in parts { part.kept.reserve_exact(preview.room_for(part_size)) }
 
   wave_size = parts.size * part_size
+  var room = 0
   proof multiples_are_whole_blocks(parts.size, part_size)
   for start in from..to by wave_size {
     invariant parts.size * part_size == wave_size, parts.size <= parts_per_wave
@@ -179,7 +182,8 @@ fn scan_in_parts(
         kept: parts.sum(part => part.kept.size),
       }
 
-      kept.reserve_exact(wave.kept + wave.room_for(batch.size() - start - wave.scanned))
+      room = wave.kept + wave.room_for(batch.size() - start - wave.scanned)
+      kept.reserve_exact(room)
     }
 
     for number, part in parts {
@@ -191,6 +195,8 @@ fn scan_in_parts(
       proof ranges_join(batch, cutoffs.settings, from, done, min(done + part_size, to))
     }
   }
+
+  release_if_unused(edit kept, room)
 
   var traffic = Traffic {}
   for number, part in parts {
@@ -251,6 +257,14 @@ fn Preview.is_sparse(self) -> Bool { 4 * @kept <= @scanned }
 fn Preview.room_for(self, count: Size) -> Size {
   likely = i128(@kept + @kept / 8 + 16) * count / @scanned
   Int(min(likely + block_size, count))
+}
+
+// A forecast is far too high if the winners come first, and the caller may hold the list for long.
+// Shrinking copies it, so a forecast that was about right is left alone.
+fn release_if_unused(edit kept: List<Kept>, room: Int) {
+  claim kept == old kept
+
+  if kept.size < room / 2 { kept.shrink_to_fit() }
 }
 
 simd fn scan_blocks(
