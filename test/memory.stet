@@ -1,4 +1,4 @@
-// Holds on to samples under a memory limit, which counts a list's spare room as well as its items.
+// Holds samples and batches under a memory limit, which counts a list's spare room too.
 
 import random
 import tasks
@@ -16,6 +16,7 @@ const overhead_bytes = 1 << 20
 fn main() {
   mandatory_traces_first()
   for seed in 0..60 { selections_take_about_their_size(seed) }
+  a_batch_for_each_service()
 }
 
 // The batch takes 6 MB, and the samples 10 MB in all.
@@ -46,12 +47,24 @@ fn selections_take_about_their_size(seed: Int) {
   )
 }
 
+// Their traces take 26 MB in all.
+fn a_batch_for_each_service() {
+  _ = tasks.isolated(limits: tasks.Limits { memory: 64 << 20 }, () => {
+    List.filled_by(50, _ => added_singly(17_000)).size
+  })
+}
+
+fn added_singly(size: Size) -> Batch {
+  var batch = Batch.new()
+  for n in 0..size { batch.add(ordinary(n)) }
+  batch
+}
+
 // The traces in `from..to` are mandatory.
 fn batch_with_run(size: Size, from: Int, to: Int) -> Batch {
-  Batch.of(List.filled_by(size, n => Summary {
-    id: TraceId { low: u64(n) },
-    micros: 1,
-    bytes: 2000,
-    is_mandatory: from <= n < to,
-  }))
+  Batch.of(List.filled_by(size, n => Summary { ..ordinary(n), is_mandatory: from <= n < to }))
+}
+
+fn ordinary(n: Int) -> Summary {
+  Summary { id: TraceId { low: u64(n) }, micros: 1, bytes: 2000 }
 }
