@@ -4,7 +4,8 @@ import random
 import tasks
 import tracesample { Batch, Chance, Policy, Sample, Sampler, Settings, Summary, TraceId, select }
 
-// This is README.md's size.
+// These are README.md's sizes.
+const summary_bytes = 30
 const kept_trace_bytes = 48
 
 // A list that grows by doubling has up to as much again to spare, and a forecast may be a bit out.
@@ -17,6 +18,7 @@ fn main() {
   mandatory_traces_first()
   for seed in 0..60 { selections_take_about_their_size(seed) }
   a_batch_for_each_service()
+  for bits in 6..20 { batches_take_about_their_size((1 << bits) + 1) }
 }
 
 // The batch takes 6 MB, and the samples 10 MB in all.
@@ -52,6 +54,14 @@ fn a_batch_for_each_service() {
   _ = tasks.isolated(limits: tasks.Limits { memory: 64 << 20 }, () => {
     List.filled_by(50, _ => added_singly(17_000)).size
   })
+}
+
+// The sizes are less than twice apart, so a list that grows by too much anywhere is caught soon
+// after. Two million traces in all keep the overhead from hiding it.
+fn batches_take_about_their_size(size: Size) {
+  copies = 2_000_000 / size
+  limits = tasks.Limits { memory: overhead_bytes + spare_factor * copies * size * summary_bytes }
+  _ = tasks.isolated(limits: limits, () => List.filled_by(copies, _ => added_singly(size)).size)
 }
 
 fn added_singly(size: Size) -> Batch {
