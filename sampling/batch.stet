@@ -92,25 +92,8 @@ pub inline fn Batch.add(edit self, summary: Summary) {
   claim @size() == (old self).size() + 1 and @at(@size() - 1) == summary
   claim every position in 0..(old self).size() { @at(position) == (old self).at(position) }
 
-  if @id_highs.size % traces_per_line == 0 {
-    if @id_highs.size % first_leap == 0 { @leap() }
-    @prefetch_room()
-  }
-
+  if @id_highs.size % traces_per_line == 0 { @prefetch_room() }
   @push(summary)
-}
-
-// A new batch would spend a third of its time copying its lists as they double. So at two sizes it
-// leaps to a much larger capacity, which takes only address space until it's used.
-const first_leap = 1024
-const leap_factor = 16
-
-// This has to be inline, or the loop that calls `add` keeps the whole batch in memory and not in
-// registers, and takes a quarter longer.
-inline fn Batch.leap(edit self) {
-  if @size() == first_leap or @size() == first_leap * leap_factor {
-    @reserve(@size() * (leap_factor - 1))
-  }
 }
 
 // Adding is limited by its writes to memory, so it asks for the cache lines ahead of them. Asking

@@ -3,8 +3,8 @@ test "a batch gives back the summaries that went in" (summaries: List<Summary>) 
   expect List.filled_by(batch.size(), position => batch.at(position)) == summaries
 }
 
-test "adding one at a time makes the same batch, on both sides of each leap" {
-  count = each(1, first_leap, first_leap + 1, first_leap * leap_factor + 1)
+test "adding one at a time makes the same batch, as its lists grow" {
+  count = each(1, 1024, 1025, 16_385)
   summaries = List.filled_by(count, n => Summary {
     id: TraceId { high: u64(n), low: u64(n + 1) },
     micros: u64(n + 2),
