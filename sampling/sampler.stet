@@ -51,6 +51,7 @@ type History { latest: Traffic, average: Traffic }
 
 pub fn Sampler.new(policy: Policy) -> Sampler {
   claim result.debt == 0 and result.policy == policy
+  claim result.next_settings() is none
 
   Sampler { policy, debt: 0, history: none }
 }
