@@ -75,6 +75,21 @@ test "steady traffic comes close to the budget from the first batch, with honest
   expect (count.value - 100_000.0).abs() <= 3.0 * count.standard_error()
 }
 
+test "steady traffic with a rare large trace comes close to the budget in the long run" {
+  var rng = random.new(10), sampler = Sampler.new(Policy { budget: 4000 })
+  var total = 0
+  for _ in 0..3000 {
+    summaries = List.filled_by(20, _ => {
+      usual = Summary { id: TraceId { low: rng.next() }, micros: 20_000, bytes: 2000 }
+      if rng.chance(0.002) { Summary { ..usual, micros: 5_000_000, bytes: 200_000 } } else { usual }
+    })
+
+    total += sampler.sample(Batch.of(summaries)).kept_bytes
+  }
+
+  expect 3000 * 4000 * 90 / 100 <= total <= 3000 * 4000 * 110 / 100
+}
+
 test "a trace that's rare only in its size is favored" {
   var rng = random.new(4), sampler = Sampler.new(Policy { budget: budget / 10 })
   _ = sampler.sample(service_batch(edit rng))
