@@ -173,6 +173,9 @@ fn Sampler.room_beside(self, traffic: Traffic) -> ByteCount {
   // Only the reserve is ever a reason to aim over the budget.
   claim result <= max(left, promised)
 
+  // However wrong the forecasts are, debt can't pile up while there's more than the reserve to cut.
+  claim if @debt >= 100 * @policy.budget { result == promised }
+
   // Only debt is a reason to aim under it.
   claim if @debt == 0 { result >= left }
 

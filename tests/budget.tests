@@ -111,6 +111,23 @@ test "a surge is reported, is cut back in the next batch, and is repaid" {
   expect sampler.sample(service_batch(edit rng)).kept_bytes > budget * 80 / 100
 }
 
+test "with nothing mandatory or in reserve, no traffic runs up a debt without end" (seed: u32) {
+  var rng = random.new(seed)
+  policy = Policy { budget: 1 << rng.below(24), reserve_percent: 0 }
+  var sampler = Sampler.new(policy), largest_batch = 0
+  for _ in 0..100 {
+    summaries = inputs.odd_summaries(edit rng, 1 + rng.below(4)).map(summary => {
+      Summary { ..summary, bytes: max(summary.bytes, 1), is_mandatory: false }
+    })
+
+    largest_batch = max(largest_batch, summaries.sum(summary => Int(summary.bytes)))
+    _ = sampler.sample(Batch.of(summaries))
+
+    // Any one batch may take the Sampler by surprise.
+    expect sampler.debt <= 100 * policy.budget + largest_batch
+  }
+}
+
 test "kinds of trace that have stopped coming give their room back" {
   var rng = random.new(9), sampler = Sampler.new(Policy { budget: 100 })
   tiny = Summary { id: TraceId { low: 0 }, micros: 20_000, bytes: 1 }
