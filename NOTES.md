@@ -22,8 +22,9 @@
 - A Sampler's first batch is measured before it's sampled, as there's no earlier one to go by.
 - An empty batch repays debt, but is left out of what the Sampler knows of the traffic.
 - The running average moves a quarter of the way toward each batch, rounded up to a whole byte.
-- A batch aims to repay a quarter of the debt, but gives up at most half of the room that mandatory
-  traces leave. Debt never expires, and unused budget isn't saved up.
+- A batch aims to repay a quarter of the debt, or half of the room that mandatory traces leave if
+  that's less. But it repays at least a hundredth of the debt, as far as the reserve allows. Debt
+  never expires, and unused budget isn't saved up.
 - Rarity goes by the running average. A kind that hasn't been seen counts as the rarest.
   Mandatory traces don't count toward rarity.
 - Kept traces come back in the batch's order. A summary that's given twice is decided twice, alike.

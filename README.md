@@ -129,8 +129,9 @@ These are proved of a `Sampler`:
 - The rate is the highest at which the expected bytes fit the room in both the latest batch that
   wasn't empty and the running average. If none does, it's the lowest. The first batch stands in for
   both.
-- That room is at least the reserve, and at least half of what mandatory traces leave of the budget,
-  or all of it if there's no debt. Only the reserve takes it above what they leave.
+- That room is never less than the reserve. Otherwise it's what mandatory traces leave of the budget,
+  less a repayment if there's debt. The repayment is at most half of that, or a hundredth of the debt
+  if that's more. With a debt of 100 budgets, the room is just the reserve.
 - The running average moves a quarter of the way toward each batch that isn't empty.
 - No rarity factor is above `policy.rarest`, and a kind with fewer bytes in the running average
   never has a lower one than a kind with more.

@@ -18,8 +18,8 @@ pub data Policy {
   favors: Favors = Favors {},
   // The most that a trace is favored for being rare.
   rarest: Factor = 16,
-  // The share of the budget that other traces get even if mandatory ones leave them less. Without
-  // it, a flood of mandatory traces would leave nothing to estimate the rest from.
+  // The share of the budget that other traces get even if mandatory ones or debt leave them less.
+  // Without it, a flood would leave nothing to estimate the rest from.
   reserve_percent: Percent = 5,
 }
 
@@ -162,13 +162,17 @@ fn Sampler.settings_after(self, history: History) -> Settings {
 }
 
 // Returns the bytes to aim for with the traces that aren't mandatory. A batch repays a quarter of
-// the debt, but gives up no more than half of its room.
+// the debt, or half of its room if that's less, so that one surge doesn't spoil the next estimates.
+// But it always repays a hundredth, or overruns that keep coming could outrun it.
 fn Sampler.room_beside(self, traffic: Traffic) -> ByteCount {
   spec left = @policy.budget - traffic.mandatory_bytes
   spec promised = @policy.budget * @policy.reserve_percent / 100
 
-  // However deep the debt, the other traces aren't starved.
-  claim result >= promised and 2 * result >= left
+  // However deep the debt, the other traces get their reserve.
+  claim result >= promised
+
+  // Only a deep debt takes more than half of their room.
+  claim 2 * result >= left or result >= left - @debt / 100
 
   // Only the reserve is ever a reason to aim over the budget.
   claim result <= max(left, promised)
@@ -176,11 +180,11 @@ fn Sampler.room_beside(self, traffic: Traffic) -> ByteCount {
   // However wrong the forecasts are, debt can't pile up while there's more than the reserve to cut.
   claim if @debt >= 100 * @policy.budget { result == promised }
 
-  // Only debt is a reason to aim under it.
+  // Only debt is a reason to aim under the budget.
   claim if @debt == 0 { result >= left }
 
   room = max(@policy.budget - traffic.mandatory_bytes, 0)
-  repayment = min(@debt.ceil_div(4), room / 2)
+  repayment = max(min(@debt.ceil_div(4), room / 2), @debt / 100)
   reserve = Int(i128(@policy.budget) * @policy.reserve_percent / 100)
   max(room - repayment, reserve)
 }

@@ -66,7 +66,7 @@ test "with no reserve, the others get the lowest rate" {
   expect sampler.sample(Batch.of([mandatory(1000), quick(10)])).settings.rate.parts == 1
 }
 
-test "a batch repays a quarter of the debt, but gives up at most half of its room" {
+test "a batch repays a quarter of the debt, or half of its room if that's less" {
   (debt, repayment) = each((0, 0), (1, 1), (400, 100), (1996, 499), (2000, 500), (3000, 500))
   var sampler = Sampler.new(Policy { budget: 3000 - debt })
   _ = sampler.sample(Batch.of([mandatory(3000), quick(flood_bytes)]))
@@ -75,6 +75,17 @@ test "a batch repays a quarter of the debt, but gives up at most half of its roo
   // This leaves 1,000 bytes beside the mandatory trace.
   sampler.policy.budget = 4000
   expect aim(next_settings(sampler)) == F64(1000 - repayment)
+}
+
+test "a batch repays at least a hundredth of a deep debt" {
+  (debt, room) = each((50_000, 500), (50_100, 499), (80_000, 200), (99_900, 1))
+  var sampler = Sampler.new(Policy { budget: 0 })
+  _ = sampler.sample(Batch.of([mandatory(u32(debt)), quick(flood_bytes)]))
+  expect sampler.debt == debt
+
+  // The budget leaves 1,000 bytes beside the mandatory trace.
+  sampler.policy = Policy { budget: debt + 1000, reserve_percent: 0 }
+  expect aim(next_settings(sampler)) == F64(room)
 }
 
 test "the rate falls at once after a larger batch, and rises slowly after a smaller one" {
