@@ -61,6 +61,11 @@ test "when mandatory traces take the whole budget, the others get the policy's r
   expect aim(next_settings(sampler)) == F64(10 * reserve_percent)
 }
 
+test "a small budget still has a reserve" {
+  var sampler = Sampler.new(Policy { budget: 10 })
+  expect aim(sampler.sample(Batch.of([mandatory(10), quick(flood_bytes)])).settings) == 1.0
+}
+
 test "with no reserve, the others get the lowest rate" {
   var sampler = Sampler.new(Policy { budget: 1000, reserve_percent: 0 })
   expect sampler.sample(Batch.of([mandatory(1000), quick(10)])).settings.rate.parts == 1
