@@ -169,7 +169,7 @@ fn Sampler.room_beside(self, traffic: Traffic) -> ByteCount {
   spec promised = @policy.budget * @policy.reserve_percent / 100
 
   // However deep the debt, the other traces get their reserve.
-  claim result >= promised
+  claim 100 * result >= @policy.budget * @policy.reserve_percent
 
   // Only a deep debt takes more than half of their room.
   claim 2 * result >= left or result >= left - @debt / 100
