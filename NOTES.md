@@ -25,6 +25,7 @@
 - A batch aims to repay a quarter of the debt, or half of the room that mandatory traces leave if
   that's less. But it repays at least a hundredth of the debt, as far as the reserve allows. Debt
   never expires, and unused budget isn't saved up.
+- The reserve is rounded up to a whole byte.
 - Rarity goes by the running average. A kind that hasn't been seen counts as the rarest.
   Mandatory traces don't count toward rarity.
 - Kept traces come back in the batch's order. A summary that's given twice is decided twice, alike.

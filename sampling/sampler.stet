@@ -166,7 +166,7 @@ fn Sampler.settings_after(self, history: History) -> Settings {
 // But it always repays a hundredth, or overruns that keep coming could outrun it.
 fn Sampler.room_beside(self, traffic: Traffic) -> ByteCount {
   spec left = @policy.budget - traffic.mandatory_bytes
-  spec promised = @policy.budget * @policy.reserve_percent / 100
+  spec promised = (@policy.budget * @policy.reserve_percent + 99) / 100
 
   // However deep the debt, the other traces get their reserve.
   claim 100 * result >= @policy.budget * @policy.reserve_percent
@@ -185,7 +185,7 @@ fn Sampler.room_beside(self, traffic: Traffic) -> ByteCount {
 
   room = max(@policy.budget - traffic.mandatory_bytes, 0)
   repayment = max(min(@debt.ceil_div(4), room / 2), @debt / 100)
-  reserve = Int(i128(@policy.budget) * @policy.reserve_percent / 100)
+  reserve = Int((i128(@policy.budget) * @policy.reserve_percent + 99) / 100)
   max(room - repayment, reserve)
 }
 

@@ -106,5 +106,6 @@ fn fits(bytes: Bytes, settings: Settings, policy: Policy, debt: Int) -> Bool {
 
   left = max(policy.budget - bytes[mandatory], 0)
   after_repaying = min(max(left - (debt + 3) / 4, left - left / 2), left - debt / 100)
-  cost <= word * max(i128(policy.budget) * policy.reserve_percent / 100, after_repaying)
+  reserve = policy.budget - i128(policy.budget) * (100 - policy.reserve_percent) / 100
+  cost <= word * max(reserve, after_repaying)
 }
