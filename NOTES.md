@@ -2,9 +2,23 @@
 
 ## Open questions about the spec
 - **What is "rare"?** A summary has no route or service name. So a trace is rare if traces with
-  about its duration, about its size and its error mark were a small share of recent bytes.
+  about its duration, about its size and its error mark were a small share of recent bytes. Going
+  by counts would also favor traces that are few but large, which now may get no favor at all.
+- **May rarity outweigh an error or slowness?** It may. When nearly every trace is an error, one
+  that isn't has twice an error's chance. The alternative is to raise the errors' factor to match.
 - **What does the budget cover?** It's taken to be bytes for each batch, mandatory traces included.
   It's a target and not a cap, since dropping what goes over would spoil the estimates.
+- **May one batch go far over?** It may, since its settings come from earlier batches. In trials, a
+  move from 16 to 17 ms, which crosses a band, kept 16 budgets in one batch. An outage kept the whole
+  batch, and so did a first batch that was tiny or all mandatory. Measuring each batch before it's
+  sampled would stop that, but takes a second scan, and settings couldn't be announced ahead.
+- **After a very large overrun, does the budget come first, or the estimates?** The budget does.
+  Past a debt of 50 budgets, other traces get under half of their room, and by 100 only the reserve.
+  Debt never expires, so a long flood of mandatory traces is followed by a longer lean spell. The
+  alternative is to forgive old debt, and let the total stay over.
+- **May identifiers be trusted?** They are. In trials, giving a tenth of the traces an identifier of
+  zero made a count 10% low, and choosing 2% of them to win made it five times too high. Catching
+  repeats or using a keyed hash would be slower.
 - **May the rate be zero?** No. A trace with no chance can't be estimated, so the lowest rate is
   1 in 2^32.
 

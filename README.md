@@ -62,20 +62,34 @@ There are 256 **kinds**: the duration band, plus 32 times the size band, plus 12
 duration band is the number of bits in the microseconds, up to 31. Size bands 1, 2 and 3 start at
 4 KiB, 64 KiB and 1 MiB.
 
-Estimates assume that identifiers are distinct, and weren't chosen by their draws. So if traces were
-already sampled by this package, and you want to sample them independently, use another seed. XXH32
-isn't cryptographic, so someone who chooses identifiers may be able to get their traces kept.
+Estimates assume that identifiers are distinct, and weren't chosen by their draws. Nothing checks
+that, and where it isn't so, an estimate can be far outside its standard error.
+- Give a trace that has no identifier a random one, and not zero.
+- If traces were already sampled by this package, and you want to sample them independently, use
+  another seed.
+- XXH32 isn't cryptographic, so someone who chooses identifiers may be able to get their traces kept
+  or dropped. With the default seed, that's easy.
+
+A standard error comes from the kept traces too, so it needs a few dozen of those that you're asking
+about. If none were kept, the estimate is 0 with a standard error of 0, however many there were.
 
 ## How the budget is approached
 The budget is a target for each batch, and not a cap. After each batch, the Sampler picks the highest
 rate that would have fit both that batch and a running average. Chance alone then takes some batches
-a little over, and a sudden surge takes one far over. Each overrun is reported, and later batches aim
-lower until it's repaid, so the long-run total errs on the low side. In trials with a budget
-of about a thousand traces, it was 93 to 98% of the budget on steady traffic, and 87% when batch sizes
-varied by 80% either way. With a budget of about ten traces, it was 79 to 91%.
+a little over. A batch that's unlike the last few can go far over, and may be kept whole. That happens
+after a surge, after a very small first batch, and when traffic moves to a kind that was rare, as in
+an outage.
 
-Mandatory traces come out of the budget first. If they leave less than `policy.reserve_percent` of it
-(5 by default), the other traces get that much anyway, so that they can still be estimated.
+Each overrun is reported and becomes debt, and later batches aim lower until it's repaid. Unused
+budget isn't saved up, so the total is usually a little low. In trials with a budget of about a
+thousand traces, it was 93 to 98% of the budget on steady traffic, 85% when a few traces were huge,
+and 87% when batch sizes varied by 80% either way. With a budget of about ten traces, it was 79 to
+91%. If large overruns keep coming, the total can run about 100 budgets ahead before it levels off.
+
+Mandatory traces and repayments come out of the budget first. If they leave less than
+`policy.reserve_percent` of it (5 by default), the other traces get that much anyway, so that they
+can still be estimated. A larger reserve gives better estimates after an overrun, but repays it more
+slowly, or never. With a reserve of 0, the estimates may leave out whole batches.
 
 ## Speed
 These are seconds for a billion summaries, in batches of 2,000 to 1,000,000, on a shared Intel Xeon
@@ -92,7 +106,9 @@ drift by a quarter or more with the machine's load.
 - A batch of about 70,000 traces or more is shared among idle cores, unless it looks as if over a
   quarter will be kept. That never changes an answer. `STET_CORES=1` keeps it on one.
 - Without AVX-512, `sample` takes about twice as long. Wasm and JavaScript are much slower.
-- A batch takes 30 bytes a trace, and a kept trace takes 48. A call costs about 2 µs besides.
+- A call costs about 2 µs besides.
+- A batch takes 30 bytes a trace, and a kept trace takes 48. A list may have twice as much again to
+  spare, and while a call runs, it may set aside room to keep the whole batch.
 
 To time your own machine on that stream at a budget of 1%, or on each call with one size of batch:
 
@@ -142,11 +158,12 @@ standard library, and that threads give a plain loop's result.
 These are only tested:
 - Builds for x86-64 (with AVX-512, AVX2 and no vectors), Wasm and JavaScript give the same decisions,
   weights and rates, and so do one, two and four cores. ARM hasn't been tried.
-- The draw is XXH32, and is evenly spread. So it's only tested that weights and estimates are right
-  on average, and that standard errors are honest.
+- The draw is XXH32, and is evenly spread. So it's only tested that weights are right on average.
+- `Estimate` adds the weights up correctly, and with enough traces its standard errors are honest.
 - That rarity is a square root, and that a batch repays a quarter of the debt. Each has its own
   test, and whole runs are compared with an independent model.
 - What's really kept comes close to the budget.
+- How much memory batches and samples take.
 
 Indexes and overflow are checked at run time wherever they aren't proved safe. A count of bytes can
 overflow only if a batch or the debt reaches 2^63 of them, and the call then panics.
