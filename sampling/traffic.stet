@@ -116,6 +116,20 @@ pub spec fn Traffic.fits(self, settings: Settings, parts: Int, room: Int) -> Boo
   @cost(settings, parts, kind_count) <= room * all_parts
 }
 
+// Returns the bytes that the traces that aren't mandatory are expected to take, rounded up.
+pub fn Traffic.expected_bytes(self, settings: Settings) -> i128 {
+  claim result == @cost(settings, settings.rate.parts, kind_count).ceil_div(all_parts)
+
+  var cost: i128 = 0
+  for kind, bytes in @bytes_by_kind {
+    invariant cost == @cost(settings, settings.rate.parts, kind)
+
+    if bytes > 0 { cost += i128(bytes) * settings.chance_of_kind(kind).parts }
+  }
+
+  (cost + all_parts - 1) / all_parts
+}
+
 // Returns the highest rate at which the traces that aren't mandatory would be expected to take no
 // more than `room` bytes, or the lowest rate if there's none. The settings' own rate is ignored.
 pub fn Traffic.rate_that_fits(self, settings: Settings, room: ByteCount) -> Chance {

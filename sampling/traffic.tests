@@ -36,6 +36,19 @@ test "a rarer kind never gets a lower factor" (traffic: Traffic, rarest: Factor,
   if traffic.bytes_by_kind[a] <= traffic.bytes_by_kind[b] { expect factors[a] >= factors[b] }
 }
 
+test "expected bytes count each kind at its chance, leave out mandatory traces, and round up" {
+  traffic = Traffic { ..traffic_of([(0, 1000), (first_error_kind, 100)]), mandatory_bytes: 7 }
+  expect traffic.expected_bytes(Settings { rate: Chance.certain() }) == 1100
+  expect traffic.expected_bytes(Settings { rate: Chance.one_in(2) }) == 500 + 100
+  expect traffic.expected_bytes(Settings { rate: Chance.one_in(32) }) == 32 + 25
+  expect traffic.expected_bytes(Settings { rate: Chance { parts: 1 } }) == 1
+}
+
+test "expected bytes may be more than an Int holds" {
+  traffic = Traffic { bytes_by_kind: [Int.max_value(); kind_count] }
+  expect traffic.expected_bytes(plain_settings) == i128(Int.max_value()) * kind_count
+}
+
 test "room that a certain kind can't use goes to the others" {
   traffic = traffic_of([(0, 1000), (first_error_kind, 100)])
   expect traffic.rate_that_fits(plain_settings, 600) == Chance.one_in(2)
