@@ -1,7 +1,11 @@
 # Notes
 
 ## Open questions about the spec
-None.
+- **Is traffic with a rare, very large trace "steady", in rule 6?** It's taken not to be, since each
+  such trace is a surge. The limit cuts it, later batches still leave room for another, and unused
+  budget isn't saved up. In trials where 1 trace in 500 took 5 or 50 budgets, about 60% of the budget
+  was used. With the limit off it was 86 to 106%, but one batch took up to 150 budgets. The
+  alternative is to plan from less than the whole of a limited batch, or to save up unused budget.
 
 ## Rules that must always hold
 1. A trace that I mark as mandatory is always kept.

@@ -41,6 +41,7 @@ pub type Kind = kinds.Kind
 pub type Parts = chance.Parts
 pub type Percent = sampler.Percent
 pub type SlowMicros = settings.SlowMicros
+pub type SurgePercent = sampler.SurgePercent
 
 // Returns the traces that fixed settings keep, in the batch's order.
 pub fn select(batch: Batch, settings: Settings) -> List<Kept> {

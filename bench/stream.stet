@@ -14,13 +14,20 @@ const message_size = 2000
 const mean_batch_bytes = 127_000 * 7300
 
 fn main() -> u8 {
-  [percent_text, count_text] = Env.args() else return usage()
+  args = Env.args()
+  [percent_text, count_text, ..] = args else return usage()
   percent = percent_text.to_int() else return usage()
   count = count_text.to_int() else return usage()
   if not (0 <= percent <= 100 and count >= 1) { return usage() }
 
-  var service = Service.new(), totals = Totals {}, times = Times {}
-  var sampler = Sampler.new(Policy { budget: mean_batch_bytes * percent / 100 })
+  var policy = Policy { budget: mean_batch_bytes * percent / 100 }
+  match args[2..] {
+    [] => {}
+    ["--no-limit"] => policy.surge_percent = none
+    else => return usage()
+  }
+
+  var service = Service.new(), totals = Totals {}, times = Times {}, sampler = Sampler.new(policy)
   var rows = Batch.new(), is_by_rows = true
   start = FineClock.nanos()
   while totals.traces < count {
@@ -43,7 +50,7 @@ fn main() -> u8 {
 }
 
 fn usage() -> u8 {
-  Log.line("usage: stream BUDGET_PERCENT TRACES")
+  Log.line("usage: stream BUDGET_PERCENT TRACES [--no-limit]")
   2
 }
 

@@ -10,6 +10,7 @@ import ./settings { Factor, Favors, Settings }
 import ./traffic { ByteCount, Traffic, cost_rises }
 
 pub type Percent = Int where 0 <= it <= 100
+pub type SurgePercent = Int where it >= 100
 
 pub data Policy {
   // The bytes to keep from each batch, including mandatory traces.
@@ -21,6 +22,18 @@ pub data Policy {
   // The share of the budget that other traces get even if mandatory ones or debt leave them less.
   // Without it, a flood would leave nothing to estimate the rest from.
   reserve_percent: Percent = 5,
+  // The surge limit, as a share of the budget. A batch gets a lower rate than was announced if its
+  // traces that aren't mandatory would be expected to take more. With none, there's no limit.
+  surge_percent: SurgePercent? = 200,
+}
+
+// Returns the rate for a batch with this traffic, which is the announced one unless it's a surge.
+// The weights stay honest, since traffic doesn't depend on identifiers.
+fn Policy.limited_rate(self, announced: Settings, traffic: Traffic) -> Chance {
+  percent = @surge_percent else return announced.rate
+  limit = i128(@budget) * percent / 100
+  if traffic.expected_bytes(announced) <= limit { return announced.rate }
+  traffic.rate_that_fits(announced, Int(limit))
 }
 
 // What was kept from one batch.
@@ -28,7 +41,8 @@ pub data Sample {
   kept: List<Kept>,
   kept_bytes: ByteCount,
   overrun: Overrun?,
-  // With these, `select` makes the same decisions on any machine.
+  // The settings that were really used. With these, `select` makes the same decisions on any
+  // machine.
   settings: Settings,
 }
 
@@ -56,7 +70,8 @@ pub fn Sampler.new(policy: Policy) -> Sampler {
   Sampler { policy, debt: 0, history: none }
 }
 
-// Samples a batch under settings that come from earlier batches, and learns from it for the next.
+// Samples a batch under settings that come from earlier batches, or at a lower rate if it's a
+// surge, and learns from it for the next.
 pub fn Sampler.sample(edit self, batch: Batch) -> Sample {
   claim is_selection(result.kept, batch, result.settings)
   claim result.kept == winners(batch, result.settings, 0, batch.size())
@@ -64,8 +79,12 @@ pub fn Sampler.sample(edit self, batch: Batch) -> Sample {
     if batch.is_mandatory[position] { has_position(result.kept, position) }
   }
 
-  // The settings are the ones that were announced, so nothing in this batch sways them.
-  claim if (old self).next_settings() is some(announced) { result.settings == announced }
+  // The settings are the ones that were announced, and only the surge limit can lower their rate.
+  claim if (old self).next_settings() is some(announced) {
+    result.settings == Settings { ..announced, rate: result.settings.rate }
+      and result.settings.rate.parts <= announced.rate.parts
+      and (@policy.surge_percent is not none or result.settings == announced)
+  }
 
   // The first batch's are suited to the batch itself.
   claim if old @history is none and @history is some(first) {
@@ -94,8 +113,15 @@ pub fn Sampler.sample(edit self, batch: Batch) -> Sample {
   claim @debt == max(old @debt + result.kept_bytes - @policy.budget, 0)
   claim @policy == old @policy
 
-  settings = @next_settings() else @first_settings(batch)
-  found = scan(batch, settings)
+  var settings = @next_settings() else @first_settings(batch)
+  var found = scan(batch, settings)
+
+  // A scan measures the batch too, so only a surge takes a second one.
+  rate = @policy.limited_rate(settings, found.traffic)
+  if rate != settings.rate {
+    settings.rate = rate
+    found = scan(batch, settings)
+  }
 
   // A pause in traffic says nothing about the next batch, so it mustn't raise the rate.
   if batch.size() > 0 { @remember(found.traffic) }
@@ -108,7 +134,8 @@ pub fn Sampler.sample(edit self, batch: Batch) -> Sample {
   Sample { kept: found.kept, kept_bytes, overrun, settings }
 }
 
-// Returns the settings that the next batch will get, or none until a trace has been seen.
+// Returns the settings for the next batch, or none until a trace has been seen. Their rate is the
+// most that it will get, since the surge limit may lower it.
 pub fn Sampler.next_settings(self) -> Settings? {
   claim (result is none) == (@history is none)
   claim if @history is some(history) and result is some(settings) { @are_suited(settings, history) }

@@ -9,7 +9,7 @@ stet build bench/stream.stet -o "$out/stream"
 
 check() {
   for cores in 1 2 4; do
-    found=$(STET_CORES=$cores "$out/stream" "$1" 20000000)
+    found=$(STET_CORES=$cores "$out/stream" "$1" 20000000 --no-limit)
     if [ "$found" != "$2" ]; then
       echo "at $1% on $cores cores, expected '$2', but got '$found'" >&2
       exit 1

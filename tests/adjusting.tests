@@ -138,8 +138,10 @@ fn expect_the_models_settings(steps: [(Policy, List<Summary>)]) {
   var sampler = Sampler.new(Policy { budget: 0 }), seen = List<List<Summary>>(), debt = 0
   for (policy, summaries) in steps {
     guides = if seen.is_empty() { [summaries] } else { seen }
-    expected = model.settings_after(guides, policy, debt)
+    announced = model.settings_after(guides, policy, debt)
+    expected = model.limited(announced, summaries, policy)
     sampler.policy = policy
+    expect seen.is_empty() or sampler.next_settings() == announced
     expect sampler.sample(Batch.of(summaries)).settings == expected
 
     kept_bytes = model.select(summaries, expected).sum(kept => Int(kept.summary.bytes))
@@ -164,6 +166,7 @@ test "tight budgets get the model's settings" (seed: u32) {
       favors: inputs.odd_settings(edit rng).favors,
       rarest: 1 + rng.below(40),
       reserve_percent: rng.below(101) >> rng.below(5),
+      surge_percent: if rng.chance(0.25) { none } else { 100 + (rng.below(400) >> rng.below(10)) },
     }
 
     (policy, summaries)

@@ -1,5 +1,7 @@
 import random
-import tracesample { Batch, Chance, Estimate, Overrun, Policy, Sampler, Summary, TraceId }
+import tracesample {
+  Batch, Chance, Estimate, Overrun, Policy, Sampler, Summary, SurgePercent, TraceId,
+}
 import ./inputs
 import ./model
 
@@ -22,7 +24,10 @@ test "every sample is the model's, and is accounted for" (
   for summaries in batches {
     announced = sampler.next_settings()
     sample = sampler.sample(Batch.of(summaries))
-    expect announced is none or announced == sample.settings
+    if announced is some(settings) {
+      expect sample.settings == model.limited(settings, summaries, policy)
+    }
+
     expect sample.settings.seed == policy.seed and sample.settings.favors == policy.favors
     expect sample.kept == model.select(summaries, sample.settings)
 
@@ -75,8 +80,9 @@ test "steady traffic comes close to the budget from the first batch, with honest
   expect (count.value - 100_000.0).abs() <= 3.0 * count.standard_error()
 }
 
-test "steady traffic with a rare large trace comes close to the budget in the long run" {
-  var rng = random.new(10), sampler = Sampler.new(Policy { budget: 4000 })
+// Returns the bytes kept from 3,000 batches. One in 25 has a trace of 50 budgets.
+fn total_with_rare_large_traces(surge_percent: SurgePercent?) -> Int {
+  var rng = random.new(10), sampler = Sampler.new(Policy { budget: 4000, surge_percent })
   var total = 0
   for _ in 0..3000 {
     summaries = List.filled_by(20, _ => {
@@ -87,7 +93,18 @@ test "steady traffic with a rare large trace comes close to the budget in the lo
     total += sampler.sample(Batch.of(summaries)).kept_bytes
   }
 
+  total
+}
+
+test "with no limit, traffic with a rare large trace comes close to the budget in the long run" {
+  total = total_with_rare_large_traces(none)
   expect 3000 * 4000 * 90 / 100 <= total <= 3000 * 4000 * 110 / 100
+}
+
+// Each large trace is a surge, and the batches after it leave room for another. See NOTES.md.
+test "with the limit, traffic with a rare large trace uses about 60% of the budget" {
+  total = total_with_rare_large_traces(200)
+  expect 3000 * 4000 * 50 / 100 <= total <= 3000 * 4000 * 70 / 100
 }
 
 test "a trace that's rare only in its size is favored" {
@@ -99,8 +116,8 @@ test "a trace that's rare only in its size is favored" {
   expect settings.chance(Summary { ..common, bytes: 5000 }).parts == 16 * settings.rate.parts
 }
 
-test "a surge is reported, is cut back in the next batch, and is repaid" {
-  var rng = random.new(5), sampler = Sampler.new(Policy { budget })
+test "with no limit, a surge is reported, is cut back in the next batch, and is repaid" {
+  var rng = random.new(5), sampler = Sampler.new(Policy { budget, surge_percent: none })
   _ = sampler.sample(service_batch(edit rng))
   expect sampler.sample(service_batch(edit rng, 15_000)).overrun is not none
   expect sampler.debt > budget
@@ -111,9 +128,25 @@ test "a surge is reported, is cut back in the next batch, and is repaid" {
   expect sampler.sample(service_batch(edit rng)).kept_bytes > budget * 80 / 100
 }
 
+test "a limited surge of any size leaves about a budget of debt, and the recovery isn't starved" {
+  var rng = random.new(5), sampler = Sampler.new(Policy { budget })
+  _ = sampler.sample(service_batch(edit rng, 1000))
+  expect sampler.sample(service_batch(edit rng, each(5000, 50_000))).overrun is not none
+  expect budget * 80 / 100 < sampler.debt < budget * 120 / 100
+
+  for _ in 0..16 { _ = sampler.sample(service_batch(edit rng)) }
+  expect sampler.debt < budget / 10
+  expect sampler.sample(service_batch(edit rng)).kept_bytes > budget * 80 / 100
+}
+
 test "with nothing mandatory or in reserve, no traffic runs up a debt without end" (seed: u32) {
   var rng = random.new(seed)
-  policy = Policy { budget: 1 << rng.below(24), reserve_percent: 0 }
+  policy = Policy {
+    budget: 1 << rng.below(24),
+    reserve_percent: 0,
+    surge_percent: each(none, some(200)),
+  }
+
   var sampler = Sampler.new(policy), largest_batch = 0
   for _ in 0..100 {
     summaries = inputs.odd_summaries(edit rng, 1 + rng.below(4)).map(summary => {
@@ -146,7 +179,8 @@ test "kinds of trace that have stopped coming give their room back" {
 }
 
 test "a pause or one small batch doesn't let the next batch flood in" {
-  var rng = random.new(6), sampler = Sampler.new(Policy { budget })
+  var rng = random.new(6)
+  var sampler = Sampler.new(Policy { budget, surge_percent: each(none, some(200)) })
   _ = sampler.sample(service_batch(edit rng))
   for _ in 0..20 { _ = sampler.sample(Batch.new()) }
   _ = sampler.sample(service_batch(edit rng, 10))

@@ -8,7 +8,8 @@ import tracesample { Batch, Kept, Policy, Sampler, Settings, Summary, TraceId }
 const batch_sizes = [64, 1000, 50_000, 50_000, 0, 50_000, 1_000_003]
 
 fn main() -> u8 {
-  var rng = random.new(1), sampler = Sampler.new(Policy { budget: 1 << 40, seed: 2027 })
+  var rng = random.new(1)
+  var sampler = Sampler.new(Policy { budget: 1 << 40, seed: 2027, surge_percent: none })
   var digest: u64 = 0, kept_count = 0
   for size in batch_sizes {
     summaries = List.filled_by(size, _ => any_summary(edit rng))

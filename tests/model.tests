@@ -98,6 +98,30 @@ pub fn settings_after(batches: [List<Summary>], policy: Policy, debt: Int) -> Se
   settings
 }
 
+// Returns the settings that a batch really gets, if these were announced for it.
+pub fn limited(announced: Settings, summaries: [Summary], policy: Policy) -> Settings {
+  percent = policy.surge_percent else return announced
+  limit = i128(policy.budget) * percent / 100
+  if is_within(limit, summaries, announced) { return announced }
+
+  var settings = Settings { ..announced, rate: Chance { parts: 1 } }
+  for bit in reverse 0..32 {
+    higher = Settings { ..settings, rate: Chance { parts: settings.rate.parts + (1 << bit) } }
+    if is_within(limit, summaries, higher) { settings = higher }
+  }
+
+  settings
+}
+
+fn is_within(limit: i128, summaries: [Summary], settings: Settings) -> Bool {
+  var cost: i128 = 0
+  for summary in summaries {
+    if not summary.is_mandatory { cost += i128(summary.bytes) * parts(settings, summary) }
+  }
+
+  cost / word < limit or cost == limit * word
+}
+
 fn fits(bytes: Bytes, settings: Settings, policy: Policy, debt: Int) -> Bool {
   var cost: i128 = 0
   for kind in 0..mandatory {
