@@ -3,7 +3,7 @@
 # All must give one digest. If it changes, this version decides differently from earlier ones.
 set -e
 
-expected="301402 kept, digest 4a865de036a9c289"
+expected="301402 kept, digest 4a865de036a9c289; with the limit, 124133 kept, digest 29d9f58a85fe4325"
 source=tests/digest.stet
 out=$(mktemp -d)
 trap 'rm -rf "$out"' EXIT

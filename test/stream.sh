@@ -8,10 +8,12 @@ trap 'rm -rf "$out"' EXIT
 stet build bench/stream.stet -o "$out/stream"
 
 check() {
+  percent=$1 expected=$2
+  shift 2
   for cores in 1 2 4; do
-    found=$(STET_CORES=$cores "$out/stream" "$1" 20000000 --no-limit)
-    if [ "$found" != "$2" ]; then
-      echo "at $1% on $cores cores, expected '$2', but got '$found'" >&2
+    found=$(STET_CORES=$cores "$out/stream" "$percent" 20000000 "$@")
+    if [ "$found" != "$expected" ]; then
+      echo "at $percent% $* on $cores cores, expected '$expected', but got '$found'" >&2
       exit 1
     fi
   done
@@ -19,8 +21,16 @@ check() {
 
 check 1 "kept 251742 of 20083887 traces, 1.01% of the bytes, digest f1178a4d9b59f032
 errors: 292349.7825389874 ± 1920.79260657248
-bytes: 146719436495.5146 ± 2156207477.167516"
+bytes: 146719436495.5146 ± 2156207477.167516" --no-limit
 
 check 10 "kept 2587611 of 20083887 traces, 9.96% of the bytes, digest 14469d5f97cba068
 errors: 295727.89563345764 ± 593.3722631379856
-bytes: 147203852540.69052 ± 570506849.6062917"
+bytes: 147203852540.69052 ± 570506849.6062917" --no-limit
+
+check 1 "kept 238428 of 20083887 traces, 0.93% of the bytes, digest 55c04d2003b64331
+errors: 289964.1988479131 ± 2447.9302708357573
+bytes: 149293446091.4813 ± 2223024183.4636908"
+
+check 10 "kept 2497745 of 20083887 traces, 9.57% of the bytes, digest 7b8c706a41a3a172
+errors: 296638.5250258683 ± 677.7179522146528
+bytes: 146988261739.5481 ± 566599334.0950834"

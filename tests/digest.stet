@@ -8,15 +8,22 @@ import tracesample { Batch, Kept, Policy, Sampler, Settings, Summary, TraceId }
 const batch_sizes = [64, 1000, 50_000, 50_000, 0, 50_000, 1_000_003]
 
 fn main() -> u8 {
-  var rng = random.new(1)
-  var sampler = Sampler.new(Policy { budget: 1 << 40, seed: 2027, surge_percent: none })
+  policy = Policy { budget: 1 << 40, seed: 2027 }
+  unlimited = digest_under(Policy { ..policy, surge_percent: none }) else return 1
+  limited = digest_under(policy) else return 1
+  Console.print("{unlimited}; with the limit, {limited}")
+  0
+}
+
+fn digest_under(policy: Policy) -> Text? {
+  var rng = random.new(1), sampler = Sampler.new(policy)
   var digest: u64 = 0, kept_count = 0
   for size in batch_sizes {
     summaries = List.filled_by(size, _ => any_summary(edit rng))
     sample = sampler.sample(Batch.of(summaries))
     if sample.kept != plainly_kept(summaries, sample.settings) {
       Log.line("the vector and plain versions disagree on a batch of {size}")
-      return 1
+      return none
     }
 
     digest = mixed(digest, u64(sample.settings.rate.parts))
@@ -27,8 +34,7 @@ fn main() -> u8 {
     kept_count += sample.kept.size
   }
 
-  Console.print("{kept_count} kept, digest {digest.hex(16)}")
-  0
+  "{kept_count} kept, digest {digest.hex(16)}"
 }
 
 fn plainly_kept(summaries: [Summary], settings: Settings) -> List<Kept> {
