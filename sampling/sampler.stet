@@ -119,8 +119,11 @@ pub fn Sampler.sample(edit self, batch: Batch) -> Sample {
   // A scan measures the batch too, so only a surge takes a second one.
   rate = @policy.limited_rate(settings, found.traffic)
   if rate != settings.rate {
+    // The first list may have the whole batch, so it's freed before the second is made.
+    _ = found.kept.take()
     settings.rate = rate
     found = scan(batch, settings)
+    found.kept.shrink_to_fit()
   }
 
   // A pause in traffic says nothing about the next batch, so it mustn't raise the rate.

@@ -8,6 +8,9 @@ import tracesample { Batch, Chance, Policy, Sample, Sampler, Settings, Summary, 
 const summary_bytes = 30
 const kept_trace_bytes = 48
 
+// A sample's settings have a factor for each kind.
+const sample_bytes = 2200
+
 // A list that grows by doubling has up to as much again to spare, and a forecast may be a bit out.
 const spare_factor = 3
 
@@ -17,6 +20,8 @@ const overhead_bytes = 1 << 20
 fn main() {
   mandatory_traces_first()
   for seed in 0..60 { selections_take_about_their_size(seed) }
+  for bits in 8..16 { limited_samples_take_their_size(1 << bits) }
+  a_surge_needs_room_for_its_batch_once()
   a_batch_for_each_service()
   for bits in 6..20 { batches_take_about_their_size((1 << bits) + 1) }
 }
@@ -47,6 +52,31 @@ fn selections_take_about_their_size(seed: Int) {
     limits: limits,
     () => List.filled_by(copies, _ => select(batch, settings)).size,
   )
+}
+
+// The batch is announced at the full rate, and the limit keeps about `count` of its traces.
+fn limited_samples_take_their_size(count: Size) {
+  batch = batch_with_run(16 * count, from: 0, to: 0)
+  copies = 500_000 / count
+  traces = batch.size() + (copies + 2) * limited_sample(batch, count).kept.size
+  memory = overhead_bytes + copies * sample_bytes + traces * kept_trace_bytes
+  _ = tasks.isolated(
+    limits: tasks.Limits { memory },
+    () => List.filled_by(copies, _ => limited_sample(batch, count)).size,
+  )
+}
+
+// What the announced rate would have kept is gone before the limited list is made.
+fn a_surge_needs_room_for_its_batch_once() {
+  batch = batch_with_run(200_000, from: 0, to: 0)
+  limits = tasks.Limits { memory: overhead_bytes + batch.size() * kept_trace_bytes }
+  _ = tasks.isolated(limits: limits, () => limited_sample(batch, 80_000).kept.size)
+}
+
+fn limited_sample(batch: Batch, count: Size) -> Sample {
+  var sampler = Sampler.new(Policy { budget: count * 1000 })
+  _ = sampler.sample(Batch.of([ordinary(0)]))
+  sampler.sample(batch)
 }
 
 // Their traces take 26 MB in all.
