@@ -95,3 +95,13 @@ pub fn select_repeats_a_sample(edit sampler: Sampler, batch: Batch) -> Bool {
   sample = sampler.sample(batch)
   select(batch, sample.settings) == sample.kept
 }
+
+// Whatever a sample has, the announced settings would have kept too.
+pub fn the_limit_only_removes(edit sampler: Sampler, batch: Batch) -> ProofOnly<Bool> {
+  claim result
+
+  announced = sampler.next_settings() else return proof_only(true)
+  sample = sampler.sample(batch)
+  unlimited = select(batch, announced)
+  proof_only(every one in sample.kept { has_position(unlimited, one.position) })
+}

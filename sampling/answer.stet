@@ -1,9 +1,13 @@
 // What a scan has to find, in the words that its claims use. None of this is compiled.
 
+part proofs/costs
+
 import ./batch { Batch }
+import ./chance { Chance, all_parts }
 import ./estimates { Kept }
 import ./kinds { kind_count }
 import ./settings { Settings }
+import ./trace { Summary }
 import ./traffic { Traffic }
 
 // The list has just the traces that the settings keep, once each, in the batch's order, and each
@@ -74,6 +78,23 @@ pub spec fn measures(traffic: Traffic, batch: Batch, from: Int, to: Int) -> Bool
   traffic.mandatory_bytes == mandatory_bytes_in(batch, from, to) and every kind in 0..kind_count {
     traffic.bytes_by_kind[kind] == bytes_of_kind(batch, kind, from, to)
   }
+}
+
+// What the traces before `to` would be expected to take at a rate of `parts`, in bytes times
+// `all_parts`. Mandatory ones are left out.
+pub spec fn expected_cost(batch: Batch, settings: Settings, parts: Int, to: Int) -> Int {
+  require to <= batch.size(), 1 <= parts <= all_parts
+  decreases to
+
+  if to <= 0 { return 0 }
+  expected_cost(batch, settings, parts, to - 1) + cost_of(batch.at(to - 1), settings, parts)
+}
+
+spec fn cost_of(summary: Summary, settings: Settings, parts: Int) -> Int {
+  require 1 <= parts <= all_parts
+
+  if summary.is_mandatory { return 0 }
+  summary.bytes * Settings { ..settings, rate: Chance { parts } }.chance(summary).parts
 }
 
 pub proof fn winners_are_the_selection(batch: Batch, settings: Settings) {

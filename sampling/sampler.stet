@@ -1,6 +1,9 @@
 // Adjusts the settings between batches to approach a budget, and reports going over it.
 
-import ./answer { has_position, is_selection, mandatory_bytes_in, measures, winners }
+import ./answer {
+  cost_is_by_trace, expected_cost, has_position, is_selection, mandatory_bytes_in, measures,
+  winners,
+}
 import ./batch { Batch }
 import ./chance { Chance, all_parts }
 import ./estimates { Kept }
@@ -27,13 +30,33 @@ pub data Policy {
   surge_percent: SurgePercent? = 200,
 }
 
+// The limit is off, or a batch with this cost is within it. A cost is in bytes times `all_parts`.
+spec fn Policy.allows(self, cost: Int) -> Bool {
+  percent = @surge_percent else return true
+  cost <= (@budget * percent / 100) * all_parts
+}
+
 // Returns the rate for a batch with this traffic, which is the announced one unless it's a surge.
 // The weights stay honest, since traffic doesn't depend on identifiers.
 fn Policy.limited_rate(self, announced: Settings, traffic: Traffic) -> Chance {
+  claim result.parts <= announced.rate.parts
+  claim result.parts == 1 or @allows(traffic.cost(announced, result.parts, kind_count))
+  claim every higher in result.parts + 1..=announced.rate.parts {
+    not @allows(traffic.cost(announced, higher, kind_count))
+  }
+
+  // So traffic that the rate was planned for is never limited.
+  claim if traffic.fits(announced, announced.rate.parts, @budget) { result == announced.rate }
+
   percent = @surge_percent else return announced.rate
   limit = i128(@budget) * percent / 100
   if traffic.expected_bytes(announced) <= limit { return announced.rate }
-  traffic.rate_that_fits(announced, Int(limit))
+  rate = traffic.rate_that_fits(announced, Int(limit))
+  proof if rate.parts >= announced.rate.parts {
+    cost_rises(traffic, announced, announced.rate.parts, rate.parts, kind_count)
+  }
+
+  rate
 }
 
 // What was kept from one batch.
@@ -79,11 +102,30 @@ pub fn Sampler.sample(edit self, batch: Batch) -> Sample {
     if batch.is_mandatory[position] { has_position(result.kept, position) }
   }
 
+  // The traces that aren't mandatory are never expected to take more than the surge limit, unless
+  // the rate is already the lowest.
+  claim result.settings.rate.parts == 1
+    or @policy.allows(
+      expected_cost(batch, result.settings, result.settings.rate.parts, batch.size())
+    )
+
   // The settings are the ones that were announced, and only the surge limit can lower their rate.
   claim if (old self).next_settings() is some(announced) {
     result.settings == Settings { ..announced, rate: result.settings.rate }
       and result.settings.rate.parts <= announced.rate.parts
       and (@policy.surge_percent is not none or result.settings == announced)
+  }
+
+  // It's lowered no more than it has to be.
+  claim if (old self).next_settings() is some(announced) {
+    every higher in result.settings.rate.parts + 1..=announced.rate.parts {
+      not @policy.allows(expected_cost(batch, announced, higher, batch.size()))
+    }
+  }
+
+  // A batch with the same bytes of each kind as the latest one is never limited.
+  claim if old @history is some(before) and measures(before.latest, batch, 0, batch.size()) {
+    result.settings == (old self).next_settings()
   }
 
   // The first batch's are suited to the batch itself.
@@ -118,6 +160,16 @@ pub fn Sampler.sample(edit self, batch: Batch) -> Sample {
 
   // A scan measures the batch too, so only a surge takes a second one.
   rate = @policy.limited_rate(settings, found.traffic)
+  prove every parts in 1..=all_parts {
+    found.traffic.cost(settings, parts, kind_count)
+        == expected_cost(batch, settings, parts, batch.size())
+      and found.traffic.cost(settings, parts, kind_count)
+        == expected_cost(batch, Settings { ..settings, rate }, parts, batch.size())
+  } by {
+    cost_is_by_trace(found.traffic, batch, settings, parts)
+    cost_is_by_trace(found.traffic, batch, Settings { ..settings, rate }, parts)
+  }
+
   if rate != settings.rate {
     // The first list may have the whole batch, so it's freed before the second is made.
     _ = found.kept.take()
