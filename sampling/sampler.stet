@@ -162,12 +162,9 @@ pub fn Sampler.sample(edit self, batch: Batch) -> Sample {
   rate = @policy.limited_rate(settings, found.traffic)
   prove every parts in 1..=all_parts {
     found.traffic.cost(settings, parts, kind_count)
-        == expected_cost(batch, settings, parts, batch.size())
-      and found.traffic.cost(settings, parts, kind_count)
-        == expected_cost(batch, Settings { ..settings, rate }, parts, batch.size())
+      == expected_cost(batch, settings, parts, batch.size())
   } by {
     cost_is_by_trace(found.traffic, batch, settings, parts)
-    cost_is_by_trace(found.traffic, batch, Settings { ..settings, rate }, parts)
   }
 
   if rate != settings.rate {

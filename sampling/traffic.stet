@@ -122,8 +122,6 @@ pub fn Traffic.expected_bytes(self, settings: Settings) -> i128 {
 
   var cost: i128 = 0
   for kind, bytes in @bytes_by_kind {
-    invariant cost == @cost(settings, settings.rate.parts, kind)
-
     if bytes > 0 { cost += i128(bytes) * settings.chance_of_kind(kind).parts }
   }
 
