@@ -1,6 +1,10 @@
 // The surge limit. The first eight tests are the owner's cases, with the owner's numbers.
 
-import tracesample { Batch, Chance, Overrun, Policy, Sample, Sampler, Summary, TraceId, select }
+import random
+import tracesample {
+  Batch, Chance, Estimate, Overrun, Policy, Sample, Sampler, Summary, TraceId, select,
+}
+import ./inputs
 
 const default_policy = Policy { budget: 1_000_000 }
 const usual = Summary { id: TraceId { low: 0 }, micros: 20_000, bytes: 2000 }
@@ -125,4 +129,32 @@ test "a limit may be more bytes than an Int holds" {
   budget = each(1_000_000, Int.max_value())
   var sampler = unprepared(Policy { budget, surge_percent: Int.max_value() })
   expect rate_and_count(sampler.sample(batch_of(1, 2000))) == (full_rate, 2000)
+}
+
+test "identifiers play no part in a limited batch's settings" (seed: u32) {
+  var rng = random.new(seed)
+  summaries = inputs.odd_summaries(edit rng, 200)
+  renamed = summaries.map(summary => Summary { ..summary, id: TraceId { low: rng.next() } })
+  var one = unprepared(), other = unprepared()
+  settings = one.sample(Batch.of(summaries)).settings
+  expect settings.rate.parts < full_rate
+  expect other.sample(Batch.of(renamed)).settings == settings
+}
+
+test "estimates from limited batches are unbiased" {
+  var rng = random.new(1), count = Estimate {}, errors = Estimate {}
+  summaries = inputs.service_traffic(edit rng, 4000)
+  batch = Batch.of(summaries)
+  seeds = 100
+  for seed in 0..seeds {
+    var sampler = unprepared(Policy { budget: 100_000, seed: u32(seed) })
+    sample = sampler.sample(batch)
+    expect sample.settings.rate.parts < full_rate / 20
+    count.add(Estimate.count(sample.kept, _ => true))
+    errors.add(Estimate.count(sample.kept, summary => summary.is_error))
+  }
+
+  error_count = summaries.count(summary => summary.is_error)
+  expect (count.value - F64(4000 * seeds)).abs() <= 3.0 * count.standard_error()
+  expect (errors.value - F64(error_count * seeds)).abs() <= 3.0 * errors.standard_error()
 }
