@@ -38,9 +38,9 @@ The demo takes a service through an outage, and compares the estimates with the 
 |-|-|
 | `Batch.new()` and `add`, `Batch.of(summaries)`, `Batch.of_columns(…)` | Make a batch. `clear()` lets you use it again. |
 | `sampler.sample(batch)` | Returns the kept traces, their bytes, any overrun and the settings that were used, and adjusts the settings for the next batch. |
-| `sampler.policy` | The budget and the favors, which you can change between batches. |
+| `sampler.policy` | The budget, the surge limit and the favors, which you can change between batches. |
 | `sampler.debt` | The bytes of overrun that later batches haven't yet made up for. |
-| `sampler.next_settings()` | The settings that the next batch will get. They're plain data, to send to other machines. |
+| `sampler.next_settings()` | The settings for the next batch, whose rate is the most that it will get. They're plain data, to send to other machines. |
 | `select(batch, settings)` | Samples under fixed settings, such as `Settings { rate: Chance.one_in(100) }`. |
 | `settings.keeps(summary)`, `settings.chance(summary)` | The plain version, for one trace. |
 | `kept.weight()` | How many original traces this one stands for. |
@@ -74,22 +74,59 @@ A standard error comes from the kept traces too, so it needs a few dozen of thos
 about. If none were kept, the estimate is 0 with a standard error of 0, however many there were.
 
 ## How the budget is approached
-The budget is a target for each batch, and not a cap. After each batch, the Sampler picks the highest
-rate that would have fit both that batch and a running average. Chance alone then takes some batches
-a little over. A batch that's unlike the last few can go far over, and may be kept whole. That happens
-after a surge, after a very small first batch, and when traffic moves to a kind that was rare, as in
-an outage.
+The budget is a target for each batch, mandatory traces included, and not a cap. After each batch, the
+Sampler announces the highest rate that would have fit both that batch and a running average. Chance
+alone then takes some batches a little over.
 
-Each overrun is reported and becomes debt, and later batches aim lower until it's repaid. Unused
-budget isn't saved up, so the total is usually a little low. In trials with a budget of about a
-thousand traces, it was 93 to 98% of the budget on steady traffic, 85% when a few traces were huge,
-and 87% when batch sizes varied by 80% either way. With a budget of about ten traces, it was 79 to
-91%. If large overruns keep coming, the total can run about 100 budgets ahead before it levels off.
+A batch that's unlike the last few could go far over at that rate. That happens in a surge, after a
+very small first batch, and when traffic moves to a kind that was rare, as in an outage. So there's a
+**surge limit**, `policy.surge_percent` of the budget, rounded down to a byte. It's 200 by default, can
+be 100 or more, and is off if it's `none`.
+- A batch's **expected bytes** are the sum of each trace's size times its chance, leaving out mandatory
+  traces. If they'd be over the limit, the batch gets the highest rate at which they aren't, or the
+  lowest rate if there's none. The other settings stay as announced, and weights follow the real rate.
+- Mandatory traces come on top of the limit, and debt doesn't move it.
+- Chance can still take a batch somewhat past it. A single trace that's larger than the limit is
+  seldom kept, but is kept whole.
+
+Each overrun is measured from the budget, is reported and becomes debt, and later batches aim lower
+until it's repaid. Unused budget isn't saved up, so the total is usually low. These are from trials of
+100 batches or more, with a budget of 400 to 1,000 traces unless it says otherwise:
+
+| Traffic | Share of the budget used | With the limit off | Largest batch, in budgets | With the limit off |
+|-|-:|-:|-:|-:|
+| Steady | 98 to 99% | 98 to 99% | 1.2 | 1.2 |
+| Steady, with a budget of about ten traces | 86 to 93% | 86 to 93% | 6.7 | 7.5 |
+| Batch sizes vary by 80% either way | 87% | 87% | 2.1 | 2.9 |
+| A first batch of 50, and then 40,000 each | 97% | 99% | 2.1 | 100 |
+| A move from 16 to 17 ms, which crosses a band | 97% | 99% | 2.0 | 16 |
+| An outage of five batches, with 30% errors | 91% | 98% | 1.9 | 18 |
+| A few traces take a budget each | 94% | 94% | 4.0 | 4.0 |
+| A budget of 20 traces, and 1 trace in 500 takes 5 budgets | 60% | 86% | 10 | 16 |
+| A budget of 2 traces, and 1 trace in 500 takes 50 budgets | 60% | 100% | 51 | 150 |
+
+The Sampler learns from the whole of a surge, so the next few batches leave room for another, even
+with no debt. That's why much of the budget goes unused if very large traces keep surprising it. A
+lower limit leaves more unused: at 100%, the batches of varying size used 74%.
+
+Debt never expires, and after a very large overrun the budget comes before the estimates. Mandatory
+traces or a very large one can still cause that, and so can a surge with the limit off. If such
+overruns keep coming, the total can run 100 budgets or more ahead before it levels off. To forgive the
+debt, make a new Sampler, as in `sampler = Sampler.new(sampler.policy)`.
 
 Mandatory traces and repayments come out of the budget first. If they leave less than
 `policy.reserve_percent` of it (5 by default), the other traces get that much anyway, so that they
 can still be estimated. A larger reserve gives better estimates after an overrun, but repays it more
 slowly, or never. With a reserve of 0, the estimates may leave out whole batches.
+
+## Sending settings to other machines
+The rate that `next_settings()` announces is the most that the next batch will get. `select` and
+`keeps` have no limit, so in a surge, a machine that uses those settings keeps all that the Sampler
+would of the same traces, and more, with lower weights. Its estimates are still honest, but nothing
+holds its bytes down. To get the same decisions everywhere, do one of these:
+- Send `sample.settings` once the batch has been sampled. A machine that has already selected under
+  the announced settings can select again from just what it kept, and use the new weights.
+- Set `surge_percent: none`. Every batch then gets exactly the announced settings.
 
 ## Speed
 These are seconds for a billion summaries, in batches of 2,000 to 1,000,000, on a shared Intel Xeon
@@ -106,9 +143,11 @@ drift by a quarter or more with the machine's load.
 - A batch of about 70,000 traces or more is shared among idle cores, unless it looks as if over a
   quarter will be kept. That never changes an answer. `STET_CORES=1` keeps it on one.
 - Without AVX-512, `sample` takes about twice as long. Wasm and JavaScript are much slower.
-- A call costs about 2 µs besides.
+- A call costs about 2 µs besides, of which checking the surge limit is about 0.2. A batch that's
+  limited is scanned a second time.
 - A batch takes 30 bytes a trace, and a kept trace takes 48. A list may have twice as much again to
-  spare, and while a call runs, it may set aside room to keep the whole batch.
+  spare, and while a call runs, it may set aside room to keep the whole batch. A limited sample's
+  list has nothing to spare.
 
 To time your own machine on that stream at a budget of 1%, or on each call with one size of batch:
 
@@ -140,9 +179,15 @@ These are proved of a `Sampler`:
 - It reports an overrun exactly when the traces that it returns take more than the budget, with the
   exact excess and the batch's exact mandatory bytes.
 - The debt goes up or down by exactly what the batch was over or under, stopping at zero.
-- A batch gets the settings that `next_settings()` announced, if it announced any. They have the
-  policy's seed and favors.
-- The rate is the highest at which the expected bytes fit the room in both the latest batch that
+- A batch gets the settings that `next_settings()` announced, if it announced any, except that the
+  rate may be lower. They have the policy's seed and favors.
+- With the limit on, a batch's expected bytes are no more than it, unless the rate is the lowest.
+- The limit only removes traces, and no more than it has to: every higher rate, up to the announced
+  one, would be over it. So a batch gets exactly the announced settings if it's within the limit, or
+  the limit is off.
+- A batch with the same bytes of each kind, and of mandatory traces, as the latest one that wasn't
+  empty is never limited.
+- The announced rate is the highest at which the expected bytes fit the room in both the latest batch that
   wasn't empty and the running average. If none does, it's the lowest. The first batch stands in for
   both.
 - That room is never less than the reserve. Otherwise it's what mandatory traces leave of the budget,
@@ -163,6 +208,7 @@ These are only tested:
 - That rarity is a square root, and that a batch repays a quarter of the debt. Each has its own
   test, and whole runs are compared with an independent model.
 - What's really kept comes close to the budget.
+- That the limit is 200% by default.
 - How much memory batches and samples take.
 
 Indexes and overflow are checked at run time wherever they aren't proved safe. A count of bytes can
