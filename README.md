@@ -86,8 +86,8 @@ be 100 or more, and is off if it's `none`.
   traces. If they'd be over the limit, the batch gets the highest rate at which they aren't, or the
   lowest rate if there's none. The other settings stay as announced, and weights follow the real rate.
 - Mandatory traces come on top of the limit, and debt doesn't move it.
-- Chance can still take a batch somewhat past it. A single trace that's larger than the limit is
-  seldom kept, but is kept whole.
+- Chance can still take a batch somewhat past it. A trace that's larger than the limit still has
+  some chance, and if it's kept, it's kept whole.
 
 Each overrun is measured from the budget, is reported and becomes debt, and later batches aim lower
 until it's repaid. Unused budget isn't saved up, so the total is usually low. These are from trials of
