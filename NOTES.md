@@ -1,11 +1,7 @@
 # Notes
 
 ## Open questions about the spec
-- **Is traffic with a rare, very large trace "steady", in rule 6?** It's taken not to be, since each
-  such trace is a surge. The limit cuts it, later batches still leave room for another, and unused
-  budget isn't saved up. In trials where 1 trace in 500 took 5 or 50 budgets, about 60% of the budget
-  was used. With the limit off it was 86 to 106%, but one batch took up to 150 budgets. The
-  alternative is to plan from less than the whole of a limited batch, or to save up unused budget.
+None.
 
 ## Rules that must always hold
 1. A trace that I mark as mandatory is always kept.
@@ -20,8 +16,13 @@
    in any batch, unless the rate is already the lowest.
 9. The limit only ever removes traces, never a mandatory one, and no more than it has to.
 10. Weights stay honest in a limited batch: each is one over the chance that the trace really had.
+11. A route with fewer recent bytes never gets a lower factor than one with more.
+12. The account is exact: every trace of the batch is counted once, under its own route, and the
+    lines add up to the sample's traces and bytes.
 
 ## Other rules
+- Traffic with a rare, very large trace isn't steady, in rule 6. It may leave budget unused, and the
+  owner accepts that.
 - The budget is a target for each batch, mandatory traces included.
 - The surge limit is a whole percent of the budget, 100 or more, and 200 by default. In bytes it's
   rounded down. It can be switched off, or changed between batches. Debt and mandatory bytes don't
@@ -39,13 +40,26 @@
 - The rate is never zero. The lowest is 1 in 2^32.
 - A Sampler's first batch is measured before it's sampled, as there's no earlier one to go by.
 - An empty batch repays debt, but is left out of what the Sampler knows of the traffic.
-- The running average moves a quarter of the way toward each batch, rounded up to a whole byte.
+- There's a running average for each kind within each route, and one for mandatory traces. Each moves
+  a quarter of the way toward each batch, rounded up to a whole byte. A kind's recent bytes are its
+  sum over the routes, and a route's are its sum over the kinds. Mandatory traces count toward neither.
 - A batch aims to repay a quarter of the debt, or half of the room that mandatory traces leave if
   that's less. But it repays at least a hundredth of the debt, as far as the reserve allows. Debt
   never expires, and unused budget isn't saved up.
 - The reserve is rounded up to a whole byte.
-- Rarity goes by the recent bytes of a trace's kind, in the running average, and may outweigh an error
-  or slowness. A kind that hasn't been seen counts as the rarest. Mandatory traces don't count toward
-  rarity.
+- Rarity goes by the recent bytes of a trace's kind, and may outweigh an error or slowness. A kind that
+  hasn't been seen counts as the rarest.
+- A route is from 0 to 4,095, and 0 by default. It plays no part in the draw or the kind, and its factor
+  multiplies the chance. A column of routes is optional, but if it's given, even an empty one has to be
+  as long as the others.
+- A route's factor is the square root of the busiest route's recent bytes over its own, rounded down,
+  up to the policy's cap, which is 64 by default. A route with no recent bytes gets the cap, unless no
+  route has any, when all get 1. Planning and the surge limit go by each trace's whole chance.
+- The account has a line for each route in the batch, in order of route. It includes mandatory traces
+  and those of no bytes.
+- Estimates by route cover each route in the list of kept traces, in order of route, even one where
+  nothing matches. Each is exactly what asking about that route alone would give.
+- A batch without routes pays next to nothing for them, and one on a few routes doesn't pay for all
+  4,096.
 - Kept traces come back in the batch's order. A summary that's given twice is decided twice, alike.
 - A summary's size is a u32, so a trace is under 4 GiB. Each factor is from 1 to 1,024.
