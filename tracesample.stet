@@ -40,6 +40,7 @@ pub type Factor = settings.Factor
 pub type Kind = kinds.Kind
 pub type Parts = chance.Parts
 pub type Percent = sampler.Percent
+pub type Route = trace.Route
 pub type SlowMicros = settings.SlowMicros
 pub type SurgePercent = sampler.SurgePercent
 

@@ -1,6 +1,7 @@
 // Holds summaries as a list for each field, which is the layout that vector loops read fastest.
 
-import ./trace { Summary, TraceId }
+import hint
+import ./trace { Route, Summary, TraceId }
 
 pub type Batch {
   pub readonly id_highs: List<u64>,
@@ -9,9 +10,12 @@ pub type Batch {
   pub readonly bytes: List<u32>,
   pub readonly is_error: List<Bool>,
   pub readonly is_mandatory: List<Bool>,
+  // This is empty if every trace is on route 0, so that such a batch doesn't pay for routes.
+  pub readonly routes: List<Route> = [],
 }
   claim @id_highs.size == @bytes.size, @id_lows.size == @bytes.size, @micros.size == @bytes.size
   claim @is_error.size == @bytes.size, @is_mandatory.size == @bytes.size
+  claim @routes.size == 0 or @routes.size == @bytes.size
 
 pub data UnevenColumns { sizes: List<Int> }
 
@@ -34,10 +38,12 @@ pub fn Batch.of(summaries: [Summary]) -> Batch {
   var batch = Batch.new()
   batch.reserve(summaries.size)
   for summary in summaries { batch.push(summary) }
+  batch.routes.shrink_to_fit()
   batch
 }
 
-// Makes a batch of summaries that are already in columns, without copying them.
+// Makes a batch of summaries that are already in columns, without copying them. With no routes,
+// every trace is on route 0.
 pub fn Batch.of_columns(
   take id_highs: List<u64>,
   take id_lows: List<u64>,
@@ -45,11 +51,12 @@ pub fn Batch.of_columns(
   take bytes: List<u32>,
   take is_error: List<Bool>,
   take is_mandatory: List<Bool>,
+  take routes: List<Route>? = none,
 ) -> Batch fails UnevenColumns {
   claim succeeds
-    == [id_highs.size, id_lows.size, micros.size, is_error.size, is_mandatory.size].all(
+    == ([id_highs.size, id_lows.size, micros.size, is_error.size, is_mandatory.size].all(
       size => size == bytes.size
-    )
+    ) and (routes?.size else bytes.size) == bytes.size)
   claim if succeeds {
     result.size() == bytes.size and every position in 0..bytes.size {
       result.at(position) == Summary {
@@ -58,11 +65,12 @@ pub fn Batch.of_columns(
         bytes: bytes[position],
         is_error: is_error[position],
         is_mandatory: is_mandatory[position],
+        route: if routes is some(column) { column[position] } else { 0 },
       }
     }
   }
 
-  sizes: List<Int> = [
+  var sizes: List<Int> = [
     id_highs.size,
     id_lows.size,
     micros.size,
@@ -70,11 +78,17 @@ pub fn Batch.of_columns(
     is_error.size,
     is_mandatory.size,
   ]
+  if routes is some(column) { sizes.push(column.size) }
   if sizes.any(size => size != bytes.size) { fail UnevenColumns { sizes } }
-  Batch { id_highs, id_lows, micros, bytes, is_error, is_mandatory }
+
+  var column = routes else []
+  if column.all(route => route == 0) { column = [] }
+  Batch { id_highs, id_lows, micros, bytes, is_error, is_mandatory, routes: column }
 }
 
 pub fn Batch.size(self) -> Size { @bytes.size }
+
+internal fn Batch.has_routes(self) -> Bool { not @routes.is_empty() }
 
 pub fn Batch.at(self, position: Size) -> Summary {
   require position < @size()
@@ -85,6 +99,7 @@ pub fn Batch.at(self, position: Size) -> Summary {
     bytes: @bytes[position],
     is_error: @is_error[position],
     is_mandatory: @is_mandatory[position],
+    route: if @has_routes() { @routes[position] } else { 0 },
   }
 }
 
@@ -110,6 +125,14 @@ inline fn Batch.prefetch_room(self) {
 }
 
 inline fn Batch.push(edit self, summary: Summary) {
+  if @has_routes() {
+    @routes.push(summary.route)
+  } else if summary.route != 0 {
+    hint.cold_path()
+    @routes.grow_by(@bytes.size, 0)
+    @routes.push(summary.route)
+  }
+
   @id_highs.push(summary.id.high)
   @id_lows.push(summary.id.low)
   @micros.push(summary.micros)
@@ -137,4 +160,5 @@ pub fn Batch.clear(edit self) {
   @bytes.clear()
   @is_error.clear()
   @is_mandatory.clear()
+  @routes.clear()
 }

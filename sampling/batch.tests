@@ -42,3 +42,32 @@ test "a column of another size is refused" {
     List.filled(sizes[5], false),
   ) fails UnevenColumns { .. }
 }
+
+fn on_route(route: Route) -> Summary {
+  Summary { id: TraceId { high: 1, low: 2 }, micros: 3, bytes: 4, route }
+}
+
+fn three_columns(take routes: List<Route>?) -> Batch {
+  Batch.of_columns([1; 3], [2; 3], [3; 3], [4; 3], [false; 3], [false; 3], routes)
+}
+
+test "routes make the same batch however they're given, wherever the first one comes" {
+  routes: List<Route> = [each(0, 5), each(0, 4095), each(0, 5)]
+  summaries = routes.map(on_route)
+  var batch = Batch.of([on_route(9)])
+  batch.clear()
+  for summary in summaries { batch.add(summary) }
+  expect List.filled_by(3, position => batch.at(position)) == summaries
+  expect Batch.of(summaries) == batch and three_columns(routes) == batch
+}
+
+test "a column of routes is refused if it's of another size, even an empty one" {
+  size = each(0, 2, 4)
+  route: Route = each(0, 5)
+  _ = three_columns(List.filled(size, route)) catch e {
+    expect e.sizes == [3, 3, 3, 3, 3, 3, size]
+    return
+  }
+
+  expect false
+}

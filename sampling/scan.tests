@@ -18,6 +18,14 @@ test "the vector version agrees with the plain one on random batches" (seed: u32
   expect scan(batch, settings) == plain_scan(batch, settings)
 }
 
+test "the vector version agrees with the plain one on batches with routes" (seed: u32, extra: u8) {
+  var rng = random.new(seed)
+  summaries = inputs.odd_summaries(edit rng, block_size + 2 * Int(extra))
+  batch = Batch.of(inputs.on_odd_routes(edit rng, summaries))
+  settings = inputs.odd_settings(edit rng)
+  expect scan(batch, settings) == plain_scan(batch, settings)
+}
+
 test "a lane finds the same kind as the plain version" (summary: Summary, settings: Settings) {
   batch = Batch.of(List.filled(block_size, summary))
   expect scan(batch, settings) == plain_scan(batch, settings)

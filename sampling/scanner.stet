@@ -10,7 +10,7 @@ import ./chance { Chance }
 import ./estimates { Kept }
 import ./kinds { kind_count }
 import ./settings { Settings }
-import ./trace { Summary, TraceId, avalanche }
+import ./trace { Route, Summary, TraceId, avalanche }
 import ./traffic { ByteCount, Traffic }
 
 // A block has a byte for each trace in one wide vector, and a bit for each in one mask.
@@ -29,6 +29,7 @@ pub type Columns {
   bytes: [u32],
   is_error: [Bool],
   is_mandatory: [Bool],
+  routes: [Route],
 }
   where bytes.size <= stretch_size
     and id_highs.size == bytes.size
@@ -36,6 +37,7 @@ pub type Columns {
     and micros.size == bytes.size
     and is_error.size == bytes.size
     and is_mandatory.size == bytes.size
+    and (routes.size == 0 or routes.size == bytes.size)
   claim @bytes.size % block_size == 0, @start + @bytes.size <= @batch.size()
   claim every at in 0..@bytes.size { @at(at) == @batch.at(@start + at) }
 
@@ -48,6 +50,7 @@ spec fn Columns.at(self, at: Int) -> Summary {
     bytes: @bytes[at],
     is_error: @is_error[at],
     is_mandatory: @is_mandatory[at],
+    route: if @has_routes() { @routes[at] } else { 0 },
   }
 }
 
@@ -63,10 +66,13 @@ pub inline fn Columns.of(batch: Batch, start: Size, end: Size) -> Columns {
     bytes: batch.bytes[start..end],
     is_error: batch.is_error[start..end],
     is_mandatory: batch.is_mandatory[start..end],
+    routes: if batch.has_routes() { batch.routes[start..end] } else { batch.routes[..] },
   }
 }
 
 inline fn Columns.block_count(self) -> Size { @bytes.size / block_size }
+
+inline fn Columns.has_routes(self) -> Bool { not @routes.is_empty() }
 
 // One shuffle can look up a byte in a table of this size.
 const shuffle_size = 64
@@ -408,6 +414,7 @@ inline fn Scanner.keep_winners(
       bytes: columns.bytes[at],
       is_error: kinds.is_error_kind(kind),
       is_mandatory: columns.is_mandatory[at],
+      route: if columns.has_routes() { columns.routes[at] } else { 0 },
     }
 
     prove summary == columns.at(at)

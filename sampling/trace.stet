@@ -5,6 +5,11 @@ import ./kinds { Kind }
 // A 128-bit identifier, as in W3C Trace Context. A 64-bit one goes in `low`.
 pub data TraceId { high: u64 = 0, low: u64 }
 
+// The caller's own number for the endpoint that a trace came from. As a u16, it fits in what would
+// be a Summary's padding.
+pub const route_count = 4096
+pub type Route = u16 where it < route_count
+
 pub data Summary {
   id: TraceId,
   // How long the request took, in microseconds.
@@ -13,6 +18,7 @@ pub data Summary {
   bytes: u32,
   is_error: Bool = false,
   is_mandatory: Bool = false,
+  route: Route = 0,
 }
 
 pub fn Summary.kind(self) -> Kind { kinds.kind_of(@micros, @bytes, @is_error) }

@@ -23,3 +23,10 @@ test "identifiers that count up get evenly spread draws" {
   // Each count should be 1,000, with a standard deviation of 31.
   for count in counts { expect 875 <= count <= 1125 }
 }
+
+expect Route.of(0) is not none and Route.of(4095) is not none
+expect Route.of(-1) is none and Route.of(4096) is none
+
+test "the route plays no part in the kind" (summary: Summary, route: Route) {
+  expect Summary { ..summary, route }.kind() == summary.kind()
+}

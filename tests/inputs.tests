@@ -1,7 +1,7 @@
 // Makes summaries and settings for the tests.
 
 import random
-import tracesample { Chance, Favors, Settings, Summary, TraceId }
+import tracesample { Chance, Favors, Route, Settings, Summary, TraceId }
 
 // Returns summaries of every kind, many of them at the edge of a band.
 pub fn odd_summaries(edit rng: random.Rng, count: Size) -> List<Summary> {
@@ -13,6 +13,17 @@ pub fn odd_summaries(edit rng: random.Rng, count: Size) -> List<Summary> {
     is_mandatory: rng.chance(0.05),
   })
 }
+
+// Puts the summaries on a few routes or on many. Some are far busier than others.
+pub fn on_odd_routes(edit rng: random.Rng, summaries: [Summary]) -> List<Summary> {
+  routes = List.filled_by(1 + rng.below(1 << rng.below(8)), _ => odd_route(edit rng))
+  summaries.map(summary => Summary {
+    ..summary,
+    route: routes[rng.below(1 + rng.below(routes.size))],
+  })
+}
+
+fn odd_route(edit rng: random.Rng) -> Route { u16(odd_number(edit rng, 13) / 2) }
 
 fn odd_number(edit rng: random.Rng, bits: Int) -> u64 {
   ones = u64.max_value() >> (63 - rng.below(bits))
