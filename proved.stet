@@ -23,12 +23,14 @@ pub proof fn the_chance_ignores_the_identifier(settings: Settings, summary: Summ
   claim settings.chance(Summary { ..summary, id }) == settings.chance(summary)
 }
 
-// `better` is at least as slow and as rare as `worse`, and is an error if `worse` is.
+// `better` is at least as slow and as rare as `worse`, on a route that's favored at least as much,
+// and is an error if `worse` is.
 pub proof fn favored_traces_never_lose(settings: Settings, better: Summary, worse: Summary) {
   require better.micros >= worse.micros
   require better.is_error or not worse.is_error
   require better.is_mandatory or not worse.is_mandatory
   require settings.rarity[better.kind()] >= settings.rarity[worse.kind()]
+  require settings.route_factor(better.route) >= settings.route_factor(worse.route)
   claim settings.chance(better).parts >= settings.chance(worse).parts
 }
 
@@ -47,7 +49,8 @@ pub proof fn a_chance_is_as_documented(settings: Settings, summary: Summary) {
   spec longest = if band == 31 { (1 << 64) - 1 } else { (1 << band) - 1 }
   spec slowness = min(1 + longest / settings.favors.slow_micros, settings.favors.slowest)
   spec error = if summary.is_error { settings.favors.error } else { 1 }
-  spec parts = settings.rate.parts * error * slowness * settings.rarity[summary.kind()]
+  spec route = settings.route_factors.get(summary.route) else settings.unlisted_route_factor
+  spec parts = settings.rate.parts * error * slowness * settings.rarity[summary.kind()] * route
   claim settings.chance(summary).parts
     == if summary.is_mandatory { 1 << 32 } else { min(parts, 1 << 32) }
 }

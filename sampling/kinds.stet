@@ -1,5 +1,5 @@
-// Sorts traces into kinds by duration, size and error mark. All traces of a kind have the same
-// chance, unless they're mandatory.
+// Sorts traces into kinds by duration, size and error mark. On one route, all traces of a kind have
+// the same chance, unless they're mandatory.
 
 // Each band of duration is twice as long as the one before, and the last has no end.
 pub const duration_bands = 32

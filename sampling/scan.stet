@@ -91,7 +91,8 @@ pub fn scan(
     invariant from % block_size == 0, found.covers(batch, settings, min(from, end))
 
     to = min(from + longest_span, end)
-    traffic = scan_span(batch, from, to, Cutoffs.of(settings), part_blocks, edit found.kept)
+    cutoffs = Cutoffs.of(settings, batch.has_routes())
+    traffic = scan_span(batch, from, to, cutoffs, part_blocks, edit found.kept)
     proof ranges_join(batch, settings, 0, from, to)
     proof ranges_join(batch, settings, 0, to, batch.size())
 
@@ -113,7 +114,7 @@ fn scan_span(
   part_blocks: PartBlocks,
   edit kept: List<Kept>,
 ) -> Traffic {
-  proved require is_span(batch, from, to)
+  proved require is_span(batch, from, to), cutoffs.has_routes() == batch.has_routes()
   claim never panics
   claim kept == old kept + winners(batch, cutoffs.settings, from, to)
   claim measures(result, batch, from, to)
@@ -152,6 +153,7 @@ fn scan_in_parts(
   edit kept: List<Kept>,
 ) -> Traffic {
   require part_size > 0, from < to
+  proved require cutoffs.has_routes() == batch.has_routes()
   proved require is_span(batch, from, to), part_size <= longest_span, part_size % block_size == 0
   claim never panics
   claim kept == old kept + winners(batch, cutoffs.settings, from, to)
@@ -218,6 +220,7 @@ fn scan_wave(
   part_size: Size,
   edit parts: [Scan],
 ) {
+  proved require cutoffs.has_routes() == batch.has_routes()
   proved require is_span(batch, start, end),
     0 < part_size <= longest_span,
     part_size % block_size == 0
@@ -275,7 +278,7 @@ simd fn scan_blocks(
   edit kept: List<Kept>,
 ) -> Traffic {
   require from <= to <= batch.size(), (to - from) % block_size == 0
-  proved require to - from <= longest_span
+  proved require to - from <= longest_span, cutoffs.has_routes() == batch.has_routes()
   claim never panics
   claim terminates
   claim kept == old kept + winners(batch, cutoffs.settings, from, to)

@@ -20,10 +20,21 @@ test "the vector version agrees with the plain one on random batches" (seed: u32
 
 test "the vector version agrees with the plain one on batches with routes" (seed: u32, extra: u8) {
   var rng = random.new(seed)
-  summaries = inputs.odd_summaries(edit rng, block_size + 2 * Int(extra))
-  batch = Batch.of(inputs.on_odd_routes(edit rng, summaries))
-  settings = inputs.odd_settings(edit rng)
-  expect scan(batch, settings) == plain_scan(batch, settings)
+  unrouted = inputs.odd_summaries(edit rng, block_size + 2 * Int(extra))
+  routed = inputs.on_odd_routes(edit rng, unrouted)
+  settings = inputs.odd_settings_for(edit rng, routed + unrouted[..10])
+  for batch in [Batch.of(routed), Batch.of(unrouted)] {
+    expect scan(batch, settings) == plain_scan(batch, settings)
+  }
+}
+
+test "cutting a batch with routes into parts changes nothing" (seed: u32) {
+  var rng = random.new(seed)
+  loser = Summary { id: TraceId { low: 1 }, micros: 0, bytes: 1 }
+  summaries = inputs.on_odd_routes(edit rng, inputs.odd_summaries(edit rng, 10 * block_size))
+  batch = Batch.of(List.filled(block_size, loser) + summaries)
+  settings = inputs.odd_settings_for(edit rng, summaries)
+  expect scan(batch, settings, part_blocks: 1) == plain_scan(batch, settings)
 }
 
 test "a lane finds the same kind as the plain version" (summary: Summary, settings: Settings) {
@@ -113,6 +124,25 @@ test "in each lane, a draw that equals the cutoff wins, and one above it loses" 
     for parts in [draw, draw + 1] {
       kept = scan(batch, Settings { rate: Chance { parts } }).kept
       expect kept.any(one => one.position == lane) == (parts > draw)
+    }
+  }
+}
+
+test "a route's factor takes each lane's chance to just either side of its draw" {
+  factor = each(2, 3, 255, 256, 257, 1024)
+  summaries = List.filled_by(block_size, n => Summary {
+    id: TraceId { low: u64(n) },
+    micros: 1,
+    bytes: 1,
+    route: 4095,
+  })
+
+  batch = Batch.of(summaries)
+  for lane, summary in summaries {
+    losing = Int(summary.id.draw(0)) / factor
+    for parts in [losing, losing + 1] {
+      kept = scan(batch, Settings { rate: Chance { parts }, unlisted_route_factor: factor }).kept
+      expect kept.any(one => one.position == lane) == (parts > losing)
     }
   }
 }

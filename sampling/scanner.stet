@@ -9,8 +9,8 @@ import ./batch { Batch }
 import ./chance { Chance }
 import ./estimates { Kept }
 import ./kinds { kind_count }
-import ./settings { Settings }
-import ./trace { Route, Summary, TraceId, avalanche }
+import ./settings { Factor, Settings, max_factor, scaled }
+import ./trace { Route, Summary, TraceId, avalanche, route_count }
 import ./traffic { ByteCount, Traffic }
 
 // A block has a byte for each trace in one wide vector, and a bit for each in one mask.
@@ -72,35 +72,62 @@ pub inline fn Columns.of(batch: Batch, start: Size, end: Size) -> Columns {
 
 inline fn Columns.block_count(self) -> Size { @bytes.size / block_size }
 
-inline fn Columns.has_routes(self) -> Bool { not @routes.is_empty() }
+pub inline fn Columns.has_routes(self) -> Bool { not @routes.is_empty() }
 
 // One shuffle can look up a byte in a table of this size.
 const shuffle_size = 64
 
-// The settings, as the highest winning draw for each kind.
+type NarrowFactor = u16 where 1 <= it <= max_factor
+
+// The settings, as the highest winning draw for each kind. For a batch without routes, those
+// include route 0's factor, and there's no table of factors. For any other, they leave the factor
+// out.
 pub type Cutoffs {
   pub readonly settings: ProofOnly<Settings>,
   seed: u32,
   exact: [u32; kind_count],
   top_bytes: [[u8; shuffle_size]; kind_count / shuffle_size],
-}
+  route_factors: List<NarrowFactor>,
+} where route_factors.size == 0 or route_factors.size == route_count
   claim @seed == @settings.seed
-  claim every kind in 0..kind_count { @exact[kind] + 1 == @settings.chance_of_kind(kind).parts }
+  claim every kind in 0..kind_count {
+    @exact[kind] + 1
+      == scaled(@settings.chance_of_kind(kind), shared_factor(@settings, @has_routes())).parts
+  }
+  claim every route, factor in @route_factors { factor == @settings.route_factor(u16(route)) }
   claim every kind in 0..kind_count {
     @top_bytes[kind / shuffle_size][kind % shuffle_size] == top_byte(@exact[kind])
   }
 
-pub fn Cutoffs.of(settings: Settings) -> Cutoffs {
-  claim result.settings == settings
+pub fn Cutoffs.of(settings: Settings, has_routes: Bool) -> Cutoffs {
+  claim identical(result.settings, settings), result.has_routes() == has_routes
 
+  shared = shared_factor(settings, has_routes)
   var exact = [u32(0); kind_count], top_bytes = [[u8(0); shuffle_size]; kind_count / shuffle_size]
   for kind in 0..kind_count {
-    exact[kind] = settings.chance_of_kind(kind).cutoff()
+    exact[kind] = scaled(settings.chance_of_kind(kind), shared).cutoff()
     top_bytes[kind / shuffle_size][kind % shuffle_size] = top_byte(exact[kind])
   }
 
-  Cutoffs { settings: proof_only(settings), seed: settings.seed, exact, top_bytes }
+  route_factors = if has_routes { table_of_factors(settings) } else { [] }
+  Cutoffs { settings: proof_only(settings), seed: settings.seed, exact, top_bytes, route_factors }
 }
+
+fn shared_factor(settings: Settings, has_routes: Bool) -> Factor {
+  if has_routes { 1 } else { settings.route_factor(0) }
+}
+
+// Filling this takes less time than looking up a few dozen routes in the settings would.
+fn table_of_factors(settings: Settings) -> List<NarrowFactor> {
+  claim result.size == route_count
+  claim every route, factor in result { factor == settings.route_factor(u16(route)) }
+
+  var factors = List<NarrowFactor>.filled(route_count, u16(settings.unlisted_route_factor))
+  for route, factor in settings.route_factors { factors[route] = u16(factor) }
+  factors
+}
+
+pub inline fn Cutoffs.has_routes(self) -> Bool { not @route_factors.is_empty() }
 
 inline fn top_byte(number: u32) -> u8 { u8(number >> 24) }
 
@@ -177,7 +204,7 @@ pub inline fn Scanner.traffic(self) -> Traffic {
 pub inline fn Scanner.scan(edit self, columns: Columns, cutoffs: Cutoffs, edit kept: List<Kept>) {
   spec batch = columns.batch
   spec end = columns.start + columns.bytes.size
-  proved require @is_in_range()
+  proved require @is_in_range(), columns.has_routes() == cutoffs.has_routes()
   proved require @mandatory_bytes + mandatory_bytes_in(batch, columns.start, end) <= Int.max_value()
   claim never panics
   claim kept == old kept + winners(batch, cutoffs.settings, columns.start, end)
@@ -282,8 +309,10 @@ inline fn Columns.prefetch_row(self, at: Int) {
 }
 
 // Finishes the hashes, and marks each trace that may win. Comparing only top bytes takes a block in
-// one instruction, misses no winner, and lets through fewer than 1 in 256 traces that then lose.
+// one instruction, misses no winner, and lets through fewer than 1 in 256 traces that then lose,
+// or that times their route's factor.
 inline fn Scanner.mark_candidates(edit self, columns: Columns, cutoffs: Cutoffs) {
+  proved require columns.has_routes() == cutoffs.has_routes()
   proved require has_kinds(@kinds, columns, columns.bytes.size)
   proved require has_absorbed(@hashes, columns, cutoffs.seed, 0, columns.bytes.size)
   claim has_draws(@hashes, columns, cutoffs.seed, columns.bytes.size)
@@ -302,10 +331,22 @@ inline fn Scanner.mark_candidates(edit self, columns: Columns, cutoffs: Cutoffs)
     for k in 0..block_size { draws[k] = avalanche(@hashes[at + k]) }
     for k in 0..block_size { @hashes[at + k] = draws[k] }
     for k in 0..block_size { limits[k] = cutoffs.top_byte_for(@kinds[at + k]) }
+    if columns.has_routes() {
+      var factors = [u16(1); block_size]
+      for k in 0..block_size { factors[k] = cutoffs.route_factors[columns.routes[at + k]] }
+      for k in 0..block_size { limits[k] = scaled_limit(limits[k], factors[k]) }
+    }
+
     for k in 0..block_size { tops[k] = top_byte(draws[k]) }
     @candidate_masks[block] =
       masks.bitmask_x64(k => (tops[k] <= limits[k]) | columns.is_mandatory[at + k])
   }
+}
+
+// Returns the highest top byte that a cutoff with this one can have once it's scaled by the factor.
+inline fn scaled_limit(limit: u8, factor: u16) -> u8 {
+  capped = min(factor, 256)
+  u8(min(u16(limit) * capped + (capped - 1), 255))
 }
 
 // A block seldom has more candidates than these, when 1 in 100 or 1 in 8 traces are kept.
@@ -383,6 +424,7 @@ inline fn Scanner.keep_winners(
   spec size = columns.bytes.size
   proved require has_kinds(@kinds, columns, size), has_draws(@hashes, columns, cutoffs.seed, size)
   proved require marks_winners(@candidate_masks, columns, cutoffs.settings, size)
+  proved require columns.has_routes() == cutoffs.has_routes()
   proved require count <= size, lists_marks(@candidates[..count], @candidate_masks, size)
   proved require every turn in 0..tallies_per_kind {
     every kind in 0..kind_count {
@@ -418,9 +460,13 @@ inline fn Scanner.keep_winners(
     }
 
     prove summary == columns.at(at)
-    var cutoff = cutoffs.exact[kind]
+    var chance = Chance { parts: Int(cutoffs.exact[kind]) + 1 }
+    if columns.has_routes() {
+      chance = scaled(chance, cutoffs.route_factors[summary.route])
+    }
+
     if summary.is_mandatory {
-      cutoff = Chance.certain().cutoff()
+      chance = Chance.certain()
 
       // It was tallied under its kind, like any other trace.
       proof shares_only_grow(columns, at % tallies_per_kind, kind, at + 1, size)
@@ -430,8 +476,7 @@ inline fn Scanner.keep_winners(
       @mandatory_bytes += summary.bytes
     }
 
-    if @hashes[at] <= cutoff {
-      chance = Chance { parts: Int(cutoff) + 1 }
+    if @hashes[at] < chance.parts {
       kept.push(Kept { position: columns.start + Int(at), summary, chance })
     }
   }

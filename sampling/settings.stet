@@ -2,7 +2,7 @@
 
 import ./chance { Chance, all_parts }
 import ./kinds { Kind, kind_count }
-import ./trace { Summary }
+import ./trace { Route, Summary }
 
 // How many times as likely a trace is to be kept. Three of these times a rate still fit in an Int.
 pub const max_factor = 1024
@@ -27,6 +27,13 @@ pub data Settings {
   favors: Favors = Favors {},
   // How much each kind of trace is favored for being rare.
   rarity: [Factor; kind_count] = [1; kind_count],
+  // How much each route is favored for being quiet. Listing only some keeps the settings small.
+  route_factors: Map<Route, Factor> = Map(),
+  unlisted_route_factor: Factor = 1,
+}
+
+pub fn Settings.route_factor(self, route: Route) -> Factor {
+  @route_factors.get(route) else @unlisted_route_factor
 }
 
 pub fn Settings.keeps(self, summary: Summary) -> Bool {
@@ -38,11 +45,16 @@ pub fn Settings.keeps(self, summary: Summary) -> Bool {
 
 pub fn Settings.chance(self, summary: Summary) -> Chance {
   if summary.is_mandatory { return Chance.certain() }
-  @chance_of_kind(summary.kind())
+  scaled(@chance_of_kind(summary.kind()), @route_factor(summary.route))
 }
 
+// Returns the chance on a route whose factor is 1.
 internal fn Settings.chance_of_kind(self, kind: Kind) -> Chance {
   Chance { parts: min(@rate.parts * @boost(kind), all_parts) }
+}
+
+internal inline fn scaled(chance: Chance, factor: Factor) -> Chance {
+  Chance { parts: min(chance.parts * factor, all_parts) }
 }
 
 // Returns the number that the rate is multiplied by for this kind.

@@ -18,6 +18,29 @@ test "the factors for errors, slowness and rarity multiply the rate" {
   expect settings.chance(ordinary).parts == 1000
 }
 
+test "a route's factor multiplies the other three, up to certainty" {
+  var settings = at_parts(1000)
+  settings.route_factors[9] = 5
+  slow_error = Summary { ..ordinary, micros: 300_000, is_error: true, route: 9 }
+  expect settings.chance(slow_error).parts == 120_000
+  expect settings.chance(Summary { ..slow_error, route: 8 }).parts == 24_000
+
+  settings.favors = Favors { error: 1024, slow_micros: 1, slowest: 1024 }
+  settings.rarity[slow_error.kind()] = 1024
+  settings.route_factors[9] = 3
+  settings.rate = Chance { parts: 1 }
+  expect settings.chance(slow_error).parts == 3_221_225_472
+
+  settings.route_factors[9] = 1024
+  expect settings.chance(slow_error) == Chance.certain()
+  settings.rate = Chance.certain()
+  expect settings.chance(slow_error) == Chance.certain()
+}
+
+test "every route's factor is 1 by default" (route: Route) {
+  expect at_parts(1).route_factor(route) == 1
+}
+
 test "the largest factors give certainty, and don't overflow" {
   settings = Settings {
     rate: Chance.certain(),

@@ -1,7 +1,7 @@
 // Makes summaries and settings for the tests.
 
 import random
-import tracesample { Chance, Favors, Route, Settings, Summary, TraceId }
+import tracesample { Chance, Factor, Favors, Route, Settings, Summary, TraceId }
 
 // Returns summaries of every kind, many of them at the edge of a band.
 pub fn odd_summaries(edit rng: random.Rng, count: Size) -> List<Summary> {
@@ -49,6 +49,20 @@ pub fn odd_settings(edit rng: random.Rng) -> Settings {
   for edit factor in settings.rarity { factor = 1 + rng.below(32) }
   settings
 }
+
+// Returns odd settings that also favor some of these summaries' routes, by any factor.
+pub fn odd_settings_for(edit rng: random.Rng, summaries: [Summary]) -> Settings {
+  var settings = odd_settings(edit rng)
+  settings.rate.parts = max(settings.rate.parts >> rng.below(12), 1)
+  settings.unlisted_route_factor = odd_factor(edit rng)
+  for summary in summaries {
+    if rng.chance(0.1) { settings.route_factors[summary.route] = odd_factor(edit rng) }
+  }
+
+  settings
+}
+
+fn odd_factor(edit rng: random.Rng) -> Factor { 1 + Int(odd_number(edit rng, 11) / 2) }
 
 // Returns a service's traffic: 1 in 50 traces is an error, and 1 in 50 is slow. The identifiers
 // count up, which is harder on the hash than random ones are.

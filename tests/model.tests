@@ -1,7 +1,7 @@
 // A slow version of the decision and of the Sampler, as README.md and NOTES.md describe them. It
 // calls none of the package's code, and works in exact numbers instead of wrapping ones.
 
-import tracesample { Chance, Kept, Policy, Settings, Summary, TraceId }
+import tracesample { Chance, Kept, Policy, Route, Settings, Summary, TraceId }
 
 const word: i128 = 1 << 32
 
@@ -31,18 +31,19 @@ fn kind_of(summary: Summary) -> Int {
   band + 32 * size_band + if summary.is_error { 128 } else { 0 }
 }
 
-fn parts_for_kind(settings: Settings, kind: Int) -> Int {
+fn parts_for(settings: Settings, route: Route, kind: Int) -> Int {
   band = kind % 32
   longest = if band == 31 { i128(u64.max_value()) } else { i128((1 << band) - 1) }
   var product = i128(settings.rate.parts)
   product *= min(1 + longest / settings.favors.slow_micros, settings.favors.slowest)
   product *= settings.rarity[kind]
+  product *= settings.route_factors.get(route) else settings.unlisted_route_factor
   if kind >= 128 { product *= settings.favors.error }
   Int(min(product, word))
 }
 
 fn parts(settings: Settings, summary: Summary) -> Int {
-  if summary.is_mandatory { 1 << 32 } else { parts_for_kind(settings, kind_of(summary)) }
+  if summary.is_mandatory { 1 << 32 } else { parts_for(settings, summary.route, kind_of(summary)) }
 }
 
 pub fn select(summaries: [Summary], settings: Settings) -> List<Kept> {
@@ -125,7 +126,7 @@ fn is_within(limit: i128, summaries: [Summary], settings: Settings) -> Bool {
 fn fits(bytes: Bytes, settings: Settings, policy: Policy, debt: Int) -> Bool {
   var cost: i128 = 0
   for kind in 0..mandatory {
-    if bytes[kind] > 0 { cost += i128(bytes[kind]) * parts_for_kind(settings, kind) }
+    if bytes[kind] > 0 { cost += i128(bytes[kind]) * parts_for(settings, 0, kind) }
   }
 
   left = max(policy.budget - bytes[mandatory], 0)

@@ -17,6 +17,13 @@ test "long batches get the model's decisions" (seed: u32, count: u8) {
   expect select(Batch.of(summaries), settings) == model.select(summaries, settings)
 }
 
+test "long batches with routes get the model's decisions" (seed: u32, count: u8) {
+  var rng = random.new(seed)
+  summaries = inputs.on_odd_routes(edit rng, inputs.odd_summaries(edit rng, 100 + Int(count)))
+  settings = inputs.odd_settings_for(edit rng, summaries)
+  expect select(Batch.of(summaries), settings) == model.select(summaries, settings)
+}
+
 test "a decision doesn't depend on the rest of the batch" (seed: u32, cut: u8) {
   var rng = random.new(seed)
   summaries = inputs.odd_summaries(edit rng, 256)
