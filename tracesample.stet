@@ -2,6 +2,7 @@
 
 pub module
 
+import ./sampling/account
 import ./sampling/answer
 import ./sampling/batch
 import ./sampling/chance
@@ -31,6 +32,7 @@ pub type Chance = chance.Chance
 // What comes out.
 pub type Sample = sampler.Sample
 pub type Overrun = sampler.Overrun
+pub type AccountLine = account.AccountLine
 pub type Kept = estimates.Kept
 pub type Estimate = estimates.Estimate
 

@@ -1,5 +1,6 @@
 // Adjusts the settings between batches to approach a budget, and reports going over it.
 
+import ./account { AccountLine, account_by_route, account_of_route_0 }
 import ./answer {
   cost_is_by_trace, expected_cost, has_position, is_selection, mandatory_bytes_in, measures,
   winners,
@@ -8,6 +9,7 @@ import ./batch { Batch }
 import ./chance { Chance, all_parts }
 import ./estimates { Kept }
 import ./kinds { kind_count }
+import ./routes { RouteIndex }
 import ./scan { scan }
 import ./settings { Factor, Favors, Settings }
 import ./traffic { ByteCount, Traffic, cost_rises }
@@ -67,6 +69,8 @@ pub data Sample {
   // The settings that were really used. With these, `select` makes the same decisions on any
   // machine.
   settings: Settings,
+  // A line for each route that's in the batch, in order of route.
+  account: List<AccountLine> = [],
 }
 
 pub data Overrun { excess_bytes: ByteCount, mandatory_bytes: ByteCount }
@@ -183,7 +187,13 @@ pub fn Sampler.sample(edit self, batch: Batch) -> Sample {
   @debt = max(@debt + excess_bytes, 0)
   mandatory_bytes = found.traffic.mandatory_bytes
   overrun = if excess_bytes > 0 { Overrun { excess_bytes, mandatory_bytes } } else { none }
-  Sample { kept: found.kept, kept_bytes, overrun, settings }
+  account = if batch.has_routes() {
+    account_by_route(batch, RouteIndex.of(batch.routes), found.kept)
+  } else {
+    account_of_route_0(batch, found.traffic, found.kept, kept_bytes)
+  }
+
+  Sample { kept: found.kept, kept_bytes, overrun, settings, account }
 }
 
 // Returns the settings for the next batch, or none until a trace has been seen. Their rate is the

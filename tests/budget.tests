@@ -30,6 +30,7 @@ test "every sample is the model's, and is accounted for" (
 
     expect sample.settings.seed == policy.seed and sample.settings.favors == policy.favors
     expect sample.kept == model.select(summaries, sample.settings)
+    expect sample.account == model.account(summaries, sample.kept)
 
     excess_bytes = sample.kept.sum(kept => Int(kept.summary.bytes)) - policy.budget
     mandatory_bytes = summaries.sum(summary => Int(summary.bytes) * Int(summary.is_mandatory))

@@ -1,7 +1,7 @@
 // A slow version of the decision and of the Sampler, as README.md and NOTES.md describe them. It
 // calls none of the package's code, and works in exact numbers instead of wrapping ones.
 
-import tracesample { Chance, Kept, Policy, Route, Settings, Summary, TraceId }
+import tracesample { AccountLine, Chance, Kept, Policy, Route, Settings, Summary, TraceId }
 
 const word: i128 = 1 << 32
 
@@ -56,6 +56,20 @@ pub fn select(summaries: [Summary], settings: Settings) -> List<Kept> {
   }
 
   kept
+}
+
+pub fn account(summaries: [Summary], kept: [Kept]) -> List<AccountLine> {
+  Set.of(summaries.map(summary => summary.route)).keys().sorted().map(route => {
+    all = summaries.filter(summary => summary.route == route)
+    winners = kept.filter(one => one.summary.route == route)
+    AccountLine {
+      route,
+      traces: all.size,
+      bytes: all.sum(summary => Int(summary.bytes)),
+      kept_traces: winners.size,
+      kept_bytes: winners.sum(one => Int(one.summary.bytes)),
+    }
+  })
 }
 
 // A batch's bytes for each kind, and last its mandatory ones.
