@@ -35,6 +35,7 @@ pub type Overrun = sampler.Overrun
 pub type AccountLine = account.AccountLine
 pub type Kept = estimates.Kept
 pub type Estimate = estimates.Estimate
+pub type RouteEstimate = estimates.RouteEstimate
 
 // Numbers with a range.
 pub type ByteCount = traffic.ByteCount

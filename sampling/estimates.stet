@@ -1,7 +1,8 @@
 // Estimates the original traffic from the traces that were kept (the Horvitz-Thompson estimator).
 
 import ./chance { Chance, all_parts }
-import ./trace { Summary }
+import ./routes { RouteIndex }
+import ./trace { Route, Summary }
 
 pub data Kept {
   // Where the trace was in its batch.
@@ -47,6 +48,24 @@ pub fn Estimate.total(kept: [Kept], amount: fn(Summary) -> F64) -> Estimate {
   var estimate = Estimate {}
   for one in kept { estimate.include(amount(one.summary), one.chance) }
   estimate
+}
+
+pub data RouteEstimate { route: Route, estimate: Estimate = Estimate {} }
+
+// Returns a count for each route that's in the list, in order of route.
+pub fn Estimate.count_by_route(kept: [Kept], matches: fn(Summary) -> Bool) -> List<RouteEstimate> {
+  Estimate.total_by_route(kept, summary => F64(Int(matches(summary))))
+}
+
+// Returns a sum for each route that's in the list, in order of route.
+pub fn Estimate.total_by_route(kept: [Kept], amount: fn(Summary) -> F64) -> List<RouteEstimate> {
+  index = RouteIndex.of(kept.map(one => one.summary.route))
+  var lines = index.routes.map(route => RouteEstimate { route })
+  for one in kept {
+    lines[index.slot(one.summary.route)].estimate.include(amount(one.summary), one.chance)
+  }
+
+  lines
 }
 
 inline fn Estimate.include(edit self, amount: F64, chance: Chance) {
