@@ -3,6 +3,7 @@
 part proofs/costs
 
 import ./batch { Batch }
+import ./breakdown { Breakdown, Cell, boost_at, bytes_at, cost_of_cells, key_count, key_of }
 import ./chance { Chance, all_parts }
 import ./estimates { Kept }
 import ./kinds { kind_count }
@@ -78,6 +79,26 @@ pub spec fn measures(traffic: Traffic, batch: Batch, from: Int, to: Int) -> Bool
   traffic.mandatory_bytes == mandatory_bytes_in(batch, from, to) and every kind in 0..kind_count {
     traffic.bytes_by_kind[kind] == bytes_of_kind(batch, kind, from, to)
   }
+}
+
+// The bytes before `to` of the traces of one route and kind that aren't mandatory.
+pub spec fn bytes_in_cell(batch: Batch, key: Int, to: Int) -> Int {
+  require to <= batch.size()
+  decreases to
+  claim result >= 0
+
+  if to <= 0 { return 0 }
+  last = batch.at(to - 1)
+  counts = key_of(last.route, last.kind()) == key and not last.is_mandatory
+  bytes_in_cell(batch, key, to - 1) + if counts { last.bytes } else { 0 }
+}
+
+// The breakdown is that of the whole batch.
+pub spec fn describes(breakdown: Breakdown, batch: Batch) -> Bool {
+  breakdown.mandatory_bytes == mandatory_bytes_in(batch, 0, batch.size())
+    and every key in 0..key_count {
+      bytes_at(breakdown.cells, key) == bytes_in_cell(batch, key, batch.size())
+    }
 }
 
 // What the traces before `to` would be expected to take at a rate of `parts`, in bytes times

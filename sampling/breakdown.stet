@@ -1,11 +1,13 @@
 // Breaks traffic down by route and kind. Of the million pairs, only those that have bytes are
 // stored.
 
-part measuring
+part factors, measuring, rates, proofs/rates
 
 import ./batch { Batch }
+import ./chance { Chance, all_parts }
 import ./kinds { Kind, kind_count }
 import ./routes { RouteIndex }
+import ./settings { Factor, Settings }
 import ./trace { Route, route_count }
 import ./traffic { ByteCount, Traffic }
 
@@ -24,4 +26,68 @@ pub type Breakdown {
   // In order of key.
   pub readonly cells: List<Cell> where it.size <= key_count,
   pub readonly mandatory_bytes: ByteCount,
+}
+
+pub spec fn bytes_at(cells: [Cell], key: Int) -> Int {
+  cells.sum(cell => if cell.key == key { cell.bytes } else { 0 })
+}
+
+// Each count has moved from `before` toward `latest`.
+pub spec fn Breakdown.has_followed(self, before: Breakdown, latest: Breakdown) -> Bool {
+  is_quarter_way(@mandatory_bytes, before.mandatory_bytes, latest.mandatory_bytes)
+    and every key in 0..key_count {
+      is_quarter_way(
+        bytes_at(@cells, key),
+        bytes_at(before.cells, key),
+        bytes_at(latest.cells, key),
+      )
+    }
+}
+
+// No more than three quarters of the gap is left, however small it was, so old traffic is forgotten
+// in the end. Less than a byte more is closed.
+spec fn is_quarter_way(now: Int, from: Int, to: Int) -> Bool {
+  min(from, to) <= now <= max(from, to)
+    and 4 * (to - now).abs() <= 3 * (to - from).abs() < 4 * ((to - now).abs() + 1)
+}
+
+// Moves this running average a quarter of the way toward the latest batch. A cell that reaches zero
+// is dropped, so a route that has stopped costs nothing in the end.
+pub fn Breakdown.blend(edit self, latest: Breakdown) {
+  claim @has_followed(old self, latest)
+
+  @cells = blended_cells(@cells, latest.cells)
+  @mandatory_bytes = blended(@mandatory_bytes, latest.mandatory_bytes)
+}
+
+fn blended_cells(average: [Cell], latest: [Cell]) -> List<Cell> {
+  var cells = List<Cell>(), in_average: Size = 0, in_latest: Size = 0
+  cells.reserve(average.size + latest.size)
+  while in_average < average.size or in_latest < latest.size {
+    key = min(key_or_end(average, in_average), key_or_end(latest, in_latest))
+    before = next_bytes(average, edit in_average, key)
+    now = next_bytes(latest, edit in_latest, key)
+    bytes = blended(before, now)
+    if bytes > 0 { cells.push(Cell { key, bytes }) }
+  }
+
+  cells
+}
+
+inline fn key_or_end(cells: [Cell], at: Size) -> Int {
+  if at < cells.size { cells[at].key } else { key_count }
+}
+
+// Moves past the cell at `at` and returns its bytes, if it has this key.
+inline fn next_bytes(cells: [Cell], edit at: Size, key: CellKey) -> ByteCount {
+  if key_or_end(cells, at) != key { return 0 }
+  at += 1
+  cells[at - 1].bytes
+}
+
+fn blended(average: ByteCount, latest: ByteCount) -> ByteCount {
+  claim is_quarter_way(result, average, latest)
+
+  step = (latest - average).abs().ceil_div(4)
+  if latest > average { average + step } else { average - step }
 }

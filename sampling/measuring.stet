@@ -1,9 +1,13 @@
-// Makes a batch's breakdown. Both ways start from its bytes by kind, which a scan has measured.
+// Makes a batch's breakdown, starting from its bytes by kind, which a scan has measured.
 
 part of breakdown
 
+pub fn Breakdown.of(batch: Batch, index: RouteIndex, traffic: Traffic) -> Breakdown {
+  if batch.has_routes() { by_route(batch, index, traffic) } else { on_route_0(traffic) }
+}
+
 // For a batch without routes, no trace is read again.
-pub fn Breakdown.of_route_0(traffic: Traffic) -> Breakdown {
+fn on_route_0(traffic: Traffic) -> Breakdown {
   var cells = List<Cell>()
   for kind, bytes in traffic.bytes_by_kind {
     if bytes > 0 { cells.push(Cell { key: key_of(0, kind), bytes }) }
@@ -13,7 +17,7 @@ pub fn Breakdown.of_route_0(traffic: Traffic) -> Breakdown {
 }
 
 // The tallies have a row for each route in the batch, and a column for each kind that has bytes.
-pub fn Breakdown.by_route(batch: Batch, index: RouteIndex, traffic: Traffic) -> Breakdown {
+fn by_route(batch: Batch, index: RouteIndex, traffic: Traffic) -> Breakdown {
   var present = List<Kind>(), columns = [u8(0); kind_count]
   for kind, bytes in traffic.bytes_by_kind {
     if bytes > 0 {

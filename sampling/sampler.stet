@@ -2,17 +2,17 @@
 
 import ./account { AccountLine, account_by_route, account_of_route_0 }
 import ./answer {
-  cost_is_by_trace, expected_cost, has_position, is_selection, mandatory_bytes_in, measures,
+  cost_is_by_trace, describes, expected_cost, has_position, is_selection, mandatory_bytes_in,
   winners,
 }
 import ./batch { Batch }
+import ./breakdown { Breakdown, cost_rises }
 import ./chance { Chance, all_parts }
 import ./estimates { Kept }
-import ./kinds { kind_count }
 import ./routes { RouteIndex }
 import ./scan { scan }
 import ./settings { Factor, Favors, Settings }
-import ./traffic { ByteCount, Traffic, cost_rises }
+import ./traffic { ByteCount }
 
 pub type Percent = Int where 0 <= it <= 100
 pub type SurgePercent = Int where it >= 100
@@ -40,11 +40,11 @@ spec fn Policy.allows(self, cost: Int) -> Bool {
 
 // Returns the rate for a batch with this traffic, which is the announced one unless it's a surge.
 // The weights stay honest, since traffic doesn't depend on identifiers.
-fn Policy.limited_rate(self, announced: Settings, traffic: Traffic) -> Chance {
+fn Policy.limited_rate(self, announced: Settings, traffic: Breakdown) -> Chance {
   claim result.parts <= announced.rate.parts
-  claim result.parts == 1 or @allows(traffic.cost(announced, result.parts, kind_count))
+  claim result.parts == 1 or @allows(traffic.cost(announced, result.parts))
   claim every higher in result.parts + 1..=announced.rate.parts {
-    not @allows(traffic.cost(announced, higher, kind_count))
+    not @allows(traffic.cost(announced, higher))
   }
 
   // So traffic that the rate was planned for is never limited.
@@ -55,7 +55,7 @@ fn Policy.limited_rate(self, announced: Settings, traffic: Traffic) -> Chance {
   if traffic.expected_bytes(announced) <= limit { return announced.rate }
   rate = traffic.rate_that_fits(announced, Int(limit))
   proof if rate.parts >= announced.rate.parts {
-    cost_rises(traffic, announced, announced.rate.parts, rate.parts, kind_count)
+    cost_rises(traffic.cells, announced, announced.rate.parts, rate.parts, traffic.cells.size)
   }
 
   rate
@@ -88,7 +88,7 @@ pub type Sampler {
   history: History?,
 }
 
-type History { latest: Traffic, average: Traffic }
+type History { latest: Breakdown, average: Breakdown }
 
 pub fn Sampler.new(policy: Policy) -> Sampler {
   claim result.debt == 0 and result.policy == policy
@@ -127,8 +127,8 @@ pub fn Sampler.sample(edit self, batch: Batch) -> Sample {
     }
   }
 
-  // A batch with the same bytes of each kind as the latest one is never limited.
-  claim if old @history is some(before) and measures(before.latest, batch, 0, batch.size()) {
+  // A batch with the same bytes of each kind on each route as the latest one is never limited.
+  claim if old @history is some(before) and describes(before.latest, batch) {
     result.settings == (old self).next_settings()
   }
 
@@ -141,7 +141,7 @@ pub fn Sampler.sample(edit self, batch: Batch) -> Sample {
   claim if batch.size() == 0 {
     @history == old @history
   } else {
-    @history is some(history) and measures(history.latest, batch, 0, batch.size())
+    @history is some(history) and describes(history.latest, batch)
   }
 
   // The running average follows it.
@@ -163,12 +163,13 @@ pub fn Sampler.sample(edit self, batch: Batch) -> Sample {
   var found = scan(batch, settings)
 
   // A scan measures the batch too, so only a surge takes a second one.
-  rate = @policy.limited_rate(settings, found.traffic)
+  index = RouteIndex.of(batch.routes)
+  traffic = Breakdown.of(batch, index, found.traffic)
+  rate = @policy.limited_rate(settings, traffic)
   prove every parts in 1..=all_parts {
-    found.traffic.cost(settings, parts, kind_count)
-      == expected_cost(batch, settings, parts, batch.size())
+    traffic.cost(settings, parts) == expected_cost(batch, settings, parts, batch.size())
   } by {
-    cost_is_by_trace(found.traffic, batch, settings, parts)
+    cost_is_by_trace(traffic, batch, settings, parts)
   }
 
   if rate != settings.rate {
@@ -180,7 +181,7 @@ pub fn Sampler.sample(edit self, batch: Batch) -> Sample {
   }
 
   // A pause in traffic says nothing about the next batch, so it mustn't raise the rate.
-  if batch.size() > 0 { @remember(found.traffic) }
+  if batch.size() > 0 { @remember(traffic) }
 
   kept_bytes = found.kept.sum(kept => Int(kept.summary.bytes))
   excess_bytes = kept_bytes - @policy.budget
@@ -188,7 +189,7 @@ pub fn Sampler.sample(edit self, batch: Batch) -> Sample {
   mandatory_bytes = found.traffic.mandatory_bytes
   overrun = if excess_bytes > 0 { Overrun { excess_bytes, mandatory_bytes } } else { none }
   account = if batch.has_routes() {
-    account_by_route(batch, RouteIndex.of(batch.routes), found.kept)
+    account_by_route(batch, index, found.kept)
   } else {
     account_of_route_0(batch, found.traffic, found.kept, kept_bytes)
   }
@@ -210,7 +211,7 @@ pub fn Sampler.next_settings(self) -> Settings? {
 spec fn Sampler.are_suited(self, settings: Settings, history: History) -> Bool {
   settings.seed == @policy.seed
     and settings.favors == @policy.favors
-    and history.average.is_ranked_by(settings.rarity, @policy.rarest)
+    and history.average.ranks_kinds(settings.rarity, @policy.rarest)
     and (settings.rate.parts == 1 or @fits(settings, settings.rate.parts, history))
     and every higher in settings.rate.parts + 1..=all_parts { not @fits(settings, higher, history) }
 }
@@ -223,7 +224,8 @@ spec fn Sampler.fits(self, settings: Settings, parts: Int, history: History) -> 
 // With no earlier batch to go by, the first is measured before it's sampled. The weights stay
 // honest, since a measurement doesn't depend on identifiers.
 fn Sampler.first_settings(self, batch: Batch) -> Settings {
-  traffic = scan(batch, Settings { rate: Chance { parts: 1 } }).traffic
+  by_kind = scan(batch, Settings { rate: Chance { parts: 1 } }).traffic
+  traffic = Breakdown.of(batch, RouteIndex.of(batch.routes), by_kind)
   @settings_after(History { latest: traffic, average: traffic })
 }
 
@@ -243,8 +245,12 @@ fn Sampler.settings_after(self, history: History) -> Settings {
   spec draft = settings
   settings.rate = Chance { parts: min(latest.parts, average.parts) }
   proof {
-    cost_rises(history.latest, draft, settings.rate.parts, latest.parts, kind_count)
-    cost_rises(history.average, draft, settings.rate.parts, average.parts, kind_count)
+    cost_rises(
+      history.latest.cells, draft, settings.rate.parts, latest.parts, history.latest.cells.size,
+    )
+    cost_rises(
+      history.average.cells, draft, settings.rate.parts, average.parts, history.average.cells.size,
+    )
   }
 
   settings
@@ -253,7 +259,7 @@ fn Sampler.settings_after(self, history: History) -> Settings {
 // Returns the bytes to aim for with the traces that aren't mandatory. A batch repays a quarter of
 // the debt, or half of its room if that's less, so that one surge doesn't spoil the next estimates.
 // But it always repays a hundredth, or overruns that keep coming could outrun it.
-fn Sampler.room_beside(self, traffic: Traffic) -> ByteCount {
+fn Sampler.room_beside(self, traffic: Breakdown) -> ByteCount {
   spec left = @policy.budget - traffic.mandatory_bytes
   spec promised = (@policy.budget * @policy.reserve_percent + 99) / 100
 
@@ -278,7 +284,7 @@ fn Sampler.room_beside(self, traffic: Traffic) -> ByteCount {
   max(room - repayment, reserve)
 }
 
-fn Sampler.remember(edit self, traffic: Traffic) {
+fn Sampler.remember(edit self, take traffic: Breakdown) {
   if edit @history is some(history) {
     history.average.blend(traffic)
     history.latest = traffic

@@ -72,14 +72,20 @@ pub fn account(summaries: [Summary], kept: [Kept]) -> List<AccountLine> {
   })
 }
 
-// A batch's bytes for each kind, and last its mandatory ones.
-type Bytes = [Int; 257]
-const mandatory = 256
+// A batch's bytes for each route and kind, and its mandatory ones.
+type Tally = kind_on(Route, Int) | mandatory
+type Bytes = Map<Tally, Int>
 
 fn measured(summaries: [Summary]) -> Bytes {
-  var bytes = [0; 257]
+  var bytes = Bytes()
   for summary in summaries {
-    bytes[if summary.is_mandatory { mandatory } else { kind_of(summary) }] += summary.bytes
+    tally: Tally = if summary.is_mandatory {
+      :mandatory
+    } else {
+      :kind_on(summary.route, kind_of(summary))
+    }
+
+    bytes.get_or_insert(tally, 0) += summary.bytes
   }
 
   bytes
@@ -87,19 +93,25 @@ fn measured(summaries: [Summary]) -> Bytes {
 
 // Returns the settings for a Sampler that has learned from these batches.
 pub fn settings_after(batches: [List<Summary>], policy: Policy, debt: Int) -> Settings {
-  var latest = [0; 257], average = [0; 257]
+  var latest = Bytes(), average = Bytes()
   for number, summaries in batches {
     latest = measured(summaries)
-    for at, edit bytes in average {
-      gap_left = if number == 0 { 0 } else { (bytes - latest[at]) * 3 / 4 }
-      bytes = latest[at] + gap_left
+    for tally in Set.of(average.keys() + latest.keys()) {
+      (before, now) = (average.get(tally) else 0, latest.get(tally) else 0)
+      gap_left = if number == 0 { 0 } else { (before - now) * 3 / 4 }
+      average[tally] = now + gap_left
     }
   }
 
+  var by_kind = [0; 256]
+  for tally, bytes in average {
+    if tally is :kind_on(_, kind) { by_kind[kind] += bytes }
+  }
+
   var settings = Settings { rate: Chance { parts: 1 }, seed: policy.seed, favors: policy.favors }
-  commonest = average[..mandatory].max() else 0
+  commonest = by_kind.max() else 0
   for kind, edit factor in settings.rarity {
-    while factor < policy.rarest and (factor + 1).pow(2) * average[kind] <= commonest {
+    while factor < policy.rarest and (factor + 1).pow(2) * by_kind[kind] <= commonest {
       factor += 1
     }
   }
@@ -139,11 +151,11 @@ fn is_within(limit: i128, summaries: [Summary], settings: Settings) -> Bool {
 
 fn fits(bytes: Bytes, settings: Settings, policy: Policy, debt: Int) -> Bool {
   var cost: i128 = 0
-  for kind in 0..mandatory {
-    if bytes[kind] > 0 { cost += i128(bytes[kind]) * parts_for(settings, 0, kind) }
+  for tally, amount in bytes {
+    if tally is :kind_on(route, kind) { cost += i128(amount) * parts_for(settings, route, kind) }
   }
 
-  left = max(policy.budget - bytes[mandatory], 0)
+  left = max(policy.budget - (bytes.get(:mandatory) else 0), 0)
   after_repaying = min(max(left - (debt + 3) / 4, left - left / 2), left - debt / 100)
   reserve = policy.budget - i128(policy.budget) * (100 - policy.reserve_percent) / 100
   cost <= word * max(reserve, after_repaying)

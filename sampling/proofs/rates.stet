@@ -1,69 +1,69 @@
 // The straight line that `rate_that_fits` follows, and how the true cost lies against it.
 
-part of traffic
+part of breakdown
 
-// The bytes of those of the first `count` kinds that are certain to be kept at this rate.
-spec fn certain_bytes(traffic: Traffic, settings: Settings, parts: Int, count: Int) -> Int {
-  require count <= kind_count
+// The bytes of those of the first `count` cells that are certain to be kept at this rate.
+spec fn certain_bytes(cells: [Cell], settings: Settings, parts: Int, count: Int) -> Int {
+  require count <= cells.size
   decreases count
   claim 0 <= result <= max(count, 0) * Int.max_value()
 
   if count <= 0 { return 0 }
-  kind = count - 1
-  is_certain = parts * settings.boost(kind) >= all_parts
-  certain_bytes(traffic, settings, parts, kind)
-    + if is_certain { traffic.bytes_by_kind[kind] } else { 0 }
+  last = cells[count - 1]
+  is_certain = parts * boost_at(settings, last.key) >= all_parts
+  certain_bytes(cells, settings, parts, count - 1) + if is_certain { last.bytes } else { 0 }
 }
 
 // What one more part would add to the cost of the others.
-spec fn slope_at(traffic: Traffic, settings: Settings, parts: Int, count: Int) -> Int {
-  require count <= kind_count
+spec fn slope_at(cells: [Cell], settings: Settings, parts: Int, count: Int) -> Int {
+  require count <= cells.size
   decreases count
-  claim 0 <= result <= max(count, 0) * (1 << 93)
+  claim 0 <= result <= max(count, 0) * (1 << 103)
 
   if count <= 0 { return 0 }
-  kind = count - 1
-  boost = settings.boost(kind)
-  slope_at(traffic, settings, parts, kind)
-    + if parts * boost >= all_parts { 0 } else { traffic.bytes_by_kind[kind] * boost }
+  last = cells[count - 1]
+  boost = boost_at(settings, last.key)
+  slope_at(cells, settings, parts, count - 1)
+    + if parts * boost >= all_parts { 0 } else { last.bytes * boost }
 }
 
 // The height at a rate of `parts` of the line through the cost at a rate of `through`.
-spec fn line(traffic: Traffic, settings: Settings, through: Int, parts: Int, count: Int) -> Int {
-  require count <= kind_count
+spec fn line(cells: [Cell], settings: Settings, through: Int, parts: Int, count: Int) -> Int {
+  require count <= cells.size
 
-  certain_bytes(traffic, settings, through, count) * all_parts
-    + slope_at(traffic, settings, through, count) * parts
+  certain_bytes(cells, settings, through, count) * all_parts
+    + slope_at(cells, settings, through, count) * parts
 }
 
-proof fn cost_meets_the_line(traffic: Traffic, settings: Settings, parts: Int, count: Int) {
-  require count <= kind_count
+proof fn cost_meets_the_line(cells: [Cell], settings: Settings, parts: Int, count: Int) {
+  require count <= cells.size
   decreases count
-  claim traffic.cost(settings, parts, count) == line(traffic, settings, parts, parts, count)
+  claim cost_of_cells(cells, settings, parts, count) == line(cells, settings, parts, parts, count)
 
-  if count > 0 { cost_meets_the_line(traffic, settings, parts, count - 1) }
+  if count > 0 { cost_meets_the_line(cells, settings, parts, count - 1) }
 }
 
 proof fn cost_is_under_the_line(
-  traffic: Traffic,
+  cells: [Cell],
   settings: Settings,
   through: Int,
   parts: Int,
   count: Int,
 ) {
-  require count <= kind_count
+  require count <= cells.size
   decreases count
-  claim traffic.cost(settings, parts, count) <= line(traffic, settings, through, parts, count)
+  claim cost_of_cells(cells, settings, parts, count) <= line(cells, settings, through, parts, count)
 
   if count > 0 {
-    cost_is_under_the_line(traffic, settings, through, parts, count - 1)
+    cost_is_under_the_line(cells, settings, through, parts, count - 1)
   }
 }
 
-pub proof fn cost_rises(traffic: Traffic, settings: Settings, lower: Int, higher: Int, count: Int) {
-  require count <= kind_count, lower <= higher
+pub proof fn cost_rises(cells: [Cell], settings: Settings, lower: Int, higher: Int, count: Int) {
+  require count <= cells.size, lower <= higher
   decreases count
-  claim traffic.cost(settings, lower, count) <= traffic.cost(settings, higher, count)
+  claim cost_of_cells(cells, settings, lower, count)
+    <= cost_of_cells(cells, settings, higher, count)
 
-  if count > 0 { cost_rises(traffic, settings, lower, higher, count - 1) }
+  if count > 0 { cost_rises(cells, settings, lower, higher, count - 1) }
 }
