@@ -1,4 +1,4 @@
-// Works out which kinds are rare.
+// Works out which kinds are rare, and which routes are quiet.
 
 part of breakdown
 
@@ -41,4 +41,51 @@ fn rarity_factor(bytes: ByteCount, commonest: ByteCount, rarest: Factor) -> Fact
   require bytes <= commonest
 
   if bytes == 0 { rarest } else { min((commonest / bytes).isqrt(), rarest) }
+}
+
+spec fn bytes_of_route(cells: [Cell], route: Route) -> Int {
+  cells.sum(cell => if route_of(cell.key) == route { cell.bytes } else { 0 })
+}
+
+// No factor is over the cap, and a route with fewer bytes than another never has a lower one. A
+// route with no bytes is at the cap, unless no route has any, when all are at 1.
+pub spec fn Breakdown.ranks_routes(self, settings: Settings, quietest: Factor) -> Bool {
+  every route: Route {
+    bytes = bytes_of_route(@cells, route)
+    factor = settings.route_factor(route)
+    factor <= quietest
+      and (bytes > 0 or factor == if @cells.any(cell => cell.bytes > 0) { quietest } else { 1 })
+      and every other: Route {
+        if bytes <= bytes_of_route(@cells, other) { factor >= settings.route_factor(other) }
+      }
+  }
+}
+
+// Returns a factor for each route that has bytes, by the same square root as rarity, and the factor
+// for all the others.
+pub fn Breakdown.route_factors(self, quietest: Factor) -> (Map<Route, Factor>, Factor) {
+  totals = @bytes_by_route()
+  var busiest = 0
+  for _, bytes in totals { busiest = max(busiest, bytes) }
+  if busiest == 0 { return (Map(), 1) }
+
+  var factors = Map<Route, Factor>()
+  factors.reserve(totals.size)
+  for route, bytes in totals { factors[route] = rarity_factor(bytes, busiest, quietest) }
+  (factors, quietest)
+}
+
+// A route's cells are together, so they're added up before it's looked up.
+fn Breakdown.bytes_by_route(self) -> Map<Route, ByteCount> {
+  var totals = Map<Route, ByteCount>(), run: ByteCount = 0
+  for at, cell in @cells {
+    run += cell.bytes
+    route = route_of(cell.key)
+    if at + 1 == @cells.size or route_of(@cells[at + 1].key) != route {
+      totals.get_or_insert(route, 0) += run
+      run = 0
+    }
+  }
+
+  totals
 }

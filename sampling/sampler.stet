@@ -24,6 +24,8 @@ pub data Policy {
   favors: Favors = Favors {},
   // The most that a trace is favored for being rare.
   rarest: Factor = 16,
+  // The most that a trace is favored for being on a quiet route.
+  quietest: Factor = 64,
   // The share of the budget that other traces get even if mandatory ones or debt leave them less.
   // Without it, a flood would leave nothing to estimate the rest from.
   reserve_percent: Percent = 5,
@@ -206,12 +208,13 @@ pub fn Sampler.next_settings(self) -> Settings? {
   @settings_after(try @history)
 }
 
-// The settings follow the policy, rank kinds by the running average, and have the highest rate that
-// fits both it and the latest batch, or else the lowest rate of all.
+// The settings follow the policy, rank kinds and routes by the running average, and have the
+// highest rate that fits both it and the latest batch, or else the lowest rate of all.
 spec fn Sampler.are_suited(self, settings: Settings, history: History) -> Bool {
   settings.seed == @policy.seed
     and settings.favors == @policy.favors
     and history.average.ranks_kinds(settings.rarity, @policy.rarest)
+    and history.average.ranks_routes(settings, @policy.quietest)
     and (settings.rate.parts == 1 or @fits(settings, settings.rate.parts, history))
     and every higher in settings.rate.parts + 1..=all_parts { not @fits(settings, higher, history) }
 }
@@ -233,11 +236,14 @@ fn Sampler.first_settings(self, batch: Batch) -> Settings {
 fn Sampler.settings_after(self, history: History) -> Settings {
   claim @are_suited(result, history)
 
+  (route_factors, unlisted_route_factor) = history.average.route_factors(@policy.quietest)
   var settings = Settings {
     rate: Chance.certain(),
     seed: @policy.seed,
     favors: @policy.favors,
     rarity: history.average.rarity(@policy.rarest),
+    route_factors,
+    unlisted_route_factor,
   }
 
   latest = history.latest.rate_that_fits(settings, @room_beside(history.latest))

@@ -103,9 +103,12 @@ pub fn settings_after(batches: [List<Summary>], policy: Policy, debt: Int) -> Se
     }
   }
 
-  var by_kind = [0; 256]
+  var by_kind = [0; 256], by_route = Map<Route, Int>()
   for tally, bytes in average {
-    if tally is :kind_on(_, kind) { by_kind[kind] += bytes }
+    if tally is :kind_on(route, kind) and bytes > 0 {
+      by_kind[kind] += bytes
+      by_route.get_or_insert(route, 0) += bytes
+    }
   }
 
   var settings = Settings { rate: Chance { parts: 1 }, seed: policy.seed, favors: policy.favors }
@@ -113,6 +116,15 @@ pub fn settings_after(batches: [List<Summary>], policy: Policy, debt: Int) -> Se
   for kind, edit factor in settings.rarity {
     while factor < policy.rarest and (factor + 1).pow(2) * by_kind[kind] <= commonest {
       factor += 1
+    }
+  }
+
+  if by_route.values().max() is some(busiest) {
+    settings.unlisted_route_factor = policy.quietest
+    for route, bytes in by_route {
+      var factor = 1
+      while factor < policy.quietest and (factor + 1).pow(2) * bytes <= busiest { factor += 1 }
+      settings.route_factors[route] = factor
     }
   }
 
