@@ -1,16 +1,21 @@
-// Times the package on made-up traffic. Its argument is the number of traces in a batch.
+// Times the package on made-up traffic. Its arguments are the number of traces in a batch, and
+// optionally the number of routes.
 
 import random
 import tracesample { Batch, Policy, Sampler, Settings, Summary, TraceId, select }
 import extra/timing
 
 fn main() -> u8 {
-  [argument] = Env.args() else return usage()
-  count = argument.to_int() else return usage()
-  if count < 1 { return usage() }
+  (count, routes) = match Env.args().map(argument => argument.to_int() else 0) {
+    [traces] => (traces, 1)
+    [traces, in_use] => (traces, in_use)
+    else => return usage()
+  }
+
+  if not (count >= 1 and 1 <= routes <= 4096) { return usage() }
 
   var rng = random.new(1)
-  summaries = List.filled_by(count, _ => any_summary(edit rng))
+  summaries = List.filled_by(count, _ => any_summary(edit rng, routes))
   var batch = Batch.of(summaries)
 
   // The budget is a hundredth of the traffic.
@@ -35,16 +40,22 @@ fn main() -> u8 {
 }
 
 fn usage() -> u8 {
-  Log.line("usage: bench TRACES_PER_BATCH")
+  Log.line("usage: bench TRACES_PER_BATCH [ROUTES]")
   2
 }
 
-fn any_summary(edit rng: random.Rng) -> Summary {
+// The nth busiest route has about 1/n of the busiest one's traffic. They're spread over all 4,096.
+fn any_summary(edit rng: random.Rng, routes: Int) -> Summary {
   Summary {
     id: TraceId { high: rng.next(), low: rng.next() },
     micros: u64((20_000.0 * rng.normal().exp()).to_int_clamped(0, 1 << 40)),
     bytes: u32(500 + rng.below(6000)),
     is_error: rng.chance(0.01),
     is_mandatory: rng.chance(0.0002),
+    route: if routes == 1 {
+      0
+    } else {
+      u16((F64(routes + 1).pow(rng.float()).to_int_clamped(1, routes) - 1) * 4095 / (routes - 1))
+    },
   }
 }

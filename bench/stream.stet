@@ -3,7 +3,7 @@
 
 import clock { FineClock }
 import random
-import tracesample { Batch, Estimate, Policy, Sample, Sampler, Summary, TraceId }
+import tracesample { Batch, Estimate, Policy, Route, Sample, Sampler, Summary, TraceId }
 
 const typical_batch = 100_000
 
@@ -20,14 +20,20 @@ fn main() -> u8 {
   count = count_text.to_int() else return usage()
   if not (0 <= percent <= 100 and count >= 1) { return usage() }
 
-  var policy = Policy { budget: mean_batch_bytes * percent / 100 }
+  var policy = Policy { budget: mean_batch_bytes * percent / 100 }, routes = 1
   match args[2..] {
     [] => {}
     ["--no-limit"] => policy.surge_percent = none
+    ["--routes", number] => routes = number.to_int() else return usage()
     else => return usage()
   }
 
-  var service = Service.new(), totals = Totals {}, times = Times {}, sampler = Sampler.new(policy)
+  if not (1 <= routes <= 4096) { return usage() }
+
+  var service = Service.new(routes)
+  var totals = Totals {}
+  var times = Times {}
+  var sampler = Sampler.new(policy)
   var rows = Batch.new(), is_by_rows = true
   start = FineClock.nanos()
   while totals.traces < count {
@@ -50,7 +56,7 @@ fn main() -> u8 {
 }
 
 fn usage() -> u8 {
-  Log.line("usage: stream BUDGET_PERCENT TRACES [--no-limit]")
+  Log.line("usage: stream BUDGET_PERCENT TRACES [--no-limit | --routes COUNT]")
   2
 }
 
@@ -119,13 +125,24 @@ Times is Shown {
 }
 
 // Log-normal numbers are slow to make, so durations and sizes are picked from tables of them.
-type Service { rng: random.Rng, durations: List<u32>, sizes: List<u32>, is_outage: Bool = false }
+type Service {
+  rng: random.Rng,
+  durations: List<u32>,
+  sizes: List<u32>,
+  routes: List<Route>,
+  is_outage: Bool = false,
+}
 
-fn Service.new() -> Service {
+// The nth busiest route has about 1/n of the busiest one's traffic.
+fn Service.new(route_count: Int) -> Service {
   var rng = random.new(1)
   durations = List.filled_by(1 << 16, _ => around(edit rng, 30_000.0, spread: 1.4))
   sizes = List.filled_by(1 << 16, _ => around(edit rng, 2048.0, spread: 1.6))
-  Service { rng, durations, sizes }
+  routes = List<Route>.filled_by(if route_count == 1 { 0 } else { 1 << 16 }, _ => {
+    u16(F64(route_count + 1).pow(rng.float()).to_int_clamped(1, route_count) - 1)
+  })
+
+  Service { rng, durations, sizes, routes }
 }
 
 fn around(edit rng: random.Rng, median: F64, spread: F64) -> u32 {
@@ -148,6 +165,7 @@ inline fn Service.summary(edit self) -> Summary {
     bytes: @sizes[u16.wrap(picks >> 16)],
     is_error: u16.wrap(picks >> 32) < errors_per_hundred * 65_536 / 100,
     is_mandatory: u16.wrap(picks >> 48) < 65_536 / 5000,
+    route: if @routes.is_empty() { 0 } else { @routes[u16.wrap(@rng.next())] },
   }
 }
 
@@ -155,12 +173,14 @@ fn Service.columns(edit self, size: Size) -> Batch {
   var id_highs = List.filled(size, u64(0)), id_lows = List.filled(size, u64(0))
   var micros = List.filled(size, u64(0)), bytes = List.filled(size, u32(0))
   var is_error = List.filled(size, false), is_mandatory = List.filled(size, false)
+  var routes = List<Route>.filled(size, 0)
   for at in 0..size {
     summary = @summary()
     (id_highs[at], id_lows[at]) = (summary.id.high, summary.id.low)
     (micros[at], bytes[at]) = (summary.micros, summary.bytes)
     (is_error[at], is_mandatory[at]) = (summary.is_error, summary.is_mandatory)
+    routes[at] = summary.route
   }
 
-  Batch.of_columns(id_highs, id_lows, micros, bytes, is_error, is_mandatory)
+  Batch.of_columns(id_highs, id_lows, micros, bytes, is_error, is_mandatory, routes)
 }
