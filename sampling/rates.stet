@@ -29,11 +29,12 @@ pub spec fn Breakdown.fits(self, settings: Settings, parts: Int, room: Int) -> B
 
 type CellBoost = Int where 1 <= it <= 1 << 40
 
-// A route's cells are together, so its factor is looked up once.
+// A kind's boost takes a division and a route's factor a search, so each is only worked out once.
 fn Breakdown.boosts(self, settings: Settings) -> List<CellBoost> {
   claim result.size == @cells.size
   claim every at, cell in @cells { result[at] == boost_at(settings, cell.key) }
 
+  var by_kind = [0; kind_count]
   var boosts = List<CellBoost>(), route: Route = 0, factor = settings.route_factor(0)
   boosts.reserve_exact(@cells.size)
   for cell in @cells {
@@ -42,7 +43,9 @@ fn Breakdown.boosts(self, settings: Settings) -> List<CellBoost> {
       factor = settings.route_factor(route)
     }
 
-    boosts.push(settings.boost(kind_of(cell.key)) * factor)
+    kind = kind_of(cell.key)
+    if by_kind[kind] == 0 { by_kind[kind] = settings.boost(kind) }
+    boosts.push(by_kind[kind] * factor)
   }
 
   boosts
@@ -80,17 +83,16 @@ pub fn Breakdown.rate_that_fits(self, settings: Settings, room: ByteCount) -> Ch
     invariant rate.parts == 1 or @fits(settings, rate.parts, room)
     decreases all_parts - rate.parts
 
+    certain_boost = all_parts.ceil_div(rate.parts + 1)
     var room_left = i128(room), slope: i128 = 0
     for at, boost in boosts {
       invariant room_left == room - certain_bytes(@cells, settings, rate.parts + 1, at)
       invariant slope == slope_at(@cells, settings, rate.parts + 1, at)
 
       bytes = @cells[at].bytes
-      if i128(rate.parts + 1) * boost >= all_parts {
-        room_left -= bytes
-      } else {
-        slope += i128(bytes) * boost
-      }
+      certain = bytes * Int(boost >= certain_boost)
+      room_left -= certain
+      slope += i128(bytes - certain) * boost
     }
 
     proof cost_meets_the_line(@cells, settings, rate.parts + 1, @cells.size)

@@ -333,7 +333,8 @@ inline fn Scanner.mark_candidates(edit self, columns: Columns, cutoffs: Cutoffs)
     for k in 0..block_size { limits[k] = cutoffs.top_byte_for(@kinds[at + k]) }
     if columns.has_routes() {
       var factors = [u16(1); block_size]
-      for k in 0..block_size { factors[k] = cutoffs.route_factors[columns.routes[at + k]] }
+      by_route = cutoffs.route_factors[..route_count]
+      for k in 0..block_size { factors[k] = by_route[columns.routes[at + k]] }
       for k in 0..block_size { limits[k] = scaled_limit(limits[k], factors[k]) }
     }
 
