@@ -3,9 +3,11 @@
 
 part factors, measuring, rates, proofs/rates
 
+import parallel
 import ./batch { Batch }
 import ./chance { Chance, all_parts }
 import ./kinds { Kind, kind_count }
+import ./pieces { Pieces }
 import ./routes { RouteIndex }
 import ./settings { Factor, Settings }
 import ./trace { Route, route_count }

@@ -34,19 +34,40 @@ fn by_route(batch: Batch, index: RouteIndex, traffic: Traffic) -> Breakdown {
   Breakdown { cells, mandatory_bytes: traffic.mandatory_bytes }
 }
 
-// Vectors find the kinds of this many traces, which are then tallied one by one.
-const stretch_size = 256
-
-simd fn tally(
+fn tally(
   batch: Batch,
   index: RouteIndex,
   columns: [u8; kind_count],
   width: Size,
 ) -> List<ByteCount> {
+  pieces = Pieces.of(batch.size(), index.routes.size * width)
+  var tables = parallel.filled_by(pieces.count, number => {
+    tally_piece(batch, index, columns, width, pieces.start(number), pieces.start(number + 1))
+  })
+
+  var totals = tables.remove(0)
+  for tallies in tables {
+    for at, edit total in totals { total += tallies[at] }
+  }
+
+  totals
+}
+
+// Vectors find the kinds of this many traces, which are then tallied one by one.
+const stretch_size = 256
+
+simd fn tally_piece(
+  batch: Batch,
+  index: RouteIndex,
+  columns: [u8; kind_count],
+  width: Size,
+  from: Size,
+  to: Size,
+) -> List<ByteCount> {
   var tallies = List<ByteCount>.filled(index.routes.size * width, 0)
   var found = [u8(0); stretch_size], counted = [u32(0); stretch_size]
-  for start in 0..batch.size() by stretch_size {
-    end = min(start + stretch_size, batch.size())
+  for start in from..to by stretch_size {
+    end = min(start + stretch_size, to)
     (micros, bytes) = (batch.micros[start..end], batch.bytes[start..end])
     (is_error, is_mandatory) = (batch.is_error[start..end], batch.is_mandatory[start..end])
     for k in 0..end - start {

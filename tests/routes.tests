@@ -226,3 +226,12 @@ test "each route's estimates are unbiased, even in a limited batch" {
     expect (sum.value - F64(truth)).abs() <= 3.0 * sum.standard_error()
   }
 }
+
+test "a batch that's counted in pieces gets the model's settings and account" {
+  set_time_limit(120s)
+  var rng = random.new(3), sampler = Sampler.new(default_policy)
+  summaries = routed_traffic(edit rng, each(2 << 15, (3 << 15) + 1, (4 << 15) + 259))
+  sample = sampler.sample(Batch.of(summaries))
+  expect sample.settings == model.settings_after([summaries], default_policy, 0)
+  expect sample.account == model.account(summaries, sample.kept)
+}
