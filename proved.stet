@@ -53,6 +53,20 @@ pub proof fn a_chance_is_as_documented(settings: Settings, summary: Summary) {
   spec parts = settings.rate.parts * error * slowness * settings.rarity[summary.kind()] * route
   claim settings.chance(summary).parts
     == if summary.is_mandatory { 1 << 32 } else { min(parts, 1 << 32) }
+
+  spec on_any_route = settings.rate.parts * error * slowness * settings.rarity[summary.kind()]
+  spec unfavored = Settings { ..settings, route_factors: Map(), unlisted_route_factor: 1 }
+  if not summary.is_mandatory {
+    prove unfavored.chance(summary).parts == min(on_any_route, 1 << 32)
+    prove settings.chance(summary).parts == min(unfavored.chance(summary).parts * route, 1 << 32)
+  }
+
+  capping_twice_is_capping_once(on_any_route, route)
+}
+
+proof fn capping_twice_is_capping_once(parts: Int, factor: Int) {
+  require factor >= 1
+  claim min(min(parts, 1 << 32) * factor, 1 << 32) == min(parts * factor, 1 << 32)
 }
 
 // The rest are about `select` and `sample` themselves, with their vector loops and threads.

@@ -3,7 +3,9 @@
 part proofs/costs
 
 import ./batch { Batch }
-import ./breakdown { Breakdown, Cell, boost_at, bytes_at, cost_of_cells, key_count, key_of }
+import ./breakdown {
+  Breakdown, Cell, boost_at, bytes_at, cost_of_cells, key_count, key_of, CellKey,
+}
 import ./chance { Chance, all_parts }
 import ./estimates { Kept }
 import ./kinds { kind_count }
@@ -81,23 +83,34 @@ pub spec fn measures(traffic: Traffic, batch: Batch, from: Int, to: Int) -> Bool
   }
 }
 
-// The bytes before `to` of the traces of one route and kind that aren't mandatory.
-pub spec fn bytes_in_cell(batch: Batch, key: Int, to: Int) -> Int {
-  require to <= batch.size()
-  decreases to
+// The bytes in `from..to` of the traces of one route and kind that aren't mandatory.
+pub spec fn bytes_in_cell(batch: Batch, key: Int, from: Int, to: Int) -> Int {
+  require 0 <= from, to <= batch.size()
+  decreases to - from
   claim result >= 0
 
-  if to <= 0 { return 0 }
+  if to <= from { return 0 }
   last = batch.at(to - 1)
   counts = key_of(last.route, last.kind()) == key and not last.is_mandatory
-  bytes_in_cell(batch, key, to - 1) + if counts { last.bytes } else { 0 }
+  bytes_in_cell(batch, key, from, to - 1) + if counts { last.bytes } else { 0 }
+}
+
+pub proof fn cell_ranges_join(batch: Batch, from: Int, middle: Int, to: Int) {
+  require 0 <= from <= middle <= to <= batch.size()
+  decreases to - middle
+  claim every key in 0..key_count {
+    bytes_in_cell(batch, key, from, to)
+      == bytes_in_cell(batch, key, from, middle) + bytes_in_cell(batch, key, middle, to)
+  }
+
+  if middle < to { cell_ranges_join(batch, from, middle, to - 1) }
 }
 
 // The breakdown is that of the whole batch.
 pub spec fn describes(breakdown: Breakdown, batch: Batch) -> Bool {
   breakdown.mandatory_bytes == mandatory_bytes_in(batch, 0, batch.size())
     and every key in 0..key_count {
-      bytes_at(breakdown.cells, key) == bytes_in_cell(batch, key, batch.size())
+      bytes_at(breakdown.cells, key) == bytes_in_cell(batch, key, 0, batch.size())
     }
 }
 

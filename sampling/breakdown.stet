@@ -1,16 +1,17 @@
 // Breaks traffic down by route and kind. Of the million pairs, only those that have bytes are
 // stored.
 
-part factors, measuring, rates, proofs/rates
+part factors, measuring, rates, proofs/rates, proofs/tallies
 
 import parallel
+import ./answer { bytes_in_cell, cell_ranges_join, describes, measures }
 import ./batch { Batch }
 import ./chance { Chance, all_parts }
 import ./kinds { Kind, kind_count }
 import ./pieces { Pieces }
 import ./routes { RouteIndex }
 import ./settings { Factor, Settings }
-import ./trace { Route, route_count }
+import ./trace { Route, Summary, route_count }
 import ./traffic { ByteCount, Traffic }
 
 // A route and a kind, as one number that sorts by route first.
@@ -25,9 +26,15 @@ pub fn kind_of(key: CellKey) -> Kind { key % kind_count }
 pub data Cell { key: CellKey, bytes: ByteCount }
 
 pub type Breakdown {
-  // In order of key.
   pub readonly cells: List<Cell> where it.size <= key_count,
   pub readonly mandatory_bytes: ByteCount,
+}
+  claim are_in_order(@cells)
+
+spec fn are_in_order(cells: [Cell]) -> Bool {
+  every later in 0..cells.size {
+    every earlier in 0..later { cells[earlier].key < cells[later].key }
+  }
 }
 
 pub spec fn bytes_at(cells: [Cell], key: Int) -> Int {
@@ -37,13 +44,13 @@ pub spec fn bytes_at(cells: [Cell], key: Int) -> Int {
 // Each count has moved from `before` toward `latest`.
 pub spec fn Breakdown.has_followed(self, before: Breakdown, latest: Breakdown) -> Bool {
   is_quarter_way(@mandatory_bytes, before.mandatory_bytes, latest.mandatory_bytes)
-    and every key in 0..key_count {
-      is_quarter_way(
-        bytes_at(@cells, key),
-        bytes_at(before.cells, key),
-        bytes_at(latest.cells, key),
-      )
-    }
+    and have_followed(@cells, before.cells, latest.cells)
+}
+
+spec fn have_followed(now: [Cell], before: [Cell], latest: [Cell]) -> Bool {
+  every key in 0..key_count {
+    is_quarter_way(bytes_at(now, key), bytes_at(before, key), bytes_at(latest, key))
+  }
 }
 
 // No more than three quarters of the gap is left, however small it was, so old traffic is forgotten
@@ -63,9 +70,21 @@ pub fn Breakdown.blend(edit self, latest: Breakdown) {
 }
 
 fn blended_cells(average: [Cell], latest: [Cell]) -> List<Cell> {
+  proved require are_in_order(average), are_in_order(latest)
+  claim are_in_order(result), have_followed(result, average, latest)
+
   var cells = List<Cell>(), in_average: Size = 0, in_latest: Size = 0
   cells.reserve(average.size + latest.size)
   while in_average < average.size or in_latest < latest.size {
+    spec next = min(key_or_end(average, in_average), key_or_end(latest, in_latest))
+
+    invariant in_average <= average.size, in_latest <= latest.size
+    invariant are_in_order(cells), every cell in cells { cell.key < next }
+    invariant have_followed(cells, average[..in_average], latest[..in_latest])
+    invariant every later in next..key_count {
+      bytes_at(average[..in_average], later) == 0 and bytes_at(latest[..in_latest], later) == 0
+    }
+
     key = min(key_or_end(average, in_average), key_or_end(latest, in_latest))
     before = next_bytes(average, edit in_average, key)
     now = next_bytes(latest, edit in_latest, key)

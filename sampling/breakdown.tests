@@ -2,7 +2,7 @@ import random
 import /tests/inputs
 import ./kinds { first_error_kind }
 import ./settings { Favors }
-import ./trace { Summary, TraceId }
+import ./trace { TraceId }
 
 const plain_settings = Settings { rate: Chance.certain() }
 

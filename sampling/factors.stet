@@ -27,7 +27,11 @@ pub fn Breakdown.rarity(self, rarest: Factor) -> [Factor; kind_count] {
   claim @ranks_kinds(result, rarest)
 
   var totals: [ByteCount; kind_count] = [0; kind_count]
-  for cell in @cells { totals[kind_of(cell.key)] += cell.bytes }
+  for at, cell in @cells {
+    invariant every kind in 0..kind_count { totals[kind] == bytes_of_kind(@cells[..at], kind) }
+
+    totals[kind_of(cell.key)] += cell.bytes
+  }
 
   var commonest = 0
   for bytes in totals { commonest = max(commonest, bytes) }
@@ -43,20 +47,37 @@ fn rarity_factor(bytes: ByteCount, commonest: ByteCount, rarest: Factor) -> Fact
   if bytes == 0 { rarest } else { min((commonest / bytes).isqrt(), rarest) }
 }
 
+proof fn fewer_bytes_never_get_less(commonest: ByteCount, rarest: Factor) {
+  claim every more in 0..=commonest {
+    every fewer in 0..=more {
+      rarity_factor(fewer, commonest, rarest) >= rarity_factor(more, commonest, rarest)
+    }
+  }
+}
+
 spec fn bytes_of_route(cells: [Cell], route: Route) -> Int {
   cells.sum(cell => if route_of(cell.key) == route { cell.bytes } else { 0 })
 }
 
+spec fn are_silent(cells: [Cell]) -> Bool {
+  every route: Route { bytes_of_route(cells, route) == 0 }
+}
+
 // No factor is over the cap, and a route with fewer bytes than another never has a lower one. A
 // route with no bytes is at the cap, unless no route has any, when all are at 1.
-pub spec fn Breakdown.ranks_routes(self, settings: Settings, quietest: Factor) -> Bool {
+pub spec fn Breakdown.ranks_routes(
+  self,
+  listed: Map<Route, Factor>,
+  unlisted: Factor,
+  quietest: Factor,
+) -> Bool {
   every route: Route {
     bytes = bytes_of_route(@cells, route)
-    factor = settings.route_factor(route)
+    factor = listed.get(route) else unlisted
     factor <= quietest
-      and (bytes > 0 or factor == if @cells.any(cell => cell.bytes > 0) { quietest } else { 1 })
+      and (bytes > 0 or factor == if are_silent(@cells) { 1 } else { quietest })
       and every other: Route {
-        if bytes <= bytes_of_route(@cells, other) { factor >= settings.route_factor(other) }
+        if bytes <= bytes_of_route(@cells, other) { factor >= (listed.get(other) else unlisted) }
       }
   }
 }
@@ -64,21 +85,53 @@ pub spec fn Breakdown.ranks_routes(self, settings: Settings, quietest: Factor) -
 // Returns a factor for each route that has bytes, by the same square root as rarity, and the factor
 // for all the others.
 pub fn Breakdown.route_factors(self, quietest: Factor) -> (Map<Route, Factor>, Factor) {
+  claim @ranks_routes(result.0, result.1, quietest)
+
   totals = @bytes_by_route()
   var busiest = 0
   for _, bytes in totals { busiest = max(busiest, bytes) }
+  prove busiest == 0 or any _, bytes in totals { bytes == busiest }
+  prove every route: Route { bytes_of_route(@cells, route) <= busiest }
+  prove are_silent(@cells) == (busiest == 0)
   if busiest == 0 { return (Map(), 1) }
 
   var factors = Map<Route, Factor>()
   factors.reserve(totals.size)
-  for route, bytes in totals { factors[route] = rarity_factor(bytes, busiest, quietest) }
+  for route, bytes in totals {
+    invariant every other: Route {
+      (factors.get(other) else quietest)
+        == if _rest.has(other) {
+          quietest
+        } else {
+          rarity_factor(totals.get(other) else 0, busiest, quietest)
+        }
+    }
+
+    factors[route] = rarity_factor(bytes, busiest, quietest)
+  }
+
+  prove every route: Route {
+    (factors.get(route) else quietest)
+      == rarity_factor(bytes_of_route(@cells, route), busiest, quietest)
+  }
+
+  proof fewer_bytes_never_get_less(busiest, quietest)
   (factors, quietest)
 }
 
 // A route's cells are together, so they're added up before it's looked up.
 fn Breakdown.bytes_by_route(self) -> Map<Route, ByteCount> {
+  claim every route: Route { (result.get(route) else 0) == bytes_of_route(@cells, route) }
+
   var totals = Map<Route, ByteCount>(), run: ByteCount = 0
   for at, cell in @cells {
+    invariant at < @cells.size or run == 0
+    invariant every other: Route {
+      is_running = at < @cells.size and other == route_of(@cells[at].key)
+      (totals.get(other) else 0) + (if is_running { run } else { 0 })
+        == bytes_of_route(@cells[..at], other)
+    }
+
     run += cell.bytes
     route = route_of(cell.key)
     if at + 1 == @cells.size or route_of(@cells[at + 1].key) != route {

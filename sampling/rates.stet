@@ -37,7 +37,15 @@ fn Breakdown.boosts(self, settings: Settings) -> List<CellBoost> {
   var by_kind = [0; kind_count]
   var boosts = List<CellBoost>(), route: Route = 0, factor = settings.route_factor(0)
   boosts.reserve_exact(@cells.size)
-  for cell in @cells {
+  for at, cell in @cells {
+    invariant factor == settings.route_factor(route)
+    invariant every kind in 0..kind_count {
+      by_kind[kind] == 0 or by_kind[kind] == settings.boost(kind)
+    }
+
+    invariant boosts.size == at,
+      every done in 0..at { boosts[done] == boost_at(settings, @cells[done].key) }
+
     if route_of(cell.key) != route {
       route = route_of(cell.key)
       factor = settings.route_factor(route)

@@ -1,12 +1,12 @@
 // Adjusts the settings between batches to approach a budget, and reports going over it.
 
-import ./account { AccountLine, account_by_route, account_of_route_0 }
+import ./account { AccountLine, account_by_route, account_of_route_0, is_exact }
 import ./answer {
   cost_is_by_trace, describes, expected_cost, has_position, is_selection, mandatory_bytes_in,
   winners,
 }
 import ./batch { Batch }
-import ./breakdown { Breakdown, cost_rises }
+import ./breakdown { Breakdown, cost_ignores_the_rate, cost_rises }
 import ./chance { Chance, all_parts }
 import ./estimates { Kept }
 import ./routes { RouteIndex }
@@ -151,6 +151,7 @@ pub fn Sampler.sample(edit self, batch: Batch) -> Sample {
     after.average.has_followed(before.average, after.latest)
   }
 
+  claim is_exact(result.account, batch, result.kept)
   claim result.kept_bytes == result.kept.sum(kept => Int(kept.summary.bytes))
   claim (result.overrun is not none) == (result.kept_bytes > @policy.budget)
   claim if result.overrun is some(overrun) {
@@ -214,7 +215,9 @@ spec fn Sampler.are_suited(self, settings: Settings, history: History) -> Bool {
   settings.seed == @policy.seed
     and settings.favors == @policy.favors
     and history.average.ranks_kinds(settings.rarity, @policy.rarest)
-    and history.average.ranks_routes(settings, @policy.quietest)
+    and history.average.ranks_routes(
+      settings.route_factors, settings.unlisted_route_factor, @policy.quietest,
+    )
     and (settings.rate.parts == 1 or @fits(settings, settings.rate.parts, history))
     and every higher in settings.rate.parts + 1..=all_parts { not @fits(settings, higher, history) }
 }
@@ -251,6 +254,8 @@ fn Sampler.settings_after(self, history: History) -> Settings {
   spec draft = settings
   settings.rate = Chance { parts: min(latest.parts, average.parts) }
   proof {
+    cost_ignores_the_rate(history.latest.cells, draft, settings.rate, history.latest.cells.size)
+    cost_ignores_the_rate(history.average.cells, draft, settings.rate, history.average.cells.size)
     cost_rises(
       history.latest.cells, draft, settings.rate.parts, latest.parts, history.latest.cells.size,
     )
@@ -291,6 +296,15 @@ fn Sampler.room_beside(self, traffic: Breakdown) -> ByteCount {
 }
 
 fn Sampler.remember(edit self, take traffic: Breakdown) {
+  claim @policy == old @policy, @debt == old @debt
+  claim @history is some(after)
+    and after.latest == traffic
+    and if old @history is some(before) {
+      after.average.has_followed(before.average, traffic)
+    } else {
+      after.average == traffic
+    }
+
   if edit @history is some(history) {
     history.average.blend(traffic)
     history.latest = traffic

@@ -123,7 +123,20 @@ fn table_of_factors(settings: Settings) -> List<NarrowFactor> {
   claim every route, factor in result { factor == settings.route_factor(u16(route)) }
 
   var factors = List<NarrowFactor>.filled(route_count, u16(settings.unlisted_route_factor))
-  for route, factor in settings.route_factors { factors[route] = u16(factor) }
+  for route, factor in settings.route_factors {
+    invariant factors.size == route_count
+    invariant every other: Route {
+      factors[other]
+        == if _rest.has(other) {
+          settings.unlisted_route_factor
+        } else {
+          settings.route_factor(other)
+        }
+    }
+
+    factors[route] = u16(factor)
+  }
+
   factors
 }
 
@@ -327,25 +340,54 @@ inline fn Scanner.mark_candidates(edit self, columns: Columns, cutoffs: Cutoffs)
     columns.is_error.prefetch(at + stretch_size)
     columns.is_mandatory.prefetch(at + stretch_size)
 
-    var draws = [u32(0); block_size], tops = [u8(0); block_size], limits = [u8(0); block_size]
+    var draws = [u32(0); block_size], tops = [u8(0); block_size]
     for k in 0..block_size { draws[k] = avalanche(@hashes[at + k]) }
     for k in 0..block_size { @hashes[at + k] = draws[k] }
-    for k in 0..block_size { limits[k] = cutoffs.top_byte_for(@kinds[at + k]) }
-    if columns.has_routes() {
-      var factors = [u16(1); block_size]
-      by_route = cutoffs.route_factors[..route_count]
-      for k in 0..block_size { factors[k] = by_route[columns.routes[at + k]] }
-      for k in 0..block_size { limits[k] = scaled_limit(limits[k], factors[k]) }
-    }
-
+    limits = @limits_of_block(columns, cutoffs, at)
     for k in 0..block_size { tops[k] = top_byte(draws[k]) }
     @candidate_masks[block] =
       masks.bitmask_x64(k => (tops[k] <= limits[k]) | columns.is_mandatory[at + k])
   }
 }
 
+// Returns the highest top byte that a winning draw may have, for each trace of the block from `at`.
+inline fn Scanner.limits_of_block(
+  self,
+  columns: Columns,
+  cutoffs: Cutoffs,
+  at: Size,
+) -> [u8; block_size] {
+  proved require has_kinds(@kinds, columns, columns.bytes.size),
+    at + block_size <= columns.bytes.size
+  proved require columns.has_routes() == cutoffs.has_routes()
+  claim never panics
+  claim every k in 0..block_size {
+    admits_winners(result[k], cutoffs.settings, columns.at(at + k))
+  } by {
+    if columns.has_routes() {
+      scaled_limit_is_enough(
+        cutoffs.exact[@kinds[at + k]],
+        cutoffs.route_factors[columns.routes[at + k]],
+      )
+    }
+  }
+
+  var limits = [u8(0); block_size]
+  for k in 0..block_size { limits[k] = cutoffs.top_byte_for(@kinds[at + k]) }
+  if columns.has_routes() {
+    var factors = [u16(1); block_size]
+    by_route = cutoffs.route_factors[..route_count]
+    for k in 0..block_size { factors[k] = by_route[columns.routes[at + k]] }
+    for k in 0..block_size { limits[k] = scaled_limit(limits[k], factors[k]) }
+  }
+
+  limits
+}
+
 // Returns the highest top byte that a cutoff with this one can have once it's scaled by the factor.
 inline fn scaled_limit(limit: u8, factor: u16) -> u8 {
+  require factor >= 1
+
   capped = min(factor, 256)
   u8(min(u16(limit) * capped + (capped - 1), 255))
 }

@@ -29,6 +29,16 @@ spec fn has_draws(hashes: [u32; stretch_size], columns: Columns, seed: u32, end:
   end <= columns.bytes.size and every at in 0..end { hashes[at] == columns.at(at).id.draw(seed) }
 }
 
+// No draw that's below the trace's chance has a top byte over the limit.
+spec fn admits_winners(limit: u8, settings: Settings, summary: Summary) -> Bool {
+  summary.is_mandatory or settings.chance(summary).parts <= (limit + 1) * (1 << 24)
+}
+
+proof fn scaled_limit_is_enough(cutoff: u32, factor: NarrowFactor) {
+  claim min((cutoff + 1) * factor, 1 << 32)
+    <= (scaled_limit(top_byte(cutoff), factor) + 1) * (1 << 24)
+}
+
 spec fn is_marked(marks: Marks, at: Int) -> Bool {
   0 <= at < stretch_size and has_bit(marks[at / block_size], at % block_size)
 }

@@ -56,7 +56,25 @@ proof fn cost_is_under_the_line(
 
   if count > 0 {
     cost_is_under_the_line(cells, settings, through, parts, count - 1)
+    last = cells[count - 1]
+    a_cell_is_under_its_line(last.bytes, boost_at(settings, last.key), parts)
   }
+}
+
+proof fn a_cell_is_under_its_line(bytes: ByteCount, boost: Int, parts: Int) {
+  claim bytes * min(parts * boost, all_parts) <= bytes * all_parts
+  claim bytes * min(parts * boost, all_parts) <= bytes * boost * parts
+}
+
+pub proof fn cost_ignores_the_rate(cells: [Cell], settings: Settings, rate: Chance, count: Int) {
+  require count <= cells.size
+  decreases count
+  claim every parts: Int {
+    cost_of_cells(cells, Settings { ..settings, rate }, parts, count)
+      == cost_of_cells(cells, settings, parts, count)
+  }
+
+  if count > 0 { cost_ignores_the_rate(cells, settings, rate, count - 1) }
 }
 
 pub proof fn cost_rises(cells: [Cell], settings: Settings, lower: Int, higher: Int, count: Int) {
