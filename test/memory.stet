@@ -24,6 +24,8 @@ fn main() {
   a_surge_needs_room_for_its_batch_once()
   a_batch_for_each_service()
   for bits in 6..20 { batches_take_about_their_size((1 << bits) + 1) }
+  a_few_routes_dont_pay_for_all()
+  every_route_takes_about_its_cells()
 }
 
 // The batch takes 6 MB, and the samples 10 MB in all.
@@ -92,6 +94,30 @@ fn batches_take_about_their_size(size: Size) {
   copies = 2_000_000 / size
   limits = tasks.Limits { memory: overhead_bytes + spare_factor * copies * size * summary_bytes }
   _ = tasks.isolated(limits: limits, () => List.filled_by(copies, _ => added_singly(size)).size)
+}
+
+// A table of even a byte for each route would take more than a sample's allowance here.
+fn a_few_routes_dont_pay_for_all() {
+  batch = Batch.of([0, 7, 4095].map(route => Summary { ..ordinary(route), route: u16(route) }))
+  copies = 2000
+  limits = tasks.Limits { memory: overhead_bytes + copies * 2 * (sample_bytes + 800) }
+  _ = tasks.isolated(limits: limits, () => {
+    List.filled_by(copies, _ => {
+      var sampler = Sampler.new(Policy { budget: 1_000_000 })
+      sample = sampler.sample(batch)
+      (sampler, sample)
+    }).size
+  })
+}
+
+// With a count for every kind, just one batch's traffic would take 8 MB.
+fn every_route_takes_about_its_cells() {
+  batch = Batch.of(List.filled_by(4096, n => Summary { ..ordinary(n), route: u16(n) }))
+  _ = tasks.isolated(limits: tasks.Limits { memory: overhead_bytes + (1 << 20) }, () => {
+    var sampler = Sampler.new(Policy { budget: 100_000 })
+    for _ in 0..3 { _ = sampler.sample(batch) }
+    sampler.debt
+  })
 }
 
 fn added_singly(size: Size) -> Batch {

@@ -34,3 +34,7 @@ bytes: 149293446091.4813 ± 2223024183.4636908"
 check 10 "kept 2497745 of 20083887 traces, 9.57% of the bytes, digest 7b8c706a41a3a172
 errors: 296638.5250258683 ± 677.7179522146528
 bytes: 146988261739.5481 ± 566599334.0950834"
+
+check 1 "kept 206730 of 20062612 traces, 0.80% of the bytes, digest d231a7e4a36287d4
+errors: 198674.37318886965 ± 1772.5177606287418
+bytes: 148886992789.6714 ± 3522816297.8118896" --routes 500

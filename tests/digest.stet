@@ -11,15 +11,16 @@ fn main() -> u8 {
   policy = Policy { budget: 1 << 40, seed: 2027 }
   unlimited = digest_under(Policy { ..policy, surge_percent: none }) else return 1
   limited = digest_under(policy) else return 1
-  Console.print("{unlimited}; with the limit, {limited}")
+  routed = digest_under(policy, has_routes: true) else return 1
+  Console.print("{unlimited}; with the limit, {limited}; with routes, {routed}")
   0
 }
 
-fn digest_under(policy: Policy) -> Text? {
+fn digest_under(policy: Policy, has_routes: Bool = false) -> Text? {
   var rng = random.new(1), sampler = Sampler.new(policy)
   var digest: u64 = 0, kept_count = 0
   for size in batch_sizes {
-    summaries = List.filled_by(size, _ => any_summary(edit rng))
+    summaries = List.filled_by(size, _ => any_summary(edit rng, has_routes))
     sample = sampler.sample(Batch.of(summaries))
     if sample.kept != plainly_kept(summaries, sample.settings) {
       Log.line("the vector and plain versions disagree on a batch of {size}")
@@ -29,6 +30,20 @@ fn digest_under(policy: Policy) -> Text? {
     digest = mixed(digest, u64(sample.settings.rate.parts))
     for kept in sample.kept {
       digest = mixed(mixed(digest, u64(kept.position)), kept.weight().bits())
+    }
+
+    if has_routes {
+      for line in sample.account {
+        for number in [
+          Int(line.route),
+          line.traces,
+          line.bytes,
+          line.kept_traces,
+          line.kept_bytes,
+        ] {
+          digest = mixed(digest, u64(number))
+        }
+      }
     }
 
     kept_count += sample.kept.size
@@ -48,14 +63,15 @@ fn plainly_kept(summaries: [Summary], settings: Settings) -> List<Kept> {
   kept
 }
 
-// Durations and sizes have any number of bits, so that every kind turns up.
-fn any_summary(edit rng: random.Rng) -> Summary {
+// Durations, sizes and routes have any number of bits, so that every kind turns up.
+fn any_summary(edit rng: random.Rng, has_routes: Bool) -> Summary {
   Summary {
     id: TraceId { high: rng.next(), low: rng.next() },
     micros: rng.next() >> rng.below(64),
     bytes: u32.wrap(rng.next()) >> rng.below(32),
     is_error: rng.below(10) == 0,
     is_mandatory: rng.below(1000) == 0,
+    route: if has_routes { u16(rng.below(4096) >> rng.below(13)) } else { 0 },
   }
 }
 
