@@ -1,7 +1,12 @@
 # Notes
 
 ## Open questions about the spec
-None.
+- **Is traffic that's spread over many more routes than a batch has traces "steady", in rule 6?** It's
+  taken not to be. Each batch then lands mostly on routes with few recent bytes and high factors, which
+  is a surge that the planning can't foresee. With 200 traces a batch over 4,096 routes, the first 100
+  batches took 186% of the budget, and then a debt of 90 budgets held it to 100%. With 20 traces, it was
+  still 4% over after 10,000 batches. A cap of 4 kept the first to its budget, and so did 4,000 traces a
+  batch. The alternative is to change the route factors or the planning for such traffic.
 
 ## Rules that must always hold
 1. A trace that I mark as mandatory is always kept.

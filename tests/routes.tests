@@ -1,5 +1,6 @@
 // Routes, from a Sampler's side. Tests that are named for a case have the owner's numbers.
 
+import json
 import random
 import tracesample {
   Batch, Estimate, Overrun, Policy, Route, Sample, Sampler, Settings, Summary, TraceId, select,
@@ -234,4 +235,44 @@ test "a batch that's counted in pieces gets the model's settings and account" {
   sample = sampler.sample(Batch.of(summaries))
   expect sample.settings == model.settings_after([summaries], default_policy, 0)
   expect sample.account == model.account(summaries, sample.kept)
+}
+
+// Returns the percent of the budget that's used in the first 100 batches, and in the next 100. Each
+// has 20 traces, on any of the routes.
+fn use_when_spread_thinly(quietest: Int) -> List<Int> {
+  budget = 10_000
+  var rng = random.new(4), sampler = Sampler.new(Policy { budget, quietest })
+  List.filled_by(2, _ => {
+    var total = 0
+    for _ in 0..100 {
+      summaries = List.filled_by(20, _ => Summary {
+        ..on(u16(rng.below(512))),
+        id: TraceId { low: rng.next() },
+      })
+
+      total += sampler.sample(Batch.of(summaries)).kept_bytes
+    }
+
+    total / budget
+  })
+}
+
+// Each batch is mostly on routes with few recent bytes, so it's a surge. See NOTES.md.
+test "traffic that's spread thinly runs ahead of the budget until debt stops it, unless the cap is low" {
+  set_time_limit(120s)
+  usually = use_when_spread_thinly(64)
+  expect 140 <= usually[0] <= 200 and 90 <= usually[1] <= 110
+  for percent in use_when_spread_thinly(2) { expect 90 <= percent <= 105 }
+}
+
+data Message { settings: Settings }
+Message is json.Json
+
+test "settings can be sent as JSON, and those from before routes still open" {
+  var sampler = Sampler.new(default_policy)
+  settings = sampler.sample(batch_of(0, [(900, on(0)), (1, on(4095))])).settings
+  expect json.try_decode<Message>(json.encode(Message { settings })) == Message { settings }
+
+  earlier = json.decode<Message>(`{"settings":{"rate":{"parts":1000},"seed":7}}`)
+  expect earlier.settings.seed == 7 and factors_other_than(1, earlier.settings).is_empty()
 }
