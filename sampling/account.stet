@@ -129,8 +129,6 @@ fn add_traces(edit lines: [AccountLine], more: [AccountLine]) {
   claim have_added(lines, old lines, more, lines.size)
 
   for slot in 0..lines.size {
-    invariant have_added(lines, old lines, more, slot)
-
     lines[slot].traces += more[slot].traces
     lines[slot].bytes += more[slot].bytes
   }

@@ -78,7 +78,6 @@ fn blended_cells(average: [Cell], latest: [Cell]) -> List<Cell> {
   while in_average < average.size or in_latest < latest.size {
     spec next = min(key_or_end(average, in_average), key_or_end(latest, in_latest))
 
-    invariant in_average <= average.size, in_latest <= latest.size
     invariant are_in_order(cells), every cell in cells { cell.key < next }
     invariant have_followed(cells, average[..in_average], latest[..in_latest])
     invariant every later in next..key_count {

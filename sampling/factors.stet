@@ -125,7 +125,6 @@ fn Breakdown.bytes_by_route(self) -> Map<Route, ByteCount> {
 
   var totals = Map<Route, ByteCount>(), run: ByteCount = 0
   for at, cell in @cells {
-    invariant at < @cells.size or run == 0
     invariant every other: Route {
       is_running = at < @cells.size and other == route_of(@cells[at].key)
       (totals.get(other) else 0) + (if is_running { run } else { 0 })

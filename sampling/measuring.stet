@@ -6,13 +6,9 @@ pub fn Breakdown.of(batch: Batch, index: RouteIndex, traffic: Traffic) -> Breakd
   proved require index.is_of(batch.routes), measures(traffic, batch, 0, batch.size())
   claim describes(result, batch)
 
-  if not batch.has_routes() {
-    proof cells_are_kinds(batch, batch.size())
-    return on_route_0(traffic)
-  }
+  if not batch.has_routes() { return on_route_0(traffic) }
 
   columns = KindColumns.of(traffic)
-  proof no_trace_has_more_than_its_kind(batch, batch.size())
   proof if columns.kinds.is_empty() { no_cell_has_more_than_its_kind(batch, batch.size()) }
   cells = if columns.kinds.is_empty() {
     []
@@ -33,9 +29,6 @@ fn on_route_0(traffic: Traffic) -> Breakdown {
   var cells = List<Cell>()
   for kind, bytes in traffic.bytes_by_kind {
     invariant are_in_order(cells), every cell in cells { cell.key < kind }
-    invariant every key in 0..key_count {
-      bytes_at(cells, key) == if key < kind { traffic.bytes_by_kind[key] } else { 0 }
-    }
 
     if bytes > 0 { cells.push(Cell { key: key_of(0, kind), bytes }) }
   }
@@ -53,12 +46,6 @@ fn KindColumns.of(traffic: Traffic) -> KindColumns {
 
   var present = List<Kind>(), of_kind = [u8(0); kind_count]
   for kind, bytes in traffic.bytes_by_kind {
-    invariant are_numbered(present, of_kind), every earlier in present { earlier < kind }
-    invariant every earlier in 0..kind {
-      traffic.bytes_by_kind[earlier] == 0
-        or (of_kind[earlier] < present.size and present[of_kind[earlier]] == earlier)
-    }
-
     if bytes > 0 {
       of_kind[kind] = u8(present.size)
       present.push(kind)
@@ -113,16 +100,12 @@ simd fn tally_piece(
   var tallies = List<ByteCount>.filled(index.routes.size * width, 0)
   var found = [u8(0); stretch_size], counted = [u32(0); stretch_size]
   for start in from..to by stretch_size {
-    invariant has_tallied(tallies, index, columns, batch, from, min(start, to))
-
     end = min(start + stretch_size, to)
     classify(batch, start, end, edit found, edit counted)
     for k, route in batch.routes[start..end] {
       invariant has_tallied(tallies, index, columns, batch, from, start + k)
 
-      spec before = tallies
       tallies[index.slot(route) * width + columns.of_kind[found[k]]] += counted[k]
-      proof tallies_a_trace(before, tallies, index, columns, batch, from, start + k)
     }
   }
 
@@ -160,17 +143,13 @@ fn cells_of(tallies: [ByteCount], index: RouteIndex, columns: KindColumns) -> Li
   var cells = List.filled(tallies.count(bytes => bytes > 0) + 1, Cell { key: 0, bytes: 0 })
   var count: Size = 0
   for slot, route in index.routes {
-    invariant count <= cells.size, has_listed(cells[..count], tallies, index, columns, slot, 0)
-
     for column, kind in columns.kinds {
       invariant count <= cells.size,
         has_listed(cells[..count], tallies, index, columns, slot, column)
 
-      spec before = cells[..count]
       bytes = tallies[slot * columns.kinds.size + column]
       cells[count] = Cell { key: key_of(route, kind), bytes }
       count += Int(bytes > 0)
-      proof lists_a_tally(before, cells[..count], tallies, index, columns, slot, column)
     }
   }
 

@@ -29,7 +29,6 @@ pub fn RouteIndex.of(column: [Route]) -> RouteIndex {
   // Until the routes are sorted, a slot only marks those that have been seen.
   var routes = List<Route>(), slots = List.filled(Int(highest) + 1, u16(0))
   for at, route in column {
-    invariant slots.size == highest + 1
     invariant every seen in routes { seen <= highest and slots[seen] == 1 and column.has(seen) }
     invariant every seen in 0..slots.size { slots[seen] == 0 or routes.has(u16(seen)) }
     invariant every seen in column[..at] { slots[seen] != 0 }

@@ -124,7 +124,6 @@ fn table_of_factors(settings: Settings) -> List<NarrowFactor> {
 
   var factors = List<NarrowFactor>.filled(route_count, u16(settings.unlisted_route_factor))
   for route, factor in settings.route_factors {
-    invariant factors.size == route_count
     invariant every other: Route {
       factors[other]
         == if _rest.has(other) {

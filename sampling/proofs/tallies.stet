@@ -56,52 +56,6 @@ spec fn has_tallied(
     }
 }
 
-proof fn places_differ(row: Int, column: Int, other_row: Int, other_column: Int, width: Int) {
-  require 0 <= column < width, 0 <= other_column < width
-  claim (row * width + column == other_row * width + other_column)
-    == (row == other_row and column == other_column)
-}
-
-proof fn tallies_a_trace(
-  before: [ByteCount],
-  now: [ByteCount],
-  index: RouteIndex,
-  columns: KindColumns,
-  batch: Batch,
-  from: Int,
-  position: Int,
-) {
-  require has_places(batch, index, columns),
-    has_tallied(before, index, columns, batch, from, position),
-    position < batch.size()
-
-  spec summary = batch.at(position)
-  spec row = index.slot(summary.route)
-  spec column = columns.of_kind[summary.kind()]
-  spec place = row * columns.kinds.size + column
-
-  require place < before.size, now.size == before.size
-  require every at in 0..now.size {
-    now[at] == before[at] + if at == place { counted_bytes(summary) } else { 0 }
-  }
-
-  claim has_tallied(now, index, columns, batch, from, position + 1)
-
-  prove every key in 0..key_count {
-    tally_at(now, index, columns, key) == bytes_in_cell(batch, key, from, position + 1)
-  } by {
-    if has_place(index, columns, key) {
-      places_differ(
-        row,
-        column,
-        index.slot(route_of(key)),
-        columns.of_kind[kind_of(key)],
-        columns.kinds.size,
-      )
-    }
-  }
-}
-
 spec fn comes_before(
   key: CellKey,
   index: RouteIndex,
@@ -133,48 +87,6 @@ spec fn has_listed(
           0
         }
     }
-}
-
-proof fn lists_a_tally(
-  before: [Cell],
-  now: [Cell],
-  tallies: [ByteCount],
-  index: RouteIndex,
-  columns: KindColumns,
-  slot: Int,
-  column: Int,
-) {
-  require 0 <= slot < index.routes.size, 0 <= column < columns.kinds.size
-  require has_listed(before, tallies, index, columns, slot, column)
-
-  spec key = key_of(index.routes[slot], columns.kinds[column])
-  spec bytes = tally_at(tallies, index, columns, key)
-
-  require now == before + if bytes > 0 { [Cell { key, bytes }] } else { [] }
-
-  claim has_listed(now, tallies, index, columns, slot, column + 1)
-}
-
-proof fn cells_are_kinds(batch: Batch, to: Int) {
-  require 0 <= to <= batch.size(), not batch.has_routes()
-  decreases to
-  claim every key in 0..key_count {
-    bytes_in_cell(batch, key, 0, to)
-      == if key < kind_count { answer.bytes_of_kind(batch, key, 0, to) } else { 0 }
-  }
-
-  if to > 0 { cells_are_kinds(batch, to - 1) }
-}
-
-proof fn no_trace_has_more_than_its_kind(batch: Batch, to: Int) {
-  require 0 <= to <= batch.size()
-  decreases to
-  claim every position in 0..to {
-    counted_bytes(batch.at(position))
-      <= answer.bytes_of_kind(batch, batch.at(position).kind(), 0, to)
-  }
-
-  if to > 0 { no_trace_has_more_than_its_kind(batch, to - 1) }
 }
 
 proof fn no_cell_has_more_than_its_kind(batch: Batch, to: Int) {
