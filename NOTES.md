@@ -65,6 +65,6 @@
 - Estimates by route cover each route in the list of kept traces, in order of route, even one where
   nothing matches. Each is exactly what asking about that route alone would give.
 - A batch without routes pays next to nothing for them, and one on a few routes doesn't pay for all
-  4,096.
+  4,096. A Sampler does pay for each route that still has recent bytes.
 - Kept traces come back in the batch's order. A summary that's given twice is decided twice, alike.
 - A summary's size is a u32, so a trace is under 4 GiB. Each factor is from 1 to 1,024.

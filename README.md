@@ -1,8 +1,8 @@
 # tracesample
 
 A Stet package that decides which request traces to keep within a storage budget. It favors rare
-traces, slow ones and errors, and gives each kept trace a weight, so that you can still estimate the
-original counts.
+traces, slow ones, errors and quiet routes, and gives each kept trace a weight, so that you can still
+estimate the original counts.
 
 Add it to your project with `stet add PATH/TO/THIS/FOLDER local/tracesample`.
 
@@ -30,26 +30,28 @@ fn main() {
 }
 ```
 
-The demo takes a service through an outage, and compares the estimates with the truth:
+The demo takes a service through an outage, and compares the estimates with the truth, for a quiet
+route too:
 
     stet build demo/main.stet -o tmp/demo && tmp/demo
 
 | Call | What it does |
 |-|-|
 | `Batch.new()` and `add`, `Batch.of(summaries)`, `Batch.of_columns(…)` | Make a batch. `clear()` lets you use it again. |
-| `sampler.sample(batch)` | Returns the kept traces, their bytes, any overrun and the settings that were used, and adjusts the settings for the next batch. |
-| `sampler.policy` | The budget, the surge limit and the favors, which you can change between batches. |
+| `sampler.sample(batch)` | Returns the kept traces, their bytes, any overrun, an account by route and the settings that were used, and adjusts the settings for the next batch. |
+| `sampler.policy` | The budget, the surge limit, the favors and the caps on factors, which you can change between batches. |
 | `sampler.debt` | The bytes of overrun that later batches haven't yet made up for. |
 | `sampler.next_settings()` | The settings for the next batch, whose rate is the most that it will get. They're plain data, to send to other machines. |
 | `select(batch, settings)` | Samples under fixed settings, such as `Settings { rate: Chance.one_in(100) }`. |
 | `settings.keeps(summary)`, `settings.chance(summary)` | The plain version, for one trace. |
 | `kept.weight()` | How many original traces this one stands for. |
 | `Estimate.count(kept, test)`, `Estimate.total(kept, amount)` | Estimate a count or a sum, with a `standard_error()`. |
+| `Estimate.count_by_route(kept, test)`, `Estimate.total_by_route(kept, amount)` | The same, for each route in the list. |
 
 ## How a trace is decided
 Its **draw** is XXH32 of its 128-bit identifier, least significant byte first, with the settings'
 seed. It's kept if the draw is below its **chance**, which is a whole number of parts in 2^32. Its
-weight is one over that chance. A mandatory trace's chance is 1. Any other's is the rate times three
+weight is one over that chance. A mandatory trace's chance is 1. Any other's is the rate times four
 factors, up to 1:
 
 | Factor | What it is | By default |
@@ -57,6 +59,7 @@ factors, up to 1:
 | Error | `favors.error` for an error, and otherwise 1 | 8 |
 | Slowness | 1 + the longest duration in its band / `favors.slow_micros`, rounded down, up to `favors.slowest` | 250 ms, up to 16 |
 | Rarity | `rarity[kind]`. A Sampler sets it to √(the commonest kind's recent bytes / this kind's), rounded down, up to `policy.rarest` | Up to 16 |
+| Route | `settings.route_factor(route)`. A Sampler sets it to √(the busiest route's recent bytes / this route's), rounded down, up to `policy.quietest` | Up to 64 |
 
 There are 256 **kinds**: the duration band, plus 32 times the size band, plus 128 for an error. The
 duration band is the number of bits in the microseconds, up to 31. Size bands 1, 2 and 3 start at
@@ -73,15 +76,68 @@ that, and where it isn't so, an estimate can be far outside its standard error.
 A standard error comes from the kept traces too, so it needs a few dozen of those that you're asking
 about. If none were kept, the estimate is 0 with a standard error of 0, however many there were.
 
+## Routes
+Give each summary a **route**, your own number from 0 to 4,095 for its endpoint, and quiet endpoints
+get their share of the sample. It's 0 by default, and plays no part in the draw or the kind.
+
+```stet
+import local/tracesample { Batch, Estimate, Policy, Route, Sampler, Summary, TraceId }
+
+fn main() {
+  var batch = Batch.new()
+  for n in 0..100_000 {
+    route: Route = if n < 99_900 { 0 } else { 7 }
+    batch.add(Summary { id: TraceId { low: u64(n) }, micros: 20_000, bytes: 2000, route })
+  }
+
+  var sampler = Sampler.new(Policy { budget: 1_000_000 })
+  sample = sampler.sample(batch)
+
+  // Route 7 has 12 of its 100 traces kept. With `quietest: 1` in the policy, it would have none.
+  for line in sample.account {
+    Console.print("route {line.route}: kept {line.kept_traces} of {line.traces}")
+  }
+
+  for found in Estimate.total_by_route(sample.kept, summary => F64(summary.micros)) {
+    Console.print("route {found.route}: about {found.estimate.value.to_fixed(0)} µs in all")
+  }
+}
+```
+
+- A `Route` is a u16. `Route.of(n)` converts any number, and returns none if it's out of range.
+  `Batch.of_columns` takes a list of routes as an optional last column.
+- `sample.account` has a line for each route in the batch, in order, with its `traces`, `bytes`,
+  `kept_traces` and `kept_bytes`. These are exact, and include mandatory traces and those of no bytes.
+  A route that had nothing kept is in the account, but has no estimate.
+- A Sampler has a running average for each kind within each route, leaving out mandatory traces. A
+  route's **recent bytes** are its sum over the kinds, and a kind's are its sum over the routes. A route
+  with none gets the cap, `policy.quietest`, unless no route has any, when all get 1.
+- In fixed settings, every route's factor is 1. Change one with `settings.route_factors[9] = 5`, or
+  all that aren't listed there with `settings.unlisted_route_factor`.
+
+**Favoring quiet routes makes the totals less exact,** since busy routes give up space. These are from
+ten batches of 200,000 traces over 500 routes, with a budget of 4 MB, which is under 1% of the bytes.
+The nth busiest route has 1/n^1.5 of the busiest one's traffic.
+
+| `policy.quietest` | Routes with nothing kept | Standard error of the total count | Of the total bytes | Of the count of errors |
+|-:|-:|-:|-:|-:|
+| 1, which favors none | 103 | 1.0% | 1.6% | 1.3% |
+| 4 | 47 | 1.2% | 2.0% | 1.9% |
+| 16 | 12 | 1.6% | 2.7% | 2.8% |
+| 64, the default | 0 | 1.9% | 3.3% | 3.5% |
+
+So the default cap about doubles them. If the quietest routes are quieter still, raise it. At 1/n^2,
+it left 71 routes with nothing kept, and a cap of 1,024 left none, for a tenth more error.
+
 ## How the budget is approached
 The budget is a target for each batch, mandatory traces included, and not a cap. After each batch, the
 Sampler announces the highest rate that would have fit both that batch and a running average. Chance
 alone then takes some batches a little over.
 
 A batch that's unlike the last few could go far over at that rate. That happens in a surge, after a
-very small first batch, and when traffic moves to a kind that was rare, as in an outage. So there's a
-**surge limit**, `policy.surge_percent` of the budget, rounded down to a byte. It's 200 by default, can
-be 100 or more, and is off if it's `none`.
+very small first batch, and when traffic moves to a route that was quiet, or to a kind that was rare,
+as in an outage. So there's a **surge limit**, `policy.surge_percent` of the budget, rounded down to a
+byte. It's 200 by default, can be 100 or more, and is off if it's `none`.
 - A batch's **expected bytes** are the sum of each trace's size times its chance, leaving out mandatory
   traces. If they'd be over the limit, the batch gets the highest rate at which they aren't, or the
   lowest rate if there's none. The other settings stay as announced, and weights follow the real rate.
@@ -91,7 +147,7 @@ be 100 or more, and is off if it's `none`.
 
 Each overrun is measured from the budget, is reported and becomes debt, and later batches aim lower
 until it's repaid. Unused budget isn't saved up, so the total is usually low. These are from trials of
-100 batches or more, with a budget of 400 to 1,000 traces unless it says otherwise:
+100 batches or more without routes, with a budget of 400 to 1,000 traces unless it says otherwise:
 
 | Traffic | Share of the budget used | With the limit off | Largest batch, in budgets | With the limit off |
 |-|-:|-:|-:|-:|
@@ -108,6 +164,11 @@ until it's repaid. Unused budget isn't saved up, so the total is usually low. Th
 The Sampler learns from the whole of a surge, so the next few batches leave room for another, even
 with no debt. That's why much of the budget goes unused if very large traces keep surprising it. A
 lower limit leaves more unused: at 100%, the batches of varying size used 74%.
+
+Steady traffic on 500 routes used 97 to 98% of the budget. But **if traffic is spread over many more
+routes than a batch has traces,** most of each batch is on routes that look quiet, so each is a surge.
+With 200 traces a batch over 4,096 routes, the first 100 batches took 186% of the budget, before debt
+held them to it. Use larger batches or a lower cap for such traffic. With `quietest: 4`, it took 101%.
 
 Debt never expires, and after a very large overrun the budget comes before the estimates. Mandatory
 traces or a very large one can still cause that, and so can a surge with the limit off. If such
@@ -129,7 +190,7 @@ holds its bytes down. To get the same decisions everywhere, do one of these:
 - Set `surge_percent: none`. Every batch then gets exactly the announced settings.
 
 ## Speed
-These are seconds for a billion summaries, in batches of 2,000 to 1,000,000, on a shared Intel Xeon
+These are seconds for a billion summaries without routes, in batches of 2,000 to 1,000,000, on a shared Intel Xeon
 with AVX-512. Half of the batches are filled with `add`, and the rest come as columns. Times there
 drift by a quarter or more with the machine's load.
 
@@ -149,13 +210,37 @@ drift by a quarter or more with the machine's load.
   spare, and while a call runs, it may set aside room to keep the whole batch. A limited sample's
   list has nothing to spare.
 
+With routes, `select` takes about a third longer, and `add` a tenth. `sample` also counts each trace
+under its route, and then plans for each pair of a route and a kind that has recent bytes. These are
+its times on one core of a shared AMD EPYC with AVX-512, at a budget of 1%. The nth busiest route has
+1/n of the busiest one's traffic.
+
+| Traces | No routes | 10 routes | 500 routes | 4,096 routes |
+|-|-:|-:|-:|-:|
+| A batch of 2,000 | 6 µs | 17 µs | 66 µs | 100 µs |
+| A batch of 200,000 | 0.33 ms | 1.1 ms | 1.4 ms | 2.8 ms |
+| A batch of 4,000,000 | 7 ms | 22 ms | 25 ms | 38 ms |
+| The stream above, which has more kinds, for a billion | 2.3 s | 6.7 s | 13 s | 38 s |
+
+- Idle cores share the counting of a large batch, which can halve its time, but not the planning.
+- A batch of 100 takes 4 µs on three routes, whatever their numbers, and 3 µs without routes. A route
+  that has stopped costs a little until its averages reach zero, typically some 30 to 60 batches later.
+- A batch with routes takes 32 bytes a trace. A kept trace still takes 48.
+- A sample takes 40 bytes for each line of its account, and a few dozen for each route with recent bytes.
+- A Sampler takes 32 to 48 bytes for each pair with recent bytes, and about twice that during a call.
+  The stream's peak was 10 MB higher on 500 routes, and 18 MB on 4,096. With nearly all of the million
+  pairs in use, it was 90 MB.
+
 To time your own machine on that stream at a budget of 1%, or on each call with one size of batch:
 
     stet build bench/stream.stet -o tmp/stream && tmp/stream 1 1000000000
     stet build bench/main.stet -o tmp/bench && tmp/bench 4000000
 
+For 500 routes, add `--routes 500` to the first, or `500` to the second.
+
 ## What's proved, and what's only tested
-`stet prove --list-claims` lists the claims. The words that they use are in sampling/answer.stet.
+`stet prove --list-claims` lists the claims. The words that they use are in sampling/answer.stet,
+or beside the code that they're about.
 
 These are proved of the plain version, for all settings and summaries:
 - A trace's kind, chance and weight are as given above.
@@ -164,7 +249,7 @@ These are proved of the plain version, for all settings and summaries:
 - A trace is kept exactly when its draw is below its chance. That chance is never zero, and doesn't
   depend on the identifier.
 - A trace's chance is never lower than another's if it's at least as slow, has at least the same
-  rarity factor, and has every mark that the other has.
+  rarity and route factors, and has every mark that the other has.
 
 These are proved of `select` and `Sampler.sample`, with their vector loops and threads:
 - A batch holds exactly the summaries that it was given, by `add`, `of` or `of_columns`.
@@ -178,6 +263,9 @@ These are proved of `select` and `Sampler.sample`, with their vector loops and t
 These are proved of a `Sampler`:
 - It reports an overrun exactly when the traces that it returns take more than the budget, with the
   exact excess and the batch's exact mandatory bytes.
+- The account is exact. It has a line for each of the batch's routes and no others, in order. Each
+  counts just its own route's traces and bytes, in the batch and in the list, and the lines add up to
+  the batch's and the sample's.
 - The debt goes up or down by exactly what the batch was over or under, stopping at zero.
 - A batch gets the settings that `next_settings()` announced, if it announced any, except that the
   rate may be lower. They have the policy's seed and favors.
@@ -185,30 +273,35 @@ These are proved of a `Sampler`:
 - The limit only removes traces, and no more than it has to: every higher rate, up to the announced
   one, would be over it. So a batch gets exactly the announced settings if it's within the limit, or
   the limit is off.
-- A batch with the same bytes of each kind, and of mandatory traces, as the latest one that wasn't
-  empty is never limited.
+- A batch with the same bytes of each kind on each route, and of mandatory traces, as the latest one
+  that wasn't empty is never limited.
 - The announced rate is the highest at which the expected bytes fit the room in both the latest batch that
   wasn't empty and the running average. If none does, it's the lowest. The first batch stands in for
   both.
 - That room is never less than the reserve. Otherwise it's what mandatory traces leave of the budget,
   less a repayment if there's debt. The repayment is at most half of that, or a hundredth of the debt
   if that's more. With a debt of 100 budgets, the room is just the reserve.
-- The running average moves a quarter of the way toward each batch that isn't empty.
+- Each route's running average of each kind moves a quarter of the way toward each batch that isn't
+  empty.
 - No rarity factor is above `policy.rarest`, and a kind with fewer bytes in the running average
   never has a lower one than a kind with more.
+- No route's factor is above `policy.quietest`, and a route with fewer recent bytes never has a lower
+  one than a route with more. A route with none has the cap, unless no route has any, when all have 1.
 
 The proofs are about the source code, and about calls that return. They trust Stet's compiler and
 standard library, and that threads give a plain loop's result.
 
 These are only tested:
 - Builds for x86-64 (with AVX-512, AVX2 and no vectors), Wasm and JavaScript give the same decisions,
-  weights and rates, and so do one, two and four cores. ARM hasn't been tried.
+  weights, rates and accounts, and so do one, two and four cores. ARM hasn't been tried.
 - The draw is XXH32, and is evenly spread. So it's only tested that weights are right on average.
 - `Estimate` adds the weights up correctly, and with enough traces its standard errors are honest.
-- That rarity is a square root, and that a batch repays a quarter of the debt. Each has its own
-  test, and whole runs are compared with an independent model.
+  Estimates by route are exactly those of each route alone.
+- That rarity and a route's factor are square roots, and that a batch repays a quarter of the debt.
+  Each has its own test, and whole runs are compared with an independent model.
 - What's really kept comes close to the budget.
-- That the limit is 200% by default.
+- That traffic on one route gets the same rates, lists and weights as it would without routes.
+- That the limit is 200% by default, and the cap on route factors 64.
 - How much memory batches and samples take.
 
 Indexes and overflow are checked at run time wherever they aren't proved safe. A count of bytes can
