@@ -190,9 +190,9 @@ holds its bytes down. To get the same decisions everywhere, do one of these:
 - Set `surge_percent: none`. Every batch then gets exactly the announced settings.
 
 ## Speed
-These are seconds for a billion summaries without routes, in batches of 2,000 to 1,000,000, on a shared Intel Xeon
-with AVX-512. Half of the batches are filled with `add`, and the rest come as columns. Times there
-drift by a quarter or more with the machine's load.
+These are seconds for a billion summaries without routes, in batches of 2,000 to 1,000,000, on a shared
+Intel Xeon with AVX-512. Half of the batches are filled with `add`, and the rest come as columns. Times
+there drift by a quarter or more with the machine's load.
 
 | Budget | `add`, for half of them | `sample` on four cores | `sample` on one | Reading and two estimates |
 |-:|-:|-:|-:|-:|
@@ -224,12 +224,12 @@ its times on one core of a shared AMD EPYC with AVX-512, at a budget of 1%. The 
 
 - Idle cores share the counting of a large batch, which can halve its time, but not the planning.
 - A batch of 100 takes 4 µs on three routes, whatever their numbers, and 3 µs without routes. A route
-  that has stopped costs a little until its averages reach zero, typically some 30 to 60 batches later.
+  that has stopped costs a little until its averages reach zero, a few dozen batches later.
 - A batch with routes takes 32 bytes a trace. A kept trace still takes 48.
 - A sample takes 40 bytes for each line of its account, and a few dozen for each route with recent bytes.
 - A Sampler takes 32 to 48 bytes for each pair with recent bytes, and about twice that during a call.
   The stream's peak was 10 MB higher on 500 routes, and 18 MB on 4,096. With nearly all of the million
-  pairs in use, it was 90 MB.
+  pairs in use, it was under 100 MB.
 
 To time your own machine on that stream at a budget of 1%, or on each call with one size of batch:
 

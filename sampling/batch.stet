@@ -1,6 +1,5 @@
 // Holds summaries as a list for each field, which is the layout that vector loops read fastest.
 
-import hint
 import ./trace { Route, Summary, TraceId }
 
 pub type Batch {
@@ -125,10 +124,8 @@ inline fn Batch.prefetch_room(self) {
 }
 
 inline fn Batch.push(edit self, summary: Summary) {
-  if @has_routes() {
-    @routes.push(summary.route)
-  } else if summary.route != 0 {
-    hint.cold_path()
+  // The compiler takes a `catch` to be rare. As a plain branch, this makes every `add` 40% slower.
+  push_route(edit @routes, summary.route) catch _ {
     @routes.grow_by(@bytes.size, 0)
     @routes.push(summary.route)
   }
@@ -139,6 +136,13 @@ inline fn Batch.push(edit self, summary: Summary) {
   @bytes.push(summary.bytes)
   @is_error.push(summary.is_error)
   @is_mandatory.push(summary.is_mandatory)
+}
+
+type FirstRoute {}
+
+// Fails for the first trace that isn't on route 0, since the column then has to be filled in.
+inline fn push_route(edit routes: List<Route>, route: Route) {
+  if not routes.is_empty() { routes.push(route) } else if route != 0 { fail FirstRoute {} }
 }
 
 inline fn Batch.reserve(edit self, more: Size) {
