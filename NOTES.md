@@ -1,12 +1,12 @@
 # Notes
 
 ## Open questions about the spec
-- **Is traffic that's spread over many more routes than a batch has traces "steady", in rule 6?** It's
-  taken not to be. Each batch then lands mostly on routes with few recent bytes and high factors, which
-  is a surge that the planning can't foresee. With 200 traces a batch over 4,096 routes, the first 100
-  batches took 186% of the budget, and then a debt of 90 budgets held it to 100%. With 20 traces, it was
-  still 4% over after 10,000 batches. A cap of 4 kept the first to its budget, and so did 4,000 traces a
-  batch. The alternative is to change the route factors or the planning for such traffic.
+- **When the floor and the surge limit clash, which wins?** The limit does. The ticket for the floor says
+  that no batch is sampled below it, but doesn't name the limit, and rule 8 must always hold. So a batch
+  that would be expected to take more than the limit at the floor gets the highest rate that's within
+  the limit, though that's below the floor. Steady traffic does too, if the floor is high enough. To
+  have the floor always hold, switch the limit off. The alternative is to let the floor win, and change
+  rule 8 to "unless the rate is already at the floor". A surge would then cost as much as it's large.
 
 ## Rules that must always hold
 1. A trace that I mark as mandatory is always kept.
@@ -15,7 +15,7 @@
 3. Lowering the rate only ever removes traces.
 4. The weights are honest: every trace has some chance, and its weight is one over that chance.
 5. If a batch goes over my budget, I'm told, and by exactly how much.
-6. On steady traffic, what's kept comes close to my budget.
+6. On steady traffic, what's kept comes close to my budget, unless my floor keeps it over.
 7. Being slower, rarer or an error never counts against a trace, other things being equal.
 8. With the surge limit on, the traces that aren't mandatory are never expected to take more than it
    in any batch, unless the rate is already the lowest.
@@ -24,23 +24,36 @@
 11. A route with fewer recent bytes never gets a lower factor than one with more.
 12. The account is exact: every trace of the batch is counted once, under its own route, and the
     lines add up to the sample's traces and bytes.
+13. Raising the floor, with nothing else changed, never removes a trace from the next sample.
+14. At the floor too, each weight is one over the chance that the trace really had.
+15. Programs that set no floor get the same answers and speed as if there were no such thing.
 
 ## Other rules
 - Traffic with a rare, very large trace isn't steady, in rule 6. It may leave budget unused, and the
   owner accepts that.
+- Nor is traffic that's spread over many more routes than a batch has traces. It may overspend, as
+  README.md describes, and the owner accepts that.
 - The budget is a target for each batch, mandatory traces included.
+- The floor is a chance, from 1 part in 2^32 to certain, and 1 part by default. It can be changed between
+  batches, and the announced settings show that at once. A planned rate that's below it is raised to
+  it, for the first batch too, and any other stays as it is. It plays no part in choosing the factors.
+  Fixed settings have no floor.
+- A floor may slow the repayment of debt, or keep steady traffic over budget. Each overrun is reported
+  and becomes debt as usual.
 - The surge limit is a whole percent of the budget, 100 or more, and 200 by default. In bytes it's
   rounded down. It can be switched off, or changed between batches. Debt and mandatory bytes don't
   move it.
 - A batch's expected bytes are the sum of each trace's size times its chance, leaving out mandatory
   traces. If they're over the limit under the announced settings, the batch gets the highest rate at
-  which they aren't, or the lowest rate if there's none. Its other settings stay as announced.
-  Identifiers and draws play no part, so chance can still take a batch past the limit.
+  which they aren't, or the lowest rate if there's none. That may be below the floor, and nothing else
+  takes a rate below it. Its other settings stay as announced. Identifiers and draws play no part, so
+  chance can still take a batch past the limit.
 - A sample's settings are those that were really used, and its list, weights, bytes, overrun and the
   debt follow from them. An overrun is measured from the budget, and not from the limit.
 - A limited batch is learned from in whole, like any other. Its sample holds memory only for what it
   keeps, and a batch within the limit takes no noticeably longer than with the limit off.
-- After a very large overrun, the budget comes before the estimates. Only a new Sampler forgives debt.
+- After a very large overrun, the budget comes before the estimates, down to the floor. Only a new
+  Sampler forgives debt.
 - Identifiers are trusted, within the limits that README.md gives.
 - The rate is never zero. The lowest is 1 in 2^32.
 - A Sampler's first batch is measured before it's sampled, as there's no earlier one to go by.
@@ -49,8 +62,8 @@
   a quarter of the way toward each batch, rounded up to a whole byte. A kind's recent bytes are its
   sum over the routes, and a route's are its sum over the kinds. Mandatory traces count toward neither.
 - A batch aims to repay a quarter of the debt, or half of the room that mandatory traces leave if
-  that's less. But it repays at least a hundredth of the debt, as far as the reserve allows. Debt
-  never expires, and unused budget isn't saved up.
+  that's less. But it repays at least a hundredth of the debt, as far as the reserve and the
+  floor allow. Debt never expires, and unused budget isn't saved up.
 - The reserve is rounded up to a whole byte.
 - Rarity goes by the recent bytes of a trace's kind, and may outweigh an error or slowness. A kind that
   hasn't been seen counts as the rarest.
