@@ -32,6 +32,9 @@ pub data Policy {
   // The surge limit, as a share of the budget. A batch gets a lower rate than was announced if its
   // traces that aren't mandatory would be expected to take more. With none, there's no limit.
   surge_percent: SurgePercent? = 200,
+  // The lowest rate to plan for a batch, whatever the budget and the debt. Only the surge limit can
+  // take a batch below it.
+  floor: Chance = Chance { parts: 1 },
 }
 
 // The limit is off, or a batch with this cost is within it. A cost is in bytes times `all_parts`.
@@ -236,6 +239,7 @@ fn Sampler.first_settings(self, batch: Batch) -> Settings {
 }
 
 // The rate has to fit both the latest batch and the average, so it falls at once and rises slowly.
+// It stops falling at the floor.
 fn Sampler.settings_after(self, history: History) -> Settings {
   claim @are_suited(result, history)
 
@@ -252,7 +256,7 @@ fn Sampler.settings_after(self, history: History) -> Settings {
   latest = history.latest.rate_that_fits(settings, @room_beside(history.latest))
   average = history.average.rate_that_fits(settings, @room_beside(history.average))
   spec draft = settings
-  settings.rate = Chance { parts: min(latest.parts, average.parts) }
+  settings.rate = Chance { parts: max(min(latest.parts, average.parts), @policy.floor.parts) }
   proof {
     cost_ignores_the_rate(history.latest.cells, draft, settings.rate, history.latest.cells.size)
     cost_ignores_the_rate(history.average.cells, draft, settings.rate, history.average.cells.size)

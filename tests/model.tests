@@ -134,6 +134,7 @@ pub fn settings_after(batches: [List<Summary>], policy: Policy, debt: Int) -> Se
     if [latest, average].all(bytes => fits(bytes, higher, policy, debt)) { settings = higher }
   }
 
+  if settings.rate.parts < policy.floor.parts { settings.rate = policy.floor }
   settings
 }
 
