@@ -188,3 +188,19 @@ test "tight budgets get the model's settings as routes come and go" (seed: u32) 
     (policy, summaries)
   }))
 }
+
+test "tight budgets get the model's settings as the floor moves" (seed: u32) {
+  var rng = random.new(seed)
+  pool = inputs.on_odd_routes(edit rng, inputs.odd_summaries(edit rng, 60))
+  expect_the_models_settings(List.filled_by(5, _ => {
+    share = rng.float()
+    summaries = pool.filter(_ => rng.chance(share))
+    policy = Policy {
+      budget: rng.below(2 + summaries.sum(summary => Int(summary.bytes))) >> rng.below(6),
+      surge_percent: if rng.chance(0.25) { none } else { 100 + (rng.below(400) >> rng.below(10)) },
+      floor: inputs.odd_floor(edit rng),
+    }
+
+    (policy, summaries)
+  }))
+}

@@ -1,6 +1,9 @@
 // The floor under the rate. Tests that are named for a case have the owner's numbers.
 
+import json
+import random
 import tracesample { Batch, Chance, Estimate, Policy, Sample, Sampler, Summary, TraceId }
+import ./inputs
 
 const default_policy = Policy { budget: 1_000_000 }
 const usual = Summary { id: TraceId { low: 0 }, micros: 20_000, bytes: 2000 }
@@ -148,4 +151,57 @@ test "an outage is still limited, unless the limit is off" {
   outage = sampler.sample(batch_of(1, [(100_000, Summary { ..usual, is_error: true })]))
   expect outage.settings.rate.parts == rate
   expect outage.kept.all(one => one.chance.parts == 128 * rate)
+}
+
+test "raising the floor never removes a trace from the next sample" (seed: u32) {
+  var rng = random.new(seed)
+  pool = inputs.on_odd_routes(edit rng, inputs.odd_summaries(edit rng, 100))
+  var sampler = Sampler.new(Policy {
+    budget: pool.sum(summary => Int(summary.bytes)) >> rng.below(12),
+    surge_percent: each(none, some(200)),
+  })
+
+  for _ in 0..rng.below(3) {
+    _ = sampler.sample(Batch.of(pool.filter(_ => rng.chance(0.5))))
+  }
+
+  var before = Set<Int>()
+  for parts in List.filled_by(5, _ => inputs.odd_floor(edit rng).parts).sorted() {
+    var raised = copy sampler
+    raised.policy.floor = Chance { parts }
+    after = Set.of(raised.sample(Batch.of(pool)).kept.map(one => Int(one.position)))
+    expect after.has_all(before)
+    before = after
+  }
+}
+
+test "estimates are unbiased at the floor, and where the limit goes below it" {
+  // This traffic reaches the budget at about 1 in 120, and the limit at about 1 in 60.
+  (floor, is_limited) = each((Chance.one_in(80), false), (Chance.one_in(2), true))
+  var rng = random.new(1), count = Estimate {}
+  batch = Batch.of(inputs.service_traffic(edit rng, 4000))
+  seeds = 100
+  for seed in 0..seeds {
+    var sampler = Sampler.new(Policy { budget: 100_000, seed: u32(seed), floor })
+    sample = sampler.sample(batch)
+    expect announced_rate(sampler) == floor.parts
+    expect if is_limited {
+      sample.settings.rate.parts < floor.parts
+    } else {
+      sample.settings.rate == floor
+    }
+
+    count.add(Estimate.count(sample.kept, _ => true))
+  }
+
+  expect (count.value - F64(4000 * seeds)).abs() <= 3.0 * count.standard_error()
+}
+
+data Config { policy: Policy }
+Config is json.Json
+
+test "a policy can be saved as JSON, and one from before floors has none" {
+  config = Config { policy: Policy { ..default_policy, floor: Chance.one_in(400) } }
+  expect json.try_decode<Config>(json.encode(config)) == config
+  expect json.decode<Config>(`{"policy":{"budget":1000000}}`).policy == default_policy
 }

@@ -64,6 +64,11 @@ pub fn odd_settings_for(edit rng: random.Rng, summaries: [Summary]) -> Settings 
 
 fn odd_factor(edit rng: random.Rng) -> Factor { 1 + Int(odd_number(edit rng, 11) / 2) }
 
+// Returns a floor of any size, though more often a high one, which makes a difference.
+pub fn odd_floor(edit rng: random.Rng) -> Chance {
+  Chance { parts: 1 + (rng.below(1 << 32) >> rng.below(1 + rng.below(33))) }
+}
+
 // Returns a service's traffic: 1 in 50 traces is an error, and 1 in 50 is slow. The identifiers
 // count up, which is harder on the hash than random ones are.
 pub fn service_traffic(edit rng: random.Rng, count: Size) -> List<Summary> {
