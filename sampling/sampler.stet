@@ -105,6 +105,8 @@ pub fn Sampler.new(policy: Policy) -> Sampler {
 // Samples a batch under settings that come from earlier batches, or at a lower rate if it's a
 // surge, and learns from it for the next.
 pub fn Sampler.sample(edit self, batch: Batch) -> Sample {
+  spec planned = (old self).planned_for(batch)
+
   claim is_selection(result.kept, batch, result.settings)
   claim result.kept == winners(batch, result.settings, 0, batch.size())
   claim every position in 0..batch.size() {
@@ -118,28 +120,31 @@ pub fn Sampler.sample(edit self, batch: Batch) -> Sample {
       expected_cost(batch, result.settings, result.settings.rate.parts, batch.size())
     )
 
-  // The settings are the ones that were announced, and only the surge limit can lower their rate.
-  claim if (old self).next_settings() is some(announced) {
-    result.settings == Settings { ..announced, rate: result.settings.rate }
-      and result.settings.rate.parts <= announced.rate.parts
-      and (@policy.surge_percent is not none or result.settings == announced)
-  }
+  // The rate is never below the floor, unless the batch would be over the surge limit there.
+  claim result.settings.rate.parts >= @policy.floor.parts
+    or not @policy.allows(expected_cost(batch, planned, @policy.floor.parts, batch.size()))
+
+  // The settings are the ones that were planned, and only the surge limit can lower their rate.
+  claim identical(result.settings, Settings { ..planned, rate: result.settings.rate })
+    and result.settings.rate.parts <= planned.rate.parts
+    and (@policy.surge_percent is not none or result.settings == planned)
 
   // It's lowered no more than it has to be.
-  claim if (old self).next_settings() is some(announced) {
-    every higher in result.settings.rate.parts + 1..=announced.rate.parts {
-      not @policy.allows(expected_cost(batch, announced, higher, batch.size()))
-    }
+  claim every higher in result.settings.rate.parts + 1..=planned.rate.parts {
+    not @policy.allows(expected_cost(batch, planned, higher, batch.size()))
   }
 
-  // A batch with the same bytes of each kind on each route as the latest one is never limited.
+  // A batch with the same bytes of each kind on each route as the latest one is never limited,
+  // unless it was planned at the floor.
   claim if old @history is some(before) and describes(before.latest, batch) {
-    result.settings == (old self).next_settings()
+    result.settings == planned or planned.rate == @policy.floor
   }
 
-  // The first batch's are suited to the batch itself.
+  // The same goes for the first batch, whose settings are suited to the batch itself.
   claim if old @history is none and @history is some(first) {
-    first.average == first.latest and (old self).are_suited(result.settings, first)
+    first.average == first.latest
+      and (old self).are_suited(planned, first)
+      and (result.settings == planned or planned.rate == @policy.floor)
   }
 
   // Any batch that has a trace becomes the latest, and an empty one teaches nothing.
@@ -165,7 +170,7 @@ pub fn Sampler.sample(edit self, batch: Batch) -> Sample {
   claim @debt == max(old @debt + result.kept_bytes - @policy.budget, 0)
   claim @policy == old @policy
 
-  var settings = @next_settings() else @first_settings(batch)
+  var settings = @planned_for(batch)
   var found = scan(batch, settings)
 
   // A scan measures the batch too, so only a surge takes a second one.
@@ -176,6 +181,10 @@ pub fn Sampler.sample(edit self, batch: Batch) -> Sample {
     traffic.cost(settings, parts) == expected_cost(batch, settings, parts, batch.size())
   } by {
     cost_is_by_trace(traffic, batch, settings, parts)
+  }
+
+  proof if @history is some(before) and describes(before.latest, batch) {
+    cost_is_by_trace(before.latest, batch, settings, settings.rate.parts)
   }
 
   if rate != settings.rate {
@@ -213,7 +222,7 @@ pub fn Sampler.next_settings(self) -> Settings? {
 }
 
 // The settings follow the policy, rank kinds and routes by the running average, and have the
-// highest rate that fits both it and the latest batch, or else the lowest rate of all.
+// highest rate that fits both it and the latest batch, or the floor if that's higher or none fits.
 spec fn Sampler.are_suited(self, settings: Settings, history: History) -> Bool {
   settings.seed == @policy.seed
     and settings.favors == @policy.favors
@@ -221,13 +230,21 @@ spec fn Sampler.are_suited(self, settings: Settings, history: History) -> Bool {
     and history.average.ranks_routes(
       settings.route_factors, settings.unlisted_route_factor, @policy.quietest,
     )
-    and (settings.rate.parts == 1 or @fits(settings, settings.rate.parts, history))
+    and settings.rate.parts >= @policy.floor.parts
+    and (settings.rate == @policy.floor or @fits(settings, settings.rate.parts, history))
     and every higher in settings.rate.parts + 1..=all_parts { not @fits(settings, higher, history) }
 }
 
 spec fn Sampler.fits(self, settings: Settings, parts: Int, history: History) -> Bool {
   history.latest.fits(settings, parts, @room_beside(history.latest))
     and history.average.fits(settings, parts, @room_beside(history.average))
+}
+
+// Returns the settings that a batch gets unless the surge limit lowers their rate.
+fn Sampler.planned_for(self, batch: Batch) -> Settings {
+  claim if @next_settings() is some(announced) { identical(result, announced) }
+
+  @next_settings() else @first_settings(batch)
 }
 
 // With no earlier batch to go by, the first is measured before it's sampled. The weights stay
@@ -256,16 +273,13 @@ fn Sampler.settings_after(self, history: History) -> Settings {
   latest = history.latest.rate_that_fits(settings, @room_beside(history.latest))
   average = history.average.rate_that_fits(settings, @room_beside(history.average))
   spec draft = settings
-  settings.rate = Chance { parts: max(min(latest.parts, average.parts), @policy.floor.parts) }
+  fitting = min(latest.parts, average.parts)
+  settings.rate = Chance { parts: max(fitting, @policy.floor.parts) }
   proof {
     cost_ignores_the_rate(history.latest.cells, draft, settings.rate, history.latest.cells.size)
     cost_ignores_the_rate(history.average.cells, draft, settings.rate, history.average.cells.size)
-    cost_rises(
-      history.latest.cells, draft, settings.rate.parts, latest.parts, history.latest.cells.size,
-    )
-    cost_rises(
-      history.average.cells, draft, settings.rate.parts, average.parts, history.average.cells.size,
-    )
+    cost_rises(history.latest.cells, draft, fitting, latest.parts, history.latest.cells.size)
+    cost_rises(history.average.cells, draft, fitting, average.parts, history.average.cells.size)
   }
 
   settings
