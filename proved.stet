@@ -1,11 +1,11 @@
 // Rules that aren't about just one call.
 
-import ./sampling/answer { has_position }
+import ./sampling/answer { expected_cost_ignores_the_rate, has_position }
 import ./sampling/batch { Batch }
 import ./sampling/chance { Chance }
 import ./sampling/settings { Settings }
 import ./sampling/trace { Summary, TraceId }
-import ./sampling/sampler { Sampler }
+import ./sampling/sampler { Sample, Sampler }
 import ./tracesample { select }
 
 pub proof fn lowering_the_rate_only_removes(settings: Settings, lower: Chance, summary: Summary) {
@@ -121,4 +121,45 @@ pub fn the_limit_only_removes(edit sampler: Sampler, batch: Batch) -> ProofOnly<
   sample = sampler.sample(batch)
   unlimited = select(batch, announced)
   proof_only(every one in sample.kept { has_position(unlimited, one.position) })
+}
+
+fn with_floor(take sampler: Sampler, floor: Chance) -> Sampler {
+  sampler.policy.floor = floor
+  sampler
+}
+
+// A higher floor changes nothing that's announced but the rate, and that only if it was lower.
+pub fn a_floor_only_raises_the_rate(sampler: Sampler, floor: Chance) -> Bool {
+  require floor.parts >= sampler.policy.floor.parts
+  claim result
+
+  after = with_floor(sampler, floor).next_settings()
+  before = sampler.next_settings() else return after is none
+  after == Settings { ..before, rate: Chance { parts: max(before.rate.parts, floor.parts) } }
+}
+
+fn sample_once(take sampler: Sampler, batch: Batch) -> Sample { sampler.sample(batch) }
+
+// This includes a first batch, and one that the surge limit takes below either floor.
+pub fn raising_the_floor_never_removes(
+  sampler: Sampler,
+  floor: Chance,
+  batch: Batch,
+) -> ProofOnly<Bool> {
+  require floor.parts >= sampler.policy.floor.parts
+  claim result
+
+  before = sample_once(sampler, batch)
+  after = sample_once(with_floor(sampler, floor), batch)
+
+  // The earlier rate is still within the limit and the plan, so the limit can't go below it.
+  spec parts = before.settings.rate.parts
+  prove identical(before.settings, Settings { ..after.settings, rate: before.settings.rate })
+  proof expected_cost_ignores_the_rate(batch, after.settings, parts, batch.size())
+  prove after.settings.rate.parts >= parts
+  prove every one in before.kept { after.settings.keeps(batch.at(one.position)) } by {
+    lowering_the_rate_only_removes(after.settings, before.settings.rate, one.summary)
+  }
+
+  proof_only(every one in before.kept { has_position(after.kept, one.position) })
 }

@@ -126,3 +126,16 @@ proof fn a_trace_adds_to_its_key(
     a_trace_adds_to_its_key(batch, settings, parts, to, count - 1)
   }
 }
+
+pub proof fn expected_cost_ignores_the_rate(batch: Batch, settings: Settings, parts: Int, to: Int) {
+  require to <= batch.size(), 1 <= parts <= all_parts
+  decreases to
+  claim every rate: Chance {
+    expected_cost(batch, Settings { ..settings, rate }, parts, to)
+      == expected_cost(batch, settings, parts, to)
+  }
+
+  if to > 0 {
+    expected_cost_ignores_the_rate(batch, settings, parts, to - 1)
+  }
+}
