@@ -180,9 +180,11 @@ pub fn Sampler.sample(edit self, batch: Batch) -> Sample {
   prove every parts in 1..=all_parts {
     traffic.cost(settings, parts) == expected_cost(batch, settings, parts, batch.size())
   } by {
+    // The limit adds up by cell, and the claims by trace.
     cost_is_by_trace(traffic, batch, settings, parts)
   }
 
+  // A batch like the latest costs what the plan expected.
   proof if @history is some(before) and describes(before.latest, batch) {
     cost_is_by_trace(before.latest, batch, settings, settings.rate.parts)
   }
