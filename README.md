@@ -39,7 +39,7 @@ route too:
 |-|-|
 | `Batch.new()` and `add`, `Batch.of(summaries)`, `Batch.of_columns(…)` | Make a batch. `clear()` lets you use it again. |
 | `sampler.sample(batch)` | Returns the kept traces, their bytes, any overrun, an account by route and the settings that were used, and adjusts the settings for the next batch. |
-| `sampler.policy` | The budget, the surge limit, the favors and the caps on factors, which you can change between batches. |
+| `sampler.policy` | The budget, the surge limit, the floor, the favors and the caps on factors, which you can change between batches. |
 | `sampler.debt` | The bytes of overrun that later batches haven't yet made up for. |
 | `sampler.next_settings()` | The settings for the next batch, whose rate is the most that it will get. They're plain data, to send to other machines. |
 | `select(batch, settings)` | Samples under fixed settings, such as `Settings { rate: Chance.one_in(100) }`. |
@@ -131,8 +131,8 @@ it left 71 routes with nothing kept, and a cap of 1,024 left none, for a tenth m
 
 ## How the budget is approached
 The budget is a target for each batch, mandatory traces included, and not a cap. After each batch, the
-Sampler announces the highest rate that would have fit both that batch and a running average. Chance
-alone then takes some batches a little over.
+Sampler announces the highest rate that would have fit both that batch and a running average, or your
+floor if that's higher. Chance alone then takes some batches a little over.
 
 A batch that's unlike the last few could go far over at that rate. That happens in a surge, after a
 very small first batch, and when traffic moves to a route that was quiet, or to a kind that was rare,
@@ -147,7 +147,7 @@ byte. It's 200 by default, can be 100 or more, and is off if it's `none`.
 
 Each overrun is measured from the budget, is reported and becomes debt, and later batches aim lower
 until it's repaid. Unused budget isn't saved up, so the total is usually low. These are from trials of
-100 batches or more without routes, with a budget of 400 to 1,000 traces unless it says otherwise:
+100 batches or more with no routes or floor, and a budget of 400 to 1,000 traces unless it says otherwise:
 
 | Traffic | Share of the budget used | With the limit off | Largest batch, in budgets | With the limit off |
 |-|-:|-:|-:|-:|
@@ -170,15 +170,54 @@ routes than a batch has traces,** most of each batch is on routes that look quie
 With 200 traces a batch over 4,096 routes, the first 100 batches took 186% of the budget, before debt
 held them to it. Use larger batches or a lower cap for such traffic. With `quietest: 4`, it took 101%.
 
-Debt never expires, and after a very large overrun the budget comes before the estimates. Mandatory
-traces or a very large one can still cause that, and so can a surge with the limit off. If such
-overruns keep coming, the total can run 100 budgets or more ahead before it levels off. To forgive the
-debt, make a new Sampler, as in `sampler = Sampler.new(sampler.policy)`.
+Debt never expires, and after a very large overrun the budget comes before the estimates, unless you
+set a floor. Mandatory traces or a very large one can still cause that, and so can a surge with the
+limit off. If such overruns keep coming, the total can run 100 budgets or more ahead before it levels
+off. To forgive the debt, make a new Sampler, as in `sampler = Sampler.new(sampler.policy)`.
 
 Mandatory traces and repayments come out of the budget first. If they leave less than
 `policy.reserve_percent` of it (5 by default), the other traces get that much anyway, so that they
 can still be estimated. A larger reserve gives better estimates after an overrun, but repays it more
 slowly, or never. With a reserve of 0, the estimates may leave out whole batches.
+
+## A floor under the rate
+If you'd rather pay for storage than lose sight of your traffic, set `policy.floor`. A rate that would
+have been lower is the floor instead, for the first batch too. The factors are chosen as usual and
+multiply it, and weights follow the real chance.
+
+```stet
+import local/tracesample { Batch, Chance, Policy, Sampler, Summary, TraceId }
+
+fn main() {
+  var sampler = Sampler.new(Policy { budget: 1_000_000, floor: Chance.one_in(400) })
+
+  for minute in 0..4 {
+    // The second batch ends with a flood of mandatory traces.
+    size = if minute == 1 { 102_000 } else { 100_000 }
+    var batch = Batch.new()
+    for n in 0..size {
+      id = TraceId { high: u64(minute), low: u64(n) }
+      batch.add(Summary { id, micros: 20_000, bytes: 2000, is_mandatory: n >= 100_000 })
+    }
+
+    // The last two keep 237 each. With no floor, they'd keep 23 and 64.
+    sample = sampler.sample(batch)
+    Console.print("kept {sample.kept.size}, with a debt of {sampler.debt} bytes")
+  }
+
+  // You can change it between batches. This is the default, which changes nothing.
+  sampler.policy.floor = Chance { parts: 1 }
+}
+```
+
+- **A floor may slow the repayment of debt, or keep even steady traffic over budget.** Each overrun is
+  reported and becomes debt as usual. That debt can grow for as long as the floor stays, and later
+  batches repay it once you lower the floor.
+- **The surge limit still holds, and can take a batch below the floor.** If a batch would be expected
+  to take more than the limit at the floor, it gets the highest rate that's within the limit. That can
+  happen in an outage, whose errors are favored, and to every batch if the floor is high enough. To have
+  the floor hold whatever it costs, set `surge_percent: none`.
+- `next_settings()` shows a new floor at once. Fixed settings, as `select` takes, have no floor.
 
 ## Sending settings to other machines
 The rate that `next_settings()` announces is the most that the next batch will get. `select` and
@@ -205,7 +244,8 @@ there drift by a quarter or more with the machine's load.
   quarter will be kept. That never changes an answer. `STET_CORES=1` keeps it on one.
 - Without AVX-512, `sample` takes about twice as long. Wasm and JavaScript are much slower.
 - A call costs about 2 µs besides, of which checking the surge limit is about 0.2. A batch that's
-  limited is scanned a second time.
+  limited is scanned a second time. Its first scan is at the announced rate, so a floor that's far
+  above what the limit allows costs time and memory in every batch.
 - A batch takes 30 bytes a trace, and a kept trace takes 48. A list may have twice as much again to
   spare, and while a call runs, it may set aside room to keep the whole batch. A limited sample's
   list has nothing to spare.
@@ -274,10 +314,13 @@ These are proved of a `Sampler`:
   one, would be over it. So a batch gets exactly the announced settings if it's within the limit, or
   the limit is off.
 - A batch with the same bytes of each kind on each route, and of mandatory traces, as the latest one
-  that wasn't empty is never limited.
+  that wasn't empty is never limited, unless its announced rate is the floor.
 - The announced rate is the highest at which the expected bytes fit the room in both the latest batch that
-  wasn't empty and the running average. If none does, it's the lowest. The first batch stands in for
-  both.
+  wasn't empty and the running average. If none does, or that's below the floor, it's the floor. The
+  first batch is planned in the same way, and stands in for both.
+- No batch gets a rate below the floor, unless it would be over the surge limit at the floor.
+- Raising the floor, with nothing else changed, never removes a trace from the next sample, even a
+  first or a limited one. It changes nothing that's announced but the rate, and that only if it was lower.
 - That room is never less than the reserve. Otherwise it's what mandatory traces leave of the budget,
   less a repayment if there's debt. The repayment is at most half of that, or a hundredth of the debt
   if that's more. With a debt of 100 budgets, the room is just the reserve.
@@ -301,7 +344,8 @@ These are only tested:
   Each has its own test, and whole runs are compared with an independent model.
 - What's really kept comes close to the budget.
 - That traffic on one route gets the same rates, lists and weights as it would without routes.
-- That the limit is 200% by default, and the cap on route factors 64.
+- That the limit is 200% by default, the cap on route factors 64, and the floor 1 part.
+- That programs with no floor get the same answers as before there was one.
 - How much memory batches and samples take.
 
 Indexes and overflow are checked at run time wherever they aren't proved safe. A count of bytes can
