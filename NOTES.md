@@ -6,7 +6,7 @@
   that would be expected to take more than the limit at the floor gets the highest rate that's within
   the limit, though that's below the floor. Steady traffic does too, if the floor is high enough. To
   have the floor always hold, switch the limit off. The alternative is to let the floor win, and change
-  rule 8 to "unless the rate is already at the floor". A surge would then cost as much as it's large.
+  rule 8 to "unless the rate is already at the floor". Nothing would then cap what a surge costs.
 
 ## Rules that must always hold
 1. A trace that I mark as mandatory is always kept.
