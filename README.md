@@ -282,7 +282,8 @@ For 500 routes, add `--routes 500` to the first, or `500` to the second.
 `stet prove --list-claims` lists the claims. The words that they use are in sampling/answer.stet,
 or beside the code that they're about.
 
-These are proved of the plain version, for all settings and summaries:
+These are proved of the plain version, `settings.keeps` and `settings.chance`, for all settings and
+summaries:
 - A trace's kind, chance and weight are as given above.
 - A mandatory trace is always kept, and so is every trace at the full rate.
 - Lowering the rate, with the other settings unchanged, only ever removes traces.
@@ -297,8 +298,7 @@ These are proved of `select` and `Sampler.sample`, with their vector loops and t
   batch's order, and each with its plain chance.
 - So mandatory traces are kept, a lower rate selects a subset, and a summary is decided alike in any
   batch. `select` with a sample's settings gives that sample's list.
-- The fast scan that they share also measures the same bytes as the plain one, and returns wherever
-  that does.
+- The vector loops count the same bytes as a plain loop would, and don't panic unless it would.
 
 These are proved of a `Sampler`:
 - It reports an overrun exactly when the traces that it returns take more than the budget, with the
@@ -309,27 +309,34 @@ These are proved of a `Sampler`:
 - The debt goes up or down by exactly what the batch was over or under, stopping at zero.
 - A batch gets the settings that `next_settings()` announced, if it announced any, except that the
   rate may be lower. They have the policy's seed and favors.
-- With the limit on, a batch's expected bytes are no more than it, unless the rate is the lowest.
+
+These are proved of how it plans. The **latest batch** is the last one that wasn't empty. A plan's
+**room** is the bytes that it aims to keep of the traces that aren't mandatory.
+- The announced rate is the highest whose expected bytes would fit the room, both for the latest batch
+  and for the running average. If none would, or that's below the floor, it's the floor. The first batch
+  is planned in the same way, from its own traffic.
+- With no debt, the room is the budget less the mandatory bytes of the latest batch, or of the average.
+  But it's never less than the reserve.
+- Debt takes at most half of the room, or a hundredth of the debt if that's more. A debt of 100 budgets
+  leaves just the reserve. That a smaller debt lowers the rate at all is only tested.
+- Each route's running average of each kind moves a quarter of the way toward each batch that isn't
+  empty.
+- A kind or a route with fewer recent bytes never has a lower factor than one with more, and no factor
+  is above its cap, `policy.rarest` or `policy.quietest`. A route with no recent bytes has the cap, unless
+  no route has any, when all have 1. That fewer bytes otherwise earn a higher factor, and not just an
+  equal one, is only tested.
+
+These are proved of the surge limit and the floor:
+- With the limit on, a batch's expected bytes are no more than it, unless the rate is 1 in 2^32. That
+  doesn't cap the bytes that are really kept.
 - The limit only removes traces, and no more than it has to: every higher rate, up to the announced
   one, would be over it. So a batch gets exactly the announced settings if it's within the limit, or
   the limit is off.
-- A batch with the same bytes of each kind on each route, and of mandatory traces, as the latest one
-  that wasn't empty is never limited, unless its announced rate is the floor.
-- The announced rate is the highest at which the expected bytes fit the room in both the latest batch that
-  wasn't empty and the running average. If none does, or that's below the floor, it's the floor. The
-  first batch is planned in the same way, and stands in for both.
+- A batch that's like the latest is never limited, unless its announced rate is the floor. It has to
+  have the same bytes of each kind on each route, and the same mandatory bytes.
 - No batch gets a rate below the floor, unless it would be over the surge limit at the floor.
 - Raising the floor, with nothing else changed, never removes a trace from the next sample, even a
   first or a limited one. It changes nothing that's announced but the rate, and that only if it was lower.
-- That room is never less than the reserve. Otherwise it's what mandatory traces leave of the budget,
-  less a repayment if there's debt. The repayment is at most half of that, or a hundredth of the debt
-  if that's more. With a debt of 100 budgets, the room is just the reserve.
-- Each route's running average of each kind moves a quarter of the way toward each batch that isn't
-  empty.
-- No rarity factor is above `policy.rarest`, and a kind with fewer bytes in the running average
-  never has a lower one than a kind with more.
-- No route's factor is above `policy.quietest`, and a route with fewer recent bytes never has a lower
-  one than a route with more. A route with none has the cap, unless no route has any, when all have 1.
 
 The proofs are about the source code, and about calls that return. They trust Stet's compiler and
 standard library, and that threads give a plain loop's result.
@@ -338,8 +345,10 @@ These are only tested:
 - Builds for x86-64 (with AVX-512, AVX2 and no vectors), Wasm and JavaScript give the same decisions,
   weights, rates and accounts, and so do one, two and four cores. ARM hasn't been tried.
 - The draw is XXH32, and is evenly spread. So it's only tested that weights are right on average.
-- `Estimate` adds the weights up correctly, and with enough traces its standard errors are honest.
-  Estimates by route are exactly those of each route alone.
+- `Estimate` adds the weights up correctly. Estimates by route are exactly those of each route alone.
+- Standard errors are honest on traffic where plenty of ordinary traces are kept. Where favored or
+  mandatory traces crowd those out, as in an outage, a total can be far too low and still have a small
+  standard error, even with hundreds of traces kept. REVIEWS.md has examples.
 - That rarity and a route's factor are square roots, and that a batch repays a quarter of the debt.
   Each has its own test, and whole runs are compared with an independent model.
 - What's really kept comes close to the budget.
