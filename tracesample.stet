@@ -13,6 +13,7 @@ import ./sampling/scan
 import ./sampling/settings
 import ./sampling/trace
 import ./sampling/traffic
+import ./sampling/warning
 
 // What goes in.
 pub type TraceId = trace.TraceId
@@ -32,6 +33,8 @@ pub type Chance = chance.Chance
 // What comes out.
 pub type Sample = sampler.Sample
 pub type Overrun = sampler.Overrun
+pub type Warning = warning.Warning
+pub type Discrepancy = warning.Discrepancy
 pub type AccountLine = account.AccountLine
 pub type Kept = estimates.Kept
 pub type Estimate = estimates.Estimate

@@ -13,6 +13,7 @@ import ./routes { RouteIndex }
 import ./scan { scan }
 import ./settings { Factor, Favors, Settings }
 import ./traffic { ByteCount }
+import ./warning { Warning }
 
 pub type Percent = Int where 0 <= it <= 100
 pub type SurgePercent = Int where it >= 100
@@ -77,6 +78,8 @@ pub data Sample {
   // A line for each route that's in the batch, in order of route.
   account: List<AccountLine> = [],
 }
+
+pub fn Sample.warning(self) -> Warning? { none }
 
 pub data Overrun { excess_bytes: ByteCount, mandatory_bytes: ByteCount }
 

@@ -1,0 +1,137 @@
+// Warnings of estimates that are far out. Tests that are named for a case have the owner's numbers.
+
+import tracesample {
+  Batch, Chance, Discrepancy, Estimate, Policy, Sample, Sampler, Settings, Summary, TraceId, select,
+}
+
+const default_policy = Policy { budget: 1_000_000 }
+const usual = Summary { id: TraceId { low: 0 }, micros: 20_000, bytes: 2000 }
+
+// Each run is a number of traces, and what they're like.
+fn batch_of(number: u64, runs: [(Int, Summary)]) -> Batch {
+  var batch = Batch.new()
+  for (count, like) in runs {
+    for _ in 0..count {
+      batch.add(Summary { ..like, id: TraceId { high: number, low: u64(batch.size()) } })
+    }
+  }
+
+  batch
+}
+
+fn first_sample(batch: Batch, policy: Policy = default_policy) -> Sample {
+  var sampler = Sampler.new(policy)
+  sampler.sample(batch)
+}
+
+fn rounded(estimate: Estimate, places: Int) -> Text {
+  "{estimate.value.to_fixed(places)} ± {estimate.standard_error().to_fixed(places)}"
+}
+
+fn figures(discrepancy: Discrepancy?, places: Int) -> Text? {
+  discrepancy.map(found => "{rounded(found.estimate, places)} against {found.exact}")
+}
+
+fn count_warning(sample: Sample) -> Text? { figures(sample.warning()?.count, 2) }
+
+fn bytes_warning(sample: Sample) -> Text? { figures(sample.warning()?.bytes, 0) }
+
+fn warns_of_both(sample: Sample) -> Bool {
+  count_warning(sample) is not none and bytes_warning(sample) is not none
+}
+
+fn count_of(sample: Sample) -> Text { rounded(Estimate.count(sample.kept, _ => true), 2) }
+
+test "case 1: an outage that crowds out the ordinary traces warns of both totals" {
+  var sampler = Sampler.new(default_policy)
+  for number, kept in [488, 516] {
+    sample = sampler.sample(batch_of(u64(number), [(100_000, usual)]))
+    expect sample.kept.size == kept and sample.warning() is none
+  }
+
+  timeout = Summary { ..usual, micros: 5_000_000, is_error: true, route: 3 }
+  outage = [2, 3, 4].map(number => {
+    sampler.sample(batch_of(u64(number), [(90_000, usual), (10_000, timeout)]))
+  })
+
+  expect outage.map(sample => sample.kept.size) == [988, 345, 400]
+  expect outage.all(warns_of_both)
+  expect count_warning(outage[0]) == "9882.41 ± 298.27 against 100000"
+  expect bytes_warning(outage[0]) == "19764825 ± 596543 against 200000000"
+}
+
+test "case 2: a sample of nothing but mandatory traces warns of both totals" {
+  runs = [(100_000, usual), (50, Summary { ..usual, is_mandatory: true })]
+  var sampler = Sampler.new(Policy { budget: 100_000 })
+  for number in 0..2 {
+    sample = sampler.sample(batch_of(u64(number), runs))
+    expect count_of(sample) == "80050.14 ± 56567.93" and sample.warning() is none
+  }
+
+  third = sampler.sample(batch_of(2, runs))
+  expect count_warning(third) == "50.00 ± 0.00 against 100050"
+  expect bytes_warning(third) == "100000 ± 0 against 200100000"
+}
+
+test "case 3: a sample that misses the large traces warns of the bytes alone" {
+  runs = [(100_000, usual), (400, Summary { ..usual, bytes: 500_000 })]
+  var sampler = Sampler.new(default_policy)
+  first = sampler.sample(batch_of(0, runs))
+  expect first.kept.size == 260 and first.warning() is none
+
+  second = sampler.sample(batch_of(1, runs))
+  expect second.kept.size == 268 and count_warning(second) is none
+  expect bytes_warning(second) == "215369179 ± 13139386 against 400000000"
+}
+
+test "case 3: durations can be far out with no warning" {
+  long = Summary { ..usual, micros: 600_000_000, bytes: 2_000_000 }
+  sample = first_sample(batch_of(0, [(100_000, usual), (20, long)]))
+  expect sample.kept.size == 75 and sample.warning() is none
+  expect rounded(Estimate.total(sample.kept, summary => F64(summary.micros) / 1e6), 0)
+    == "2220 ± 256"
+}
+
+test "case 4: sampling twice with one seed warns of both totals" {
+  set_time_limit(120s)
+  kept = select(batch_of(0, [(1_000_000, usual)]), Settings { rate: Chance.one_in(10) })
+  batch = Batch.of(kept.map(one => one.summary))
+
+  again = first_sample(batch)
+  expect again.kept.size == 5037 and warns_of_both(again)
+  expect count_warning(again) == "1008397.35 ± 14172.89 against 100099"
+
+  reseeded = first_sample(batch, Policy { ..default_policy, seed: 1 })
+  expect reseeded.kept.size == 500 and reseeded.warning() is none
+}
+
+test "case 4: identifiers of zero warn of both totals" {
+  var batch = batch_of(0, [(50_000, usual)])
+  for _ in 0..50_000 { batch.add(usual) }
+  sample = first_sample(batch)
+  expect warns_of_both(sample)
+  expect count_warning(sample) == "46600.00 ± 3045.23 against 100000"
+}
+
+test "case 5: a little over four standard errors is a warning, and a little under isn't" {
+  batch = batch_of(0, [(1000, usual)])
+  over = first_sample(batch, Policy { budget: 40_000, seed: 383 })
+  expect over.kept.size == 8 and warns_of_both(over)
+  expect count_warning(over) == "400.00 ± 140.00 against 1000"
+
+  under = first_sample(batch, Policy { budget: 40_000, seed: 103 })
+  expect under.kept.size == 9 and under.warning() is none
+  expect count_of(under) == "450.00 ± 148.49"
+}
+
+test "case 5: a sample that keeps nothing warns of both totals" {
+  sample = first_sample(batch_of(0, [(10, usual)]), Policy { budget: 0 })
+  expect sample.kept.is_empty() and warns_of_both(sample)
+  expect count_warning(sample) == "0.00 ± 0.00 against 10"
+}
+
+test "case 5: an empty batch has no warning, and nor has one that's all kept" {
+  size = each(0, 400)
+  sample = first_sample(batch_of(0, [(size, usual)]))
+  expect sample.kept.size == size and sample.warning() is none
+}
