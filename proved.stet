@@ -1,11 +1,15 @@
 // Rules that aren't about just one call.
 
-import ./sampling/answer { expected_cost_ignores_the_rate, has_position }
+import ./sampling/answer {
+  expected_cost_ignores_the_rate, has_position, is_all_certain, the_list_shows_certainty,
+}
 import ./sampling/batch { Batch }
 import ./sampling/chance { Chance }
+import ./sampling/estimates { Estimate }
 import ./sampling/settings { Settings }
 import ./sampling/trace { Summary, TraceId }
 import ./sampling/sampler { Sample, Sampler }
+import ./sampling/warning { Discrepancy, estimated_bytes, estimated_count }
 import ./tracesample { select }
 
 pub proof fn lowering_the_rate_only_removes(settings: Settings, lower: Chance, summary: Summary) {
@@ -121,6 +125,42 @@ pub fn the_limit_only_removes(edit sampler: Sampler, batch: Batch) -> ProofOnly<
   sample = sampler.sample(batch)
   unlimited = select(batch, announced)
   proof_only(every one in sample.kept { has_position(unlimited, one.position) })
+}
+
+// The truth here comes from the batch itself, and not from the sample's account.
+pub fn a_sample_warns_of_what_is_far_out(edit sampler: Sampler, batch: Batch) -> ProofOnly<Bool> {
+  claim result
+
+  sample = sampler.sample(batch)
+  warning = sample.warning()
+  proof the_list_shows_certainty(batch, sample.settings, batch.size())
+  proof_only(
+    if is_all_certain(batch, sample.settings, batch.size()) {
+      warning is none
+    } else {
+      is_rightly_reported(warning?.count, estimated_count(sample.kept), batch.size())
+        and is_rightly_reported(warning?.bytes, estimated_bytes(sample.kept), batch.bytes.sum())
+        and (warning is none) == (warning?.count is none and warning?.bytes is none)
+    }
+  )
+}
+
+spec fn is_rightly_reported(report: Discrepancy?, estimate: Estimate, truth: Int) -> Bool {
+  (report is not none) == ((estimate.value - F64(truth)).abs() > 4.0 * estimate.standard_error())
+    and if report is some(found) { identical(found.estimate, estimate) and found.exact == truth }
+}
+
+// However it comes about, losing a whole batch never passes for having had no traffic.
+pub fn losing_everything_is_never_silent(edit sampler: Sampler, batch: Batch) -> Bool {
+  require batch.size() > 0
+  claim result
+
+  sample = sampler.sample(batch)
+  prove if sample.kept.is_empty() { identical(estimated_count(sample.kept), Estimate {}) }
+  prove F64(batch.size()) >= 1.0
+  prove 4.0 * Estimate {}.standard_error() == 0.0
+  prove (0.0 - F64(batch.size())).abs() > 0.0
+  not sample.kept.is_empty() or sample.warning()?.count is not none
 }
 
 fn with_floor(take sampler: Sampler, floor: Chance) -> Sampler {

@@ -150,6 +150,23 @@ proof fn winners_so_far(batch: Batch, settings: Settings, to: Int) {
   if to > 0 { winners_so_far(batch, settings, to - 1) }
 }
 
+// Each trace before `to` is certain to be kept.
+pub spec fn is_all_certain(batch: Batch, settings: Settings, to: Int) -> Bool {
+  require to <= batch.size()
+
+  every position in 0..to { settings.chance(batch.at(position)) == Chance.certain() }
+}
+
+pub proof fn the_list_shows_certainty(batch: Batch, settings: Settings, to: Int) {
+  require 0 <= to <= batch.size()
+
+  spec kept = winners(batch, settings, 0, to)
+  claim is_all_certain(batch, settings, to)
+    == (kept.size == to and every one in kept { one.chance == Chance.certain() })
+
+  if to > 0 { the_list_shows_certainty(batch, settings, to - 1) }
+}
+
 pub proof fn ranges_join(batch: Batch, settings: Settings, from: Int, middle: Int, to: Int) {
   require 0 <= from <= middle <= to <= batch.size()
   decreases to - middle

@@ -1,8 +1,11 @@
 // Warnings of estimates that are far out. Tests that are named for a case have the owner's numbers.
 
+import random
 import tracesample {
   Batch, Chance, Discrepancy, Estimate, Policy, Sample, Sampler, Settings, Summary, TraceId, select,
+  Warning,
 }
+import ./inputs
 
 const default_policy = Policy { budget: 1_000_000 }
 const usual = Summary { id: TraceId { low: 0 }, micros: 20_000, bytes: 2000 }
@@ -134,4 +137,58 @@ test "case 5: an empty batch has no warning, and nor has one that's all kept" {
   size = each(0, 400)
   sample = first_sample(batch_of(0, [(size, usual)]))
   expect sample.kept.size == size and sample.warning() is none
+}
+
+// Returns traffic that's hard to estimate in one of several ways, or in none.
+fn awkward_traffic(edit rng: random.Rng) -> List<Summary> {
+  count = rng.below(300) >> rng.below(4)
+  summaries = inputs.service_traffic(edit rng, count)
+  match rng.below(6) {
+    0 => inputs.on_odd_routes(edit rng, inputs.odd_summaries(edit rng, count))
+    1 => summaries.map(summary => Summary { ..summary, id: TraceId { low: summary.id.low % 3 } })
+    2 => summaries.filter(summary => Settings { rate: Chance.one_in(4) }.keeps(summary))
+    3 => summaries.map(summary => Summary { ..summary, bytes: summary.bytes << u32(rng.below(20)) })
+    4 => summaries.map(summary => Summary { ..summary, bytes: 0, is_mandatory: false })
+      + inputs.odd_summaries(edit rng, 2)
+    else => summaries
+  }
+}
+
+fn if_far_out(estimate: Estimate, exact: Int) -> Discrepancy? {
+  margin = 4.0 * estimate.standard_error()
+  if estimate.value - F64(exact) > margin or F64(exact) - estimate.value > margin {
+    Discrepancy { estimate, exact }
+  } else {
+    none
+  }
+}
+
+// Checks each warning of a short run against the traces themselves, and returns them.
+fn checked_warnings(seed: u32) -> List<Warning?> {
+  var rng = random.new(seed), sampler = Sampler.new(default_policy)
+  List.filled_by(3, _ => {
+    summaries = awkward_traffic(edit rng)
+    all_bytes = summaries.sum(summary => Int(summary.bytes))
+    sampler.policy.budget = all_bytes >> rng.below(8)
+    sample = sampler.sample(Batch.of(summaries))
+
+    count = if_far_out(Estimate.count(sample.kept, _ => true), summaries.size)
+    bytes = if_far_out(Estimate.total(sample.kept, summary => F64(summary.bytes)), all_bytes)
+    expect sample.warning()
+      == if count is none and bytes is none { none } else { Warning { count, bytes } }
+
+    sample.warning()
+  })
+}
+
+test "any sample warns of just the totals that are over four standard errors out" (seed: u32) {
+  _ = checked_warnings(seed)
+}
+
+test "that traffic gives each kind of warning, for estimates that are high and low" {
+  warnings = List.filled_by(100, seed => checked_warnings(u32(seed))).join([])
+  expect Set.of(warnings.map(found => (found?.count is none, found?.bytes is none))).size == 4
+  for totals in [warnings.filter_map(w => w?.count), warnings.filter_map(w => w?.bytes)] {
+    expect Set.of(totals.map(total => total.estimate.value > F64(total.exact))).size == 2
+  }
 }
