@@ -27,6 +27,7 @@
 13. Raising the floor, with nothing else changed, never removes a trace from the next sample.
 14. At the floor too, each weight is one over the chance that the trace really had.
 15. Programs that set no floor get the same answers and speed as if there were no such thing.
+16. I'm warned exactly when a sample's count or bytes are more than four standard errors from the truth.
 
 ## Other rules
 - Traffic with a rare, very large trace isn't steady, in rule 6. It may leave budget unused, and the
@@ -79,5 +80,7 @@
   nothing matches. Each is exactly what asking about that route alone would give.
 - A batch without routes pays next to nothing for them, and one on a few routes doesn't pay for all
   4,096. A Sampler does pay for each route that still has recent bytes.
+- A warning goes by the figures that `Estimate` gives, rounding and all, unless every chance was certain.
+  It changes no decision, weight or later rate, and a program that never asks for it doesn't pay for it.
 - Kept traces come back in the batch's order. A summary that's given twice is decided twice, alike.
 - A summary's size is a u32, so a trace is under 4 GiB. Each factor is from 1 to 1,024.

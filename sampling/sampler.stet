@@ -79,7 +79,9 @@ pub data Sample {
   account: List<AccountLine> = [],
 }
 
-pub fn Sample.warning(self) -> Warning? { none }
+// Returns a warning if the estimate of the batch's number of traces, or of their bytes, is more
+// than four standard errors out. Store the sample anyway, as dropping it would bias later totals.
+pub fn Sample.warning(self) -> Warning? { Warning.of(@kept, @account) }
 
 pub data Overrun { excess_bytes: ByteCount, mandatory_bytes: ByteCount }
 

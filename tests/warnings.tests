@@ -139,6 +139,39 @@ test "case 5: an empty batch has no warning, and nor has one that's all kept" {
   expect sample.kept.size == size and sample.warning() is none
 }
 
+test "exactly four standard errors isn't a warning" {
+  // Two traces at 1 chance in 2 count 4 ± 2, and the others lose.
+  half = Settings { rate: Chance.one_in(2) }
+  summaries = List.filled_by(100, n => Summary { ..usual, id: TraceId { low: u64(n) } })
+  (size, expected) = each((12, none), (13, some("4.00 ± 2.00 against 13")))
+  batch = Batch.of(
+    summaries.filter(one => half.keeps(one))[..2]
+      + summaries.filter(one => not half.keeps(one))[..size - 2]
+  )
+
+  sample = first_sample(batch, Policy { budget: 1000 * size })
+  expect count_of(sample) == "4.00 ± 2.00" and count_warning(sample) == expected
+  expect (sample.warning() is none) == (expected is none)
+}
+
+test "a batch that was all certain has no warning, even if its estimate is rounded" {
+  set_time_limit(120s)
+  batch = batch_of(0, [(2_100_000, Summary { ..usual, bytes: u32.max_value() })])
+  sample = first_sample(batch, Policy { budget: Int.max_value() })
+  expect Estimate.total(sample.kept, summary => F64(summary.bytes)).value != F64(sample.kept_bytes)
+  expect sample.kept.size == batch.size() and sample.warning() is none
+}
+
+test "a warning prints each total that's out" {
+  count = Discrepancy { estimate: Estimate { value: 400.0, variance: 19_600.0 }, exact: 1000 }
+  bytes = Discrepancy { estimate: Estimate { value: 900.4, variance: 100.0 }, exact: 70 }
+  of_count = "estimated 400.00 traces with a standard error of 140.00, but there were 1000"
+  of_bytes = "estimated 900 bytes with a standard error of 10, but there were 70"
+  expect "{Warning { count, bytes: none }}" == of_count
+  expect "{Warning { count: none, bytes }}" == of_bytes
+  expect "{Warning { count, bytes }}" == "{of_count}; {of_bytes}"
+}
+
 // Returns traffic that's hard to estimate in one of several ways, or in none.
 fn awkward_traffic(edit rng: random.Rng) -> List<Summary> {
   count = rng.below(300) >> rng.below(4)
