@@ -22,8 +22,9 @@ fn main() {
 
     sample = sampler.sample(batch)
     if sample.overrun is some(overrun) { Log.line("minute {minute}: {overrun}") }
+    if sample.warning() is some(warning) { Log.line("minute {minute}: {warning}") }
 
-    // Store each of sample.kept, with its weight().
+    // Store each of sample.kept, with its weight(), even if there was a warning.
     errors = Estimate.count(sample.kept, summary => summary.is_error)
     Console.print("kept {sample.kept.size}, and about {errors.value.to_fixed(0)} errors happened")
   }
@@ -39,6 +40,7 @@ route too:
 |-|-|
 | `Batch.new()` and `add`, `Batch.of(summaries)`, `Batch.of_columns(…)` | Make a batch. `clear()` lets you use it again. |
 | `sampler.sample(batch)` | Returns the kept traces, their bytes, any overrun, an account by route and the settings that were used, and adjusts the settings for the next batch. |
+| `sample.warning()` | Says if the estimate of the batch's traces or bytes is more than four standard errors out. |
 | `sampler.policy` | The budget, the surge limit, the floor, the favors and the caps on factors, which you can change between batches. |
 | `sampler.debt` | The bytes of overrun that later batches haven't yet made up for. |
 | `sampler.next_settings()` | The settings for the next batch, whose rate is the most that it will get. They're plain data, to send to other machines. |
@@ -65,16 +67,49 @@ There are 256 **kinds**: the duration band, plus 32 times the size band, plus 12
 duration band is the number of bits in the microseconds, up to 31. Size bands 1, 2 and 3 start at
 4 KiB, 64 KiB and 1 MiB.
 
-Estimates assume that identifiers are distinct, and weren't chosen by their draws. Nothing checks
-that, and where it isn't so, an estimate can be far outside its standard error.
+Rarity goes by bytes, and not by the number of traces. So large, slow traces can have a lower chance
+than ordinary ones, even if there are few of them.
+
+Estimates assume that identifiers are distinct, and weren't chosen by their draws. They're trusted,
+and where that isn't so, an estimate can be far outside its standard error.
 - Give a trace that has no identifier a random one, and not zero.
 - If traces were already sampled by this package, and you want to sample them independently, use
   another seed.
 - XXH32 isn't cryptographic, so someone who chooses identifiers may be able to get their traces kept
   or dropped. With the default seed, that's easy.
 
-A standard error comes from the kept traces too, so it needs a few dozen of those that you're asking
-about. If none were kept, the estimate is 0 with a standard error of 0, however many there were.
+## When an estimate is far out
+A standard error comes from the kept traces, and they can't show what's missing. So **an estimate can be
+far out and still have a small standard error, even with hundreds of traces kept.** If none were kept,
+the estimate is 0 with a standard error of 0, however many there were.
+
+A sample does know two totals exactly: its batch's number of traces, and their bytes. Both include
+mandatory traces. `sample.warning()` returns a `Warning` exactly when the estimate of either is more than
+four standard errors too high or too low. An empty batch has none, and nor has one whose every chance
+was certain. You can print it:
+
+    estimated 215369179 bytes with a standard error of 13139386, but there were 400000000
+
+Or read its `count` and `bytes`. Each is none if that total isn't out, and otherwise has the `estimate`,
+with its `standard_error()`, and the `exact` figure. Each call reads the kept traces again, and a program
+that never calls it pays nothing.
+
+When there's a warning, distrust that sample's other estimates too. `sample.account` still has each
+route's exact traces and bytes.
+
+| Usual cause | What's out | What to do |
+|-|-|-|
+| Favored traces crowd out the ordinary ones, as in an outage | Both, too low | Lower `policy.favors`, `rarest` and `quietest`. Or set a floor and switch the surge limit off, which can cost many budgets. |
+| Mandatory traces or debt leave the others little room | Both, too low | Raise the budget or `reserve_percent`, set a floor, or mark fewer traces as mandatory. |
+| A few large traces have much of the bytes, and none was kept | The bytes, too low | Raise the budget until several are kept in each batch. Or mark them as mandatory, if the budget has room for them all. |
+| The traces were already sampled with the same seed | Both, too high | Give each stage its own `seed`. |
+| Many traces share an identifier, such as zero | Both, either way | Give each its own random identifier. |
+| Only a few traces were kept | Either or both, too low | Raise the budget. Even with plenty kept, chance alone gives a rare warning. |
+
+- **Only those two totals are checked.** Other estimates, such as durations, can be far out with no warning.
+- **Fixed settings give no warning,** as `select` returns just the kept traces.
+- **Store a sample that has a warning,** like any other. Dropping it would bias later totals, since it
+  takes the high samples and the low ones together to be right on average.
 
 ## Routes
 Give each summary a **route**, your own number from 0 to 4,095 for its endpoint, and quiet endpoints
@@ -310,6 +345,13 @@ These are proved of a `Sampler`:
 - A batch gets the settings that `next_settings()` announced, if it announced any, except that the
   rate may be lower. They have the policy's seed and favors.
 
+These are proved of a sample's warning. They take the two estimates and their standard errors as
+`Estimate` gives them, which is only tested.
+- There's none if the batch is empty, or every chance was certain. Otherwise it names exactly the totals
+  that are more than four standard errors from the batch's own, each with its estimate and exact figure,
+  and there's none if neither is.
+- If a batch has traces and none is kept, there's a warning of the count.
+
 These are proved of how it plans. The **latest batch** is the last one that wasn't empty. A plan's
 **room** is the bytes that it aims to keep of the traces that aren't mandatory.
 - The announced rate is the highest whose expected bytes would fit the room, both for the latest batch
@@ -346,9 +388,9 @@ These are only tested:
   weights, rates and accounts, and so do one, two and four cores. ARM hasn't been tried.
 - The draw is XXH32, and is evenly spread. So it's only tested that weights are right on average.
 - `Estimate` adds the weights up correctly. Estimates by route are exactly those of each route alone.
-- Standard errors are honest on traffic where plenty of ordinary traces are kept. Where favored or
-  mandatory traces crowd those out, as in an outage, a total can be far too low and still have a small
-  standard error, even with hundreds of traces kept. REVIEWS.md has examples.
+- Estimates that are added up over many samples of mild traffic are within three standard errors of the
+  truth. Nothing promises that of any one sample.
+- How a warning is printed.
 - That rarity and a route's factor are square roots, and that a batch repays a quarter of the debt.
   Each has its own test, and whole runs are compared with an independent model.
 - What's really kept comes close to the budget.

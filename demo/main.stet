@@ -29,6 +29,7 @@ fn main() {
     line += column(sample.kept.size, 7) + column(sample.kept_bytes, 11)
     if sample.overrun is some(overrun) { line += "  over by {overrun.excess_bytes.with_commas()}" }
     Console.print(line)
+    if sample.warning() is some(warning) { Console.print("        warning: {warning}") }
 
     stored.extend(sample.kept)
     everything.extend(summaries)

@@ -80,7 +80,7 @@ pub fn Estimate.add(edit self, other: Estimate) {
   @variance += other.variance
 }
 
-// The truth is within two of these about 95% of the time, if a few dozen traces or more went into
-// the estimate. It's worked out from the kept traces too, so with few of them it may be far too
-// low.
+// The truth is usually within two of these. But this is worked out from the kept traces, which
+// can't show what's missing, so it may be far too low, however many were kept. `Sample.warning`
+// checks the count of all traces and their bytes, and nothing checks other estimates.
 pub fn Estimate.standard_error(self) -> F64 { @variance.sqrt() }
