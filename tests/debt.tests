@@ -1,0 +1,92 @@
+// Batches that start 100 budgets in debt. Tests that are named for a case have the owner's numbers.
+
+import tracesample { Batch, Chance, Policy, Sample, Sampler, Settings, Summary, TraceId, select }
+
+const default_policy = Policy { budget: 1_000_000 }
+const usual = Summary { id: TraceId { low: 0 }, micros: 20_000, bytes: 2000 }
+const mandatory = Summary { ..usual, is_mandatory: true }
+
+// Each run is a number of traces, and what they're like.
+fn batch_of(number: u64, runs: [(Int, Summary)]) -> Batch {
+  var batch = Batch.new()
+  for (count, like) in runs {
+    for _ in 0..count {
+      batch.add(Summary { ..like, id: TraceId { high: number, low: u64(batch.size()) } })
+    }
+  }
+
+  batch
+}
+
+fn rate_and_count(sample: Sample) -> (Int, Int) { (sample.settings.rate.parts, sample.kept.size) }
+
+fn thinly_spread(number: Int) -> Batch {
+  Batch.of(List.filled_by(50, position => Summary {
+    ..usual,
+    id: TraceId { high: u64(number), low: u64(position) },
+    route: u16((50 * number + position) % 4096),
+  }))
+}
+
+test "case 6: thinly spread traffic stops overspending at a debt of 100 budgets" {
+  set_time_limit(120s)
+  var sampler = Sampler.new(Policy { budget: 40_000 }), total = 0
+  for number in 0..1000 {
+    sample = sampler.sample(thinly_spread(number))
+    total += sample.kept_bytes
+    if number == 101 { expect (total, sampler.debt) == (8_112_000, 4_032_000) }
+    if number == 999 { expect rate_and_count(sample) == (26_843_545, 19) }
+  }
+
+  expect total == 44_092_000 and sampler.debt == 4_092_000
+}
+
+// With no bytes spared, the debt is exactly 100 budgets.
+fn in_debt(bytes_spared: u32 = 0) -> Sampler {
+  var sampler = Sampler.new(default_policy)
+  large = Summary { ..mandatory, bytes: 100_954_000 - bytes_spared }
+  _ = sampler.sample(batch_of(0, [(100_000, usual), (1, large)]))
+  sampler
+}
+
+fn on_a_new_route(mandatory_traces: Int = 0) -> Batch {
+  batch_of(1, [(100_000, Summary { ..usual, route: 7 }), (mandatory_traces, mandatory)])
+}
+
+test "case 7: at a debt of exactly 100 budgets, a batch is held to the budget" {
+  var sampler = in_debt()
+  announced = sampler.next_settings() else panic("it has seen traffic")
+  expect sampler.debt == 100_000_000 and announced.rate.parts == 1_073_741
+
+  batch = on_a_new_route()
+  sample = sampler.sample(batch)
+  expect rate_and_count(sample) == (335_544, 516) and sampler.debt == 100_032_000
+  expect sample.settings == Settings { ..announced, rate: sample.settings.rate }
+  expect sample.kept.all(one => one.chance.parts == 64 * 335_544)
+  expect select(batch, sample.settings) == sample.kept
+}
+
+test "case 7: with a byte less of debt, it's only held to the surge limit" {
+  var sampler = in_debt(bytes_spared: 1)
+  expect sampler.debt == 99_999_999
+  expect rate_and_count(sampler.sample(on_a_new_route())) == (671_088, 987)
+}
+
+test "case 8: a batch's own mandatory bytes come out of its allowance, down to the reserve" {
+  (mandatory_traces, expected) = each((200, (201_326, 522)), (600, (16_777, 628)))
+  var sampler = in_debt()
+  expect rate_and_count(sampler.sample(on_a_new_route(mandatory_traces))) == expected
+}
+
+test "case 8: debt doesn't take a rate below the floor, but the surge limit still does" {
+  (parts, expected) = each((500_000, (500_000, 748)), (900_000, (671_088, 987)))
+  var sampler = in_debt()
+  sampler.policy.floor = Chance { parts }
+  expect rate_and_count(sampler.sample(on_a_new_route())) == expected
+}
+
+test "case 8: with the limit off, a batch gets the announced rate whatever the debt" {
+  var sampler = in_debt()
+  sampler.policy.surge_percent = none
+  expect rate_and_count(sampler.sample(on_a_new_route())) == (1_073_741, 1579)
+}
