@@ -125,6 +125,15 @@ pub fn Sampler.sample(edit self, batch: Batch) -> Sample {
       expected_cost(batch, result.settings, result.settings.rate.parts, batch.size())
     )
 
+  // With the limit on, a batch that starts 100 budgets in debt is never expected to add to it,
+  // unless the others take no more than their reserve, or the rate is no higher than the floor.
+  claim if @policy.surge_percent is not none and old @debt >= 100 * @policy.budget {
+    cost = expected_cost(batch, result.settings, result.settings.rate.parts, batch.size())
+    cost <= (@policy.budget - mandatory_bytes_in(batch, 0, batch.size())) * all_parts
+      or cost <= (@policy.budget * @policy.reserve_percent).ceil_div(100) * all_parts
+      or result.settings.rate.parts <= @policy.floor.parts
+  }
+
   // The rate is never below the floor, unless the batch would be over the surge limit there.
   claim result.settings.rate.parts >= @policy.floor.parts
     or not @policy.allows(expected_cost(batch, planned, @policy.floor.parts, batch.size()))

@@ -1,6 +1,8 @@
 // Batches that start 100 budgets in debt. Tests that are named for a case have the owner's numbers.
 
+import random
 import tracesample { Batch, Chance, Policy, Sample, Sampler, Settings, Summary, TraceId, select }
+import ./inputs
 
 const default_policy = Policy { budget: 1_000_000 }
 const usual = Summary { id: TraceId { low: 0 }, micros: 20_000, bytes: 2000 }
@@ -89,4 +91,40 @@ test "case 8: with the limit off, a batch gets the announced rate whatever the d
   var sampler = in_debt()
   sampler.policy.surge_percent = none
   expect rate_and_count(sampler.sample(on_a_new_route())) == (1_073_741, 1579)
+}
+
+test "whatever comes, a deep debt is only expected to grow for the reserve or the floor" (
+  seed: u32,
+) {
+  var rng = random.new(seed), sampler = Sampler.new(Policy { budget: 0 })
+  pool = inputs.on_odd_routes(edit rng, inputs.odd_summaries(edit rng, 60))
+  budget = 1 + (pool.sum(summary => Int(summary.bytes)) >> (3 + rng.below(8)))
+  while sampler.debt < 110 * budget {
+    _ = sampler.sample(batch_of(0, [(100, Summary { ..mandatory, bytes: u32.max_value() })]))
+  }
+
+  for _ in 0..5 {
+    sampler.policy = Policy {
+      budget,
+      reserve_percent: rng.below(101) >> rng.below(8),
+      surge_percent: 100 + rng.below(400),
+      floor: if rng.chance(0.3) { inputs.odd_floor(edit rng) } else { Chance { parts: 1 } },
+    }
+
+    summaries = pool.filter(_ => rng.chance(0.3))
+    settings = sampler.sample(Batch.of(summaries)).settings
+
+    // These are in parts of a byte.
+    var all_cost: i128 = 0, optional_cost: i128 = 0
+    for summary in summaries {
+      cost = i128(summary.bytes) * settings.chance(summary).parts
+      all_cost += cost
+      if not summary.is_mandatory { optional_cost += cost }
+    }
+
+    reserve = (budget * sampler.policy.reserve_percent).ceil_div(100)
+    expect all_cost <= i128(budget) << 32
+      or optional_cost <= i128(reserve) << 32
+      or settings.rate.parts <= sampler.policy.floor.parts
+  }
 }
