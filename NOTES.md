@@ -19,7 +19,7 @@
 7. Being slower, rarer or an error never counts against a trace, other things being equal.
 8. With the surge limit on, the traces that aren't mandatory are never expected to take more than it
    in any batch, unless the rate is already the lowest.
-9. The limit only ever removes traces, never a mandatory one, and no more than it has to.
+9. The limit only ever removes traces, never a mandatory one, and no more than it or rule 17 has to.
 10. Weights stay honest in a limited batch: each is one over the chance that the trace really had.
 11. A route with fewer recent bytes never gets a lower factor than one with more.
 12. The account is exact: every trace of the batch is counted once, under its own route, and the
@@ -28,12 +28,14 @@
 14. At the floor too, each weight is one over the chance that the trace really had.
 15. Programs that set no floor get the same answers and speed as if there were no such thing.
 16. I'm warned exactly when a sample's count or bytes are more than four standard errors from the truth.
+17. With the limit on, a batch that starts 100 budgets in debt is never expected to add to it, unless the
+    reserve or the floor requires that, or its mandatory traces alone do.
 
 ## Other rules
 - Traffic with a rare, very large trace isn't steady, in rule 6. It may leave budget unused, and the
   owner accepts that.
-- Nor is traffic that's spread over many more routes than a batch has traces. It may overspend, as
-  README.md describes, and the owner accepts that.
+- Nor is traffic that's spread over many more routes than a batch has traces. It may overspend until
+  the debt is 100 budgets, or for good with the surge limit off, and the owner accepts that.
 - The budget is a target for each batch, mandatory traces included.
 - The floor is a chance, from 1 part in 2^32 to certain, and 1 part by default. It can be changed between
   batches, and the announced settings show that at once. A planned rate that's below it is raised to
@@ -43,12 +45,17 @@
   and becomes debt as usual.
 - The surge limit is a whole percent of the budget, 100 or more, and 200 by default. In bytes it's
   rounded down. It can be switched off, or changed between batches. Debt and mandatory bytes don't
-  move it.
+  move the limit itself.
 - A batch's expected bytes are the sum of each trace's size times its chance, leaving out mandatory
   traces. If they're over the limit under the announced settings, the batch gets the highest rate at
   which they aren't, or the lowest rate if there's none. That may be below the floor, and nothing else
   takes a rate below it. Its other settings stay as announced. Identifiers and draws play no part, so
   chance can still take a batch past the limit.
+- With the limit on, a batch that starts with a debt of 100 budgets or more also has an allowance: the
+  budget less its own mandatory bytes, or the reserve if that's more. It gets the highest rate, up to the
+  one that the limit leaves it, at which its expected bytes fit that, or the lowest rate if there's none.
+  But this never lowers a rate to below the floor. It's like any limited batch otherwise, and announced
+  settings aren't affected.
 - A sample's settings are those that were really used, and its list, weights, bytes, overrun and the
   debt follow from them. An overrun is measured from the budget, and not from the limit.
 - A limited batch is learned from in whole, like any other. Its sample holds memory only for what it

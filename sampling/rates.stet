@@ -60,7 +60,7 @@ fn Breakdown.boosts(self, settings: Settings) -> List<CellBoost> {
 }
 
 // Returns the bytes that the traces that aren't mandatory are expected to take, rounded up.
-pub fn Breakdown.expected_bytes(self, settings: Settings) -> i128 {
+fn Breakdown.expected_bytes(self, settings: Settings) -> i128 {
   claim result == @cost(settings, settings.rate.parts).ceil_div(all_parts)
 
   var cost: i128 = 0
@@ -69,6 +69,25 @@ pub fn Breakdown.expected_bytes(self, settings: Settings) -> i128 {
   }
 
   (cost + all_parts - 1) / all_parts
+}
+
+// Returns the highest rate, up to the settings' own, at which the traces that aren't mandatory
+// would be expected to take no more than `limit` bytes, or the lowest rate if there's none.
+pub fn Breakdown.rate_within(self, settings: Settings, limit: i128) -> Chance {
+  require limit >= 0
+  claim result.parts <= settings.rate.parts
+  claim result.parts == 1 or @fits(settings, result.parts, limit)
+  claim every higher in result.parts + 1..=settings.rate.parts {
+    not @fits(settings, higher, limit)
+  }
+
+  if @expected_bytes(settings) <= limit { return settings.rate }
+  rate = @rate_that_fits(settings, Int(limit))
+  proof if rate.parts >= settings.rate.parts {
+    cost_rises(@cells, settings, settings.rate.parts, rate.parts, @cells.size)
+  }
+
+  rate
 }
 
 // Returns the highest rate at which the traces that aren't mandatory would be expected to take no

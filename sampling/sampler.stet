@@ -31,7 +31,8 @@ pub data Policy {
   // Without it, a flood would leave nothing to estimate the rest from.
   reserve_percent: Percent = 5,
   // The surge limit, as a share of the budget. A batch gets a lower rate than was announced if its
-  // traces that aren't mandatory would be expected to take more. With none, there's no limit.
+  // traces that aren't mandatory would be expected to take more. At a debt of 100 budgets, it's
+  // held to the budget too. With none, there's neither limit, and debt may grow without end.
   surge_percent: SurgePercent? = 200,
   // The lowest rate to plan for a batch, whatever the budget and the debt. Only the surge limit can
   // take a batch below it.
@@ -44,26 +45,51 @@ spec fn Policy.allows(self, cost: Int) -> Bool {
   cost <= (@budget * percent / 100) * all_parts
 }
 
+// The limit is on, and the debt is deep enough that a batch is held to its allowance.
+spec fn Policy.holds_tighter(self, debt: Int) -> Bool {
+  @surge_percent is not none and debt >= 100 * @budget
+}
+
+// A batch with this cost is within its allowance, which is what its mandatory traces leave of the
+// budget, or the reserve if that's more.
+spec fn Policy.affords(self, cost: Int, mandatory_bytes: Int) -> Bool {
+  cost <= (@budget - mandatory_bytes) * all_parts
+    or cost <= (@budget * @reserve_percent).ceil_div(100) * all_parts
+}
+
+// Neither the limit nor the debt rules out a rate of `parts`, at which a batch has this cost.
+spec fn Policy.permits(self, parts: Int, cost: Int, mandatory_bytes: Int, debt: Int) -> Bool {
+  @allows(cost)
+    and if @holds_tighter(debt) { parts <= @floor.parts or @affords(cost, mandatory_bytes) }
+}
+
+fn Policy.reserve(self) -> ByteCount { Int((i128(@budget) * @reserve_percent + 99) / 100) }
+
 // Returns the rate for a batch with this traffic, which is the announced one unless it's a surge.
-// The weights stay honest, since traffic doesn't depend on identifiers.
-fn Policy.limited_rate(self, announced: Settings, traffic: Breakdown) -> Chance {
+// The weights stay honest, since neither traffic nor debt depends on the batch's identifiers.
+fn Policy.limited_rate(self, announced: Settings, traffic: Breakdown, debt: ByteCount) -> Chance {
   claim result.parts <= announced.rate.parts
-  claim result.parts == 1 or @allows(traffic.cost(announced, result.parts))
+  claim result.parts == 1
+    or @permits(result.parts, traffic.cost(announced, result.parts), traffic.mandatory_bytes, debt)
   claim every higher in result.parts + 1..=announced.rate.parts {
-    not @allows(traffic.cost(announced, higher))
+    not @permits(higher, traffic.cost(announced, higher), traffic.mandatory_bytes, debt)
   }
 
-  // So traffic that the rate was planned for is never limited.
-  claim if traffic.fits(announced, announced.rate.parts, @budget) { result == announced.rate }
+  // So traffic that the rate was planned for is never limited. In deep debt, a plan has only the
+  // reserve.
+  spec room = if @holds_tighter(debt) { @reserve() } else { @budget }
+  claim if traffic.fits(announced, announced.rate.parts, room) { result == announced.rate }
 
   percent = @surge_percent else return announced.rate
-  limit = i128(@budget) * percent / 100
-  if traffic.expected_bytes(announced) <= limit { return announced.rate }
-  rate = traffic.rate_that_fits(announced, Int(limit))
-  proof if rate.parts >= announced.rate.parts {
-    cost_rises(traffic.cells, announced, announced.rate.parts, rate.parts, traffic.cells.size)
-  }
+  limited = traffic.rate_within(announced, i128(@budget) * percent / 100)
+  if debt < i128(@budget) * 100 { return limited }
 
+  // Debt can't lower the plan any further, and traffic that keeps surprising the plan would
+  // otherwise take the whole limit for good.
+  allowance = max(@budget - traffic.mandatory_bytes, @reserve())
+  held = max(traffic.rate_within(announced, allowance).parts, @floor.parts)
+  rate = Chance { parts: min(limited.parts, held) }
+  proof cost_rises(traffic.cells, announced, rate.parts, limited.parts, traffic.cells.size)
   rate
 }
 
@@ -111,6 +137,7 @@ pub fn Sampler.new(policy: Policy) -> Sampler {
 // surge, and learns from it for the next.
 pub fn Sampler.sample(edit self, batch: Batch) -> Sample {
   spec planned = (old self).planned_for(batch)
+  spec all_mandatory_bytes = mandatory_bytes_in(batch, 0, batch.size())
 
   claim is_selection(result.kept, batch, result.settings)
   claim result.kept == winners(batch, result.settings, 0, batch.size())
@@ -127,25 +154,24 @@ pub fn Sampler.sample(edit self, batch: Batch) -> Sample {
 
   // With the limit on, a batch that starts 100 budgets in debt is never expected to add to it,
   // unless the others take no more than their reserve, or the rate is no higher than the floor.
-  claim if @policy.surge_percent is not none and old @debt >= 100 * @policy.budget {
+  claim if @policy.holds_tighter(old @debt) {
     cost = expected_cost(batch, result.settings, result.settings.rate.parts, batch.size())
-    cost <= (@policy.budget - mandatory_bytes_in(batch, 0, batch.size())) * all_parts
-      or cost <= (@policy.budget * @policy.reserve_percent).ceil_div(100) * all_parts
-      or result.settings.rate.parts <= @policy.floor.parts
+    @policy.affords(cost, all_mandatory_bytes) or result.settings.rate.parts <= @policy.floor.parts
   }
 
   // The rate is never below the floor, unless the batch would be over the surge limit there.
   claim result.settings.rate.parts >= @policy.floor.parts
     or not @policy.allows(expected_cost(batch, planned, @policy.floor.parts, batch.size()))
 
-  // The settings are the ones that were planned, and only the surge limit can lower their rate.
+  // The settings are the ones that were planned, and their rate is only lower if the limit is on.
   claim identical(result.settings, Settings { ..planned, rate: result.settings.rate })
     and result.settings.rate.parts <= planned.rate.parts
     and (@policy.surge_percent is not none or result.settings == planned)
 
   // It's lowered no more than it has to be.
   claim every higher in result.settings.rate.parts + 1..=planned.rate.parts {
-    not @policy.allows(expected_cost(batch, planned, higher, batch.size()))
+    cost = expected_cost(batch, planned, higher, batch.size())
+    not @policy.permits(higher, cost, all_mandatory_bytes, old @debt)
   }
 
   // A batch with the same bytes of each kind on each route as the latest one is never limited,
@@ -178,7 +204,7 @@ pub fn Sampler.sample(edit self, batch: Batch) -> Sample {
   claim (result.overrun is not none) == (result.kept_bytes > @policy.budget)
   claim if result.overrun is some(overrun) {
     overrun.excess_bytes == result.kept_bytes - @policy.budget
-      and overrun.mandatory_bytes == mandatory_bytes_in(batch, 0, batch.size())
+      and overrun.mandatory_bytes == all_mandatory_bytes
   }
 
   claim @debt == max(old @debt + result.kept_bytes - @policy.budget, 0)
@@ -190,7 +216,7 @@ pub fn Sampler.sample(edit self, batch: Batch) -> Sample {
   // A scan measures the batch too, so only a surge takes a second one.
   index = RouteIndex.of(batch.routes)
   traffic = Breakdown.of(batch, index, found.traffic)
-  rate = @policy.limited_rate(settings, traffic)
+  rate = @policy.limited_rate(settings, traffic, @debt)
   prove every parts in 1..=all_parts {
     traffic.cost(settings, parts) == expected_cost(batch, settings, parts, batch.size())
   } by {
@@ -317,7 +343,7 @@ fn Sampler.room_beside(self, traffic: Breakdown) -> ByteCount {
   // Only the reserve is ever a reason to aim over the budget.
   claim result <= max(left, promised)
 
-  // However wrong the forecasts are, debt can't pile up while there's more than the reserve to cut.
+  // A debt of 100 budgets leaves them nothing more.
   claim if @debt >= 100 * @policy.budget { result == promised }
 
   // Only debt is a reason to aim under the budget.
@@ -325,8 +351,7 @@ fn Sampler.room_beside(self, traffic: Breakdown) -> ByteCount {
 
   room = max(@policy.budget - traffic.mandatory_bytes, 0)
   repayment = max(min(@debt.ceil_div(4), room / 2), @debt / 100)
-  reserve = Int((i128(@policy.budget) * @policy.reserve_percent + 99) / 100)
-  max(room - repayment, reserve)
+  max(room - repayment, @policy.reserve())
 }
 
 fn Sampler.remember(edit self, take traffic: Breakdown) {

@@ -139,7 +139,7 @@ fn expect_the_models_settings(steps: [(Policy, List<Summary>)]) {
   for (policy, summaries) in steps {
     guides = if seen.is_empty() { [summaries] } else { seen }
     announced = model.settings_after(guides, policy, debt)
-    expected = model.limited(announced, summaries, policy)
+    expected = model.limited(announced, summaries, policy, debt)
     sampler.policy = policy
     expect seen.is_empty() or sampler.next_settings() == announced
     expect sampler.sample(Batch.of(summaries)).settings == expected
@@ -202,5 +202,25 @@ test "tight budgets get the model's settings as the floor moves" (seed: u32) {
     }
 
     (policy, summaries)
+  }))
+}
+
+test "batches get the model's settings on either side of a debt of 100 budgets" (seed: u32) {
+  var rng = random.new(seed)
+  pool = inputs.on_odd_routes(edit rng, inputs.odd_summaries(edit rng, 60))
+    .map(summary => { Summary { ..summary, bytes: summary.bytes >> 12 } })
+
+  budget = pool.sum(summary => Int(summary.bytes)) >> (3 + rng.below(6))
+  flood = [mandatory(u32(99 * budget + rng.below(1 + 5 * budget)))]
+  expect_the_models_settings(List.filled_by(6, number => {
+    share = rng.float()
+    policy = Policy {
+      budget,
+      reserve_percent: rng.below(101) >> rng.below(8),
+      surge_percent: if rng.chance(0.1) { none } else { 100 + rng.below(400) },
+      floor: if rng.chance(0.5) { inputs.odd_floor(edit rng) } else { Chance { parts: 1 } },
+    }
+
+    (policy, if number == 0 { flood } else { pool.filter(_ => rng.chance(share)) })
   }))
 }

@@ -23,9 +23,10 @@ test "every sample is the model's, and is accounted for" (
   var sampler = Sampler.new(policy), total_excess: i128 = 0
   for summaries in batches {
     announced = sampler.next_settings()
+    debt = sampler.debt
     sample = sampler.sample(Batch.of(summaries))
     if announced is some(settings) {
-      expect sample.settings == model.limited(settings, summaries, policy)
+      expect sample.settings == model.limited(settings, summaries, policy, debt)
     }
 
     expect sample.settings.seed == policy.seed and sample.settings.favors == policy.favors

@@ -1,7 +1,9 @@
 // Batches that start 100 budgets in debt. Tests that are named for a case have the owner's numbers.
 
 import random
-import tracesample { Batch, Chance, Policy, Sample, Sampler, Settings, Summary, TraceId, select }
+import tracesample {
+  Batch, Chance, Estimate, Policy, Sample, Sampler, Settings, Summary, TraceId, select,
+}
 import ./inputs
 
 const default_policy = Policy { budget: 1_000_000 }
@@ -91,6 +93,21 @@ test "case 8: with the limit off, a batch gets the announced rate whatever the d
   var sampler = in_debt()
   sampler.policy.surge_percent = none
   expect rate_and_count(sampler.sample(on_a_new_route())) == (1_073_741, 1579)
+}
+
+test "estimates from batches that debt holds tighter are unbiased" {
+  var rng = random.new(1), count = Estimate {}
+  batch = Batch.of(inputs.service_traffic(edit rng, 4000))
+  seeds = 100
+  for seed in 0..seeds {
+    var sampler = Sampler.new(Policy { budget: 100_000, seed: u32(seed) })
+    _ = sampler.sample(batch_of(0, [(1, Summary { ..mandatory, bytes: 20_000_000 })]))
+    sample = sampler.sample(batch)
+    expect sample.kept_bytes < 150_000
+    count.add(Estimate.count(sample.kept, _ => true))
+  }
+
+  expect (count.value - F64(4000 * seeds)).abs() <= 3.0 * count.standard_error()
 }
 
 test "whatever comes, a deep debt is only expected to grow for the reserve or the floor" (

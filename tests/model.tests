@@ -139,9 +139,21 @@ pub fn settings_after(batches: [List<Summary>], policy: Policy, debt: Int) -> Se
 }
 
 // Returns the settings that a batch really gets, if these were announced for it.
-pub fn limited(announced: Settings, summaries: [Summary], policy: Policy) -> Settings {
+pub fn limited(announced: Settings, summaries: [Summary], policy: Policy, debt: Int) -> Settings {
   percent = policy.surge_percent else return announced
-  limit = i128(policy.budget) * percent / 100
+  usual = lowered_to(i128(policy.budget) * percent / 100, summaries, announced)
+  if debt / 100 < policy.budget or usual.rate.parts <= policy.floor.parts { return usual }
+
+  left = policy.budget - (measured(summaries).get(:mandatory) else 0)
+  held = lowered_to(max(reserve(policy), left), summaries, usual)
+  if held.rate.parts < policy.floor.parts { Settings { ..usual, rate: policy.floor } } else { held }
+}
+
+fn reserve(policy: Policy) -> i128 {
+  policy.budget - i128(policy.budget) * (100 - policy.reserve_percent) / 100
+}
+
+fn lowered_to(limit: i128, summaries: [Summary], announced: Settings) -> Settings {
   if is_within(limit, summaries, announced) { return announced }
 
   var settings = Settings { ..announced, rate: Chance { parts: 1 } }
@@ -170,6 +182,5 @@ fn fits(bytes: Bytes, settings: Settings, policy: Policy, debt: Int) -> Bool {
 
   left = max(policy.budget - (bytes.get(:mandatory) else 0), 0)
   after_repaying = min(max(left - (debt + 3) / 4, left - left / 2), left - debt / 100)
-  reserve = policy.budget - i128(policy.budget) * (100 - policy.reserve_percent) / 100
-  cost <= word * max(reserve, after_repaying)
+  cost <= word * max(reserve(policy), after_repaying)
 }
