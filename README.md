@@ -176,9 +176,15 @@ byte. It's 200 by default, can be 100 or more, and is off if it's `none`.
 - A batch's **expected bytes** are the sum of each trace's size times its chance, leaving out mandatory
   traces. If they'd be over the limit, the batch gets the highest rate at which they aren't, or the
   lowest rate if there's none. The other settings stay as announced, and weights follow the real rate.
-- Mandatory traces come on top of the limit, and debt doesn't move it.
+- Mandatory traces come on top of the limit.
 - Chance can still take a batch somewhat past it. A trace that's larger than the limit still has
   some chance, and if it's kept, it's kept whole.
+
+With the limit on, **a batch that starts with a debt of 100 budgets or more is held tighter.** Its
+**allowance** is the budget less its own mandatory bytes, or the reserve (below) if that's more. It gets
+the highest rate, up to the one that the limit leaves it, at which its expected bytes fit the allowance,
+or the lowest rate if there's none. But this never lowers a rate to below your floor. It's like any
+limited batch otherwise, and the announced settings stay as they are.
 
 Each overrun is measured from the budget, is reported and becomes debt, and later batches aim lower
 until it's repaid. Unused budget isn't saved up, so the total is usually low. These are from trials of
@@ -205,10 +211,16 @@ routes than a batch has traces,** most of each batch is on routes that look quie
 With 200 traces a batch over 4,096 routes, the first 100 batches took 186% of the budget, before debt
 held them to it. Use larger batches or a lower cap for such traffic. With `quietest: 4`, it took 101%.
 
+Thinner traffic overspends until the debt is 100 budgets, and its allowance then holds it to the budget.
+That may leave nothing to repay the debt with, and chance still moves it either way. With 50 traces a
+batch, 10,000 batches took 101% of the budget, and left a debt of 126 budgets. **With the limit off, such
+traffic can overspend for good.** The same batches took 151%, and the debt was still growing.
+
 Debt never expires, and after a very large overrun the budget comes before the estimates, unless you
 set a floor. Mandatory traces or a very large one can still cause that, and so can a surge with the
-limit off. If such overruns keep coming, the total can run 100 budgets or more ahead before it levels
-off. To forgive the debt, make a new Sampler, as in `sampler = Sampler.new(sampler.policy)`.
+limit off. If such overruns keep coming, the total can run 100 budgets or more ahead. From there, with
+the limit on, only mandatory traces, the reserve or the floor can be expected to add to the debt. To
+forgive it, make a new Sampler, as in `sampler = Sampler.new(sampler.policy)`.
 
 Mandatory traces and repayments come out of the budget first. If they leave less than
 `policy.reserve_percent` of it (5 by default), the other traces get that much anyway, so that they
@@ -368,12 +380,15 @@ These are proved of how it plans. The **latest batch** is the last one that wasn
   no route has any, when all have 1. That fewer bytes otherwise earn a higher factor, and not just an
   equal one, is only tested.
 
-These are proved of the surge limit and the floor:
+These are proved of the surge limit, the allowance and the floor:
 - With the limit on, a batch's expected bytes are no more than it, unless the rate is 1 in 2^32. That
   doesn't cap the bytes that are really kept.
-- The limit only removes traces, and no more than it has to: every higher rate, up to the announced
-  one, would be over it. So a batch gets exactly the announced settings if it's within the limit, or
-  the limit is off.
+- With the limit on, a batch that starts 100 budgets in debt has expected bytes within its allowance,
+  unless its rate is no higher than the floor. That doesn't cap the debt, which goes by what's really kept.
+- The limit and the allowance only remove traces, and no more than they have to. Every higher rate, up to
+  the announced one, would be over the limit, or else above the floor and over the allowance of a batch
+  that's 100 budgets in debt. So a batch gets exactly the announced settings if neither rules them out,
+  or the limit is off.
 - A batch that's like the latest is never limited, unless its announced rate is the floor. It has to
   have the same bytes of each kind on each route, and the same mandatory bytes.
 - No batch gets a rate below the floor, unless it would be over the surge limit at the floor.
