@@ -1,12 +1,7 @@
 # Notes
 
 ## Open questions about the spec
-- **When the floor and the surge limit clash, which wins?** The limit does. The ticket for the floor says
-  that no batch is sampled below it, but doesn't name the limit, and rule 8 must always hold. So a batch
-  that would be expected to take more than the limit at the floor gets the highest rate that's within
-  the limit, though that's below the floor. Steady traffic does too, if the floor is high enough. To
-  have the floor always hold, switch the limit off. The alternative is to let the floor win, and change
-  rule 8 to "unless the rate is already at the floor". Nothing would then cap what a surge costs.
+None.
 
 ## Rules that must always hold
 1. A trace that I mark as mandatory is always kept.
@@ -30,6 +25,7 @@
 16. I'm warned exactly when a sample's count or bytes are more than four standard errors from the truth.
 17. With the limit on, a batch that starts 100 budgets in debt is never expected to add to it, unless the
     reserve or the floor requires that, or its mandatory traces alone do.
+18. The surge limit wins over the floor. With the limit off, the floor always holds.
 
 ## Other rules
 - Traffic with a rare, very large trace isn't steady, in rule 6. It may leave budget unused, and the
@@ -42,7 +38,7 @@
   it, for the first batch too, and any other stays as it is. It plays no part in choosing the factors.
   Fixed settings have no floor.
 - A floor may slow the repayment of debt, or keep steady traffic over budget. Each overrun is reported
-  and becomes debt as usual.
+  and becomes debt as usual, which has to be repaid like any other.
 - The surge limit is a whole percent of the budget, 100 or more, and 200 by default. In bytes it's
   rounded down. It can be switched off, or changed between batches. Debt and mandatory bytes don't
   move the limit itself.

@@ -1,4 +1,6 @@
 # Reviews
+Each review describes the code as it was then. The owner has since settled every point below, and
+README.md and NOTES.md say what holds today.
 
 ## 2027-01-09, after the floor was added
 I found one bug, in the estimates. Decisions, weights, overruns and accounts were right in all that I
