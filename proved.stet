@@ -156,6 +156,8 @@ pub fn losing_everything_is_never_silent(edit sampler: Sampler, batch: Batch) ->
   claim result
 
   sample = sampler.sample(batch)
+
+  // Nothing kept counts 0 ± 0, and the truth is at least 1.
   prove if sample.kept.is_empty() { identical(estimated_count(sample.kept), Estimate {}) }
   prove F64(batch.size()) >= 1.0
   prove 4.0 * Estimate {}.standard_error() == 0.0

@@ -82,12 +82,7 @@ pub fn Breakdown.rate_within(self, settings: Settings, limit: i128) -> Chance {
   }
 
   if @expected_bytes(settings) <= limit { return settings.rate }
-  rate = @rate_that_fits(settings, Int(limit))
-  proof if rate.parts >= settings.rate.parts {
-    cost_rises(@cells, settings, settings.rate.parts, rate.parts, @cells.size)
-  }
-
-  rate
+  @rate_that_fits(settings, Int(limit))
 }
 
 // Returns the highest rate at which the traces that aren't mandatory would be expected to take no
