@@ -1,5 +1,5 @@
 import random
-import /tests/inputs
+import /test/inputs
 import ./kinds { first_error_kind }
 import ./settings { Favors }
 import ./trace { TraceId }

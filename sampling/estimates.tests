@@ -1,5 +1,5 @@
 import random
-import /tests/inputs
+import /test/inputs
 import ./trace { TraceId }
 
 fn kept_one_in(n: Int, bytes: u32, is_error: Bool = false) -> Kept {

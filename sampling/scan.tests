@@ -1,5 +1,5 @@
 import random
-import /tests/inputs
+import /test/inputs
 import ./chance { Chance }
 import ./trace { Summary, TraceId }
 

@@ -5,7 +5,7 @@ set -e
 
 expected="301402 kept, digest 4a865de036a9c289; with the limit, 124133 kept, digest 29d9f58a85fe4325"
 expected="$expected; with routes, 108903 kept, digest 73a0a0830f2ceec6"
-source=tests/digest.stet
+source=test/digest.stet
 out=$(mktemp -d)
 trap 'rm -rf "$out"' EXIT
 

@@ -10,7 +10,7 @@ fi
 
 out=$(mktemp -d)
 trap 'rm -rf "$out"' EXIT
-stet build tests/digest.stet --listing -o "$out/digest"
+stet build test/digest.stet --listing -o "$out/digest"
 stet asm -v scan_blocks "$out/digest" >"$out/listing"
 
 if ! grep -q 'vpmulld zmm' "$out/listing"; then

@@ -1,5 +1,6 @@
 // Samples the same traffic on any machine, and prints a digest of every decision, weight and rate.
-// It exits with 1 if the vector loops ever disagree with the plain version.
+// It exits with 1 if the vector loops ever disagree with the plain version. hosts.sh builds it for
+// each kind of machine and checks the digest, and vectors.sh reads its machine code.
 
 import random
 import tracesample { Batch, Kept, Policy, Sampler, Settings, Summary, TraceId }
