@@ -3,18 +3,13 @@
 
 import random
 import tracesample { Batch, Chance, Policy, Sampler, Settings, Summary, TraceId }
+import ./helpers { mandatory, next_settings }
 import ./inputs
 import ./model
 
 // Nothing favors a trace of these kinds, other than being rare.
 fn quick(bytes: u32, micros: u64 = 1) -> Summary {
   Summary { id: TraceId { low: 0 }, micros, bytes }
-}
-
-fn mandatory(bytes: u32) -> Summary { Summary { ..quick(bytes), is_mandatory: true } }
-
-fn next_settings(sampler: Sampler) -> Settings {
-  sampler.next_settings() else panic("it has seen traffic")
 }
 
 // As a power of two, this makes every rate for it a whole number of parts.

@@ -2,6 +2,7 @@ import random
 import tracesample {
   Batch, Chance, Estimate, Overrun, Policy, Sampler, Summary, SurgePercent, TraceId,
 }
+import ./helpers { mandatory, next_settings, ordinary }
 import ./inputs
 import ./model
 
@@ -10,10 +11,6 @@ const budget = 500_000
 
 fn service_batch(edit rng: random.Rng, count: Size = 5000) -> Batch {
   Batch.of(inputs.service_traffic(edit rng, count))
-}
-
-fn mandatory(bytes: u32) -> Summary {
-  Summary { id: TraceId { low: 0 }, micros: 1, bytes, is_mandatory: true }
 }
 
 test "every sample is the model's, and is accounted for" (
@@ -88,8 +85,8 @@ fn total_with_rare_large_traces(surge_percent: SurgePercent?) -> Int {
   var total = 0
   for _ in 0..3000 {
     summaries = List.filled_by(20, _ => {
-      usual = Summary { id: TraceId { low: rng.next() }, micros: 20_000, bytes: 2000 }
-      if rng.chance(0.002) { Summary { ..usual, micros: 5_000_000, bytes: 200_000 } } else { usual }
+      small = Summary { ..ordinary, id: TraceId { low: rng.next() } }
+      if rng.chance(0.002) { Summary { ..small, micros: 5_000_000, bytes: 200_000 } } else { small }
     })
 
     total += sampler.sample(Batch.of(summaries)).kept_bytes
@@ -112,7 +109,7 @@ test "with the limit, traffic with a rare large trace uses about 60% of the budg
 test "a trace that's rare only in its size is favored" {
   var rng = random.new(4), sampler = Sampler.new(Policy { budget: budget / 10 })
   _ = sampler.sample(service_batch(edit rng))
-  settings = sampler.next_settings() else panic("it has seen traffic")
+  settings = next_settings(sampler)
   common = Summary { id: TraceId { low: 0 }, micros: 20_000, bytes: 1000 }
   expect settings.chance(common) == settings.rate
   expect settings.chance(Summary { ..common, bytes: 5000 }).parts == 16 * settings.rate.parts

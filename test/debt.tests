@@ -4,29 +4,14 @@ import random
 import tracesample {
   Batch, Chance, Estimate, Policy, Sample, Sampler, Settings, Summary, TraceId, select,
 }
-import ./inputs
-
-const default_policy = Policy { budget: 1_000_000 }
-const usual = Summary { id: TraceId { low: 0 }, micros: 20_000, bytes: 2000 }
-const mandatory = Summary { ..usual, is_mandatory: true }
-
-// Each run is a number of traces, and what they're like.
-fn batch_of(number: u64, runs: [(Int, Summary)]) -> Batch {
-  var batch = Batch.new()
-  for (count, like) in runs {
-    for _ in 0..count {
-      batch.add(Summary { ..like, id: TraceId { high: number, low: u64(batch.size()) } })
-    }
-  }
-
-  batch
+import ./helpers {
+  batch_of, default_policy, next_settings, on_route, ordinary, ordinary_mandatory, rate_and_count,
 }
-
-fn rate_and_count(sample: Sample) -> (Int, Int) { (sample.settings.rate.parts, sample.kept.size) }
+import ./inputs
 
 fn thinly_spread(number: Int) -> Batch {
   Batch.of(List.filled_by(50, position => Summary {
-    ..usual,
+    ..ordinary,
     id: TraceId { high: u64(number), low: u64(position) },
     route: u16((50 * number + position) % 4096),
   }))
@@ -48,18 +33,18 @@ test "case 6: thinly spread traffic stops overspending at a debt of 100 budgets"
 // With no bytes spared, the debt is exactly 100 budgets.
 fn in_debt(bytes_spared: u32 = 0) -> Sampler {
   var sampler = Sampler.new(default_policy)
-  large = Summary { ..mandatory, bytes: 100_954_000 - bytes_spared }
-  _ = sampler.sample(batch_of(0, [(100_000, usual), (1, large)]))
+  large = Summary { ..ordinary_mandatory, bytes: 100_954_000 - bytes_spared }
+  _ = sampler.sample(batch_of(0, [(100_000, ordinary), (1, large)]))
   sampler
 }
 
 fn on_a_new_route(mandatory_traces: Int = 0) -> Batch {
-  batch_of(1, [(100_000, Summary { ..usual, route: 7 }), (mandatory_traces, mandatory)])
+  batch_of(1, [(100_000, on_route(7)), (mandatory_traces, ordinary_mandatory)])
 }
 
 test "case 7: at a debt of exactly 100 budgets, a batch is held to the budget" {
   var sampler = in_debt()
-  announced = sampler.next_settings() else panic("it has seen traffic")
+  announced = next_settings(sampler)
   expect sampler.debt == 100_000_000 and announced.rate.parts == 1_073_741
 
   batch = on_a_new_route()
@@ -101,7 +86,7 @@ test "estimates from batches that debt holds tighter are unbiased" {
   seeds = 100
   for seed in 0..seeds {
     var sampler = Sampler.new(Policy { budget: 100_000, seed: u32(seed) })
-    _ = sampler.sample(batch_of(0, [(1, Summary { ..mandatory, bytes: 20_000_000 })]))
+    _ = sampler.sample(batch_of(0, [(1, Summary { ..ordinary_mandatory, bytes: 20_000_000 })]))
     sample = sampler.sample(batch)
     expect sample.kept_bytes < 150_000
     count.add(Estimate.count(sample.kept, _ => true))
@@ -116,9 +101,8 @@ test "whatever comes, a deep debt is only expected to grow for the reserve or th
   var rng = random.new(seed), sampler = Sampler.new(Policy { budget: 0 })
   pool = inputs.on_odd_routes(edit rng, inputs.odd_summaries(edit rng, 60))
   budget = 1 + (pool.sum(summary => Int(summary.bytes)) >> (3 + rng.below(8)))
-  while sampler.debt < 110 * budget {
-    _ = sampler.sample(batch_of(0, [(100, Summary { ..mandatory, bytes: u32.max_value() })]))
-  }
+  flood = batch_of(0, [(100, Summary { ..ordinary_mandatory, bytes: u32.max_value() })])
+  while sampler.debt < 110 * budget { _ = sampler.sample(flood) }
 
   for _ in 0..5 {
     sampler.policy = Policy {

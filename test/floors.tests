@@ -3,34 +3,15 @@
 import json
 import random
 import tracesample { Batch, Chance, Estimate, Policy, Sample, Sampler, Summary, TraceId }
-import ./inputs
-
-const default_policy = Policy { budget: 1_000_000 }
-const usual = Summary { id: TraceId { low: 0 }, micros: 20_000, bytes: 2000 }
-const steady = [(100_000, usual)]
-const flood = [(100_000, usual), (2000, Summary { ..usual, is_mandatory: true })]
-
-// Each run is a number of traces, and what they're like.
-fn batch_of(number: u64, runs: [(Int, Summary)] = steady) -> Batch {
-  var batch = Batch.new()
-  for (count, like) in runs {
-    for _ in 0..count {
-      batch.add(Summary { ..like, id: TraceId { high: number, low: u64(batch.size()) } })
-    }
-  }
-
-  batch
+import ./helpers {
+  announced_rate, batch_of, default_policy, on_route, ordinary, ordinary_batch, ordinary_mandatory,
+  rate_and_count, rounded,
 }
+import ./inputs
 
 fn with_floor(parts: Int) -> Sampler {
   Sampler.new(Policy { ..default_policy, floor: Chance { parts } })
 }
-
-fn announced_rate(sampler: Sampler) -> Int {
-  (sampler.next_settings() else panic("it has seen traffic")).rate.parts
-}
-
-fn rate_and_count(sample: Sample) -> (Int, Int) { (sample.settings.rate.parts, sample.kept.size) }
 
 fn excess(sample: Sample) -> Int { sample.overrun?.excess_bytes else 0 }
 
@@ -39,58 +20,57 @@ expect default_policy.floor == Chance { parts: 1 }
 test "case 1: a rate that's at or above the floor stays as it is" {
   var sampler = each(Sampler.new(default_policy), with_floor(20_000_000), with_floor(21_303_037))
   for number, expected in [(21_474_836, 488), (21_474_836, 516), (21_303_037, 469)] {
-    expect rate_and_count(sampler.sample(batch_of(u64(number)))) == expected
+    expect rate_and_count(sampler.sample(ordinary_batch(u64(number)))) == expected
   }
 }
 
 test "case 1: a rate that's one part below the floor is raised to it" {
   var sampler = with_floor(21_303_038)
-  expect rate_and_count(sampler.sample(batch_of(0))) == (21_474_836, 488)
-  expect rate_and_count(sampler.sample(batch_of(1))) == (21_474_836, 516)
-  expect sampler.sample(batch_of(2)).settings.rate.parts == 21_303_038
+  expect rate_and_count(sampler.sample(ordinary_batch(0))) == (21_474_836, 488)
+  expect rate_and_count(sampler.sample(ordinary_batch(1))) == (21_474_836, 516)
+  expect sampler.sample(ordinary_batch(2)).settings.rate.parts == 21_303_038
 }
 
 fn pass_a_flood(edit sampler: Sampler) {
-  _ = sampler.sample(batch_of(0))
-  expect sampler.sample(batch_of(1, flood)).kept.size == 2516
+  _ = sampler.sample(ordinary_batch(0))
+  flood = batch_of(1, [(100_000, ordinary), (2000, ordinary_mandatory)])
+  expect sampler.sample(flood).kept.size == 2516
   expect sampler.debt == 4_032_000
 }
 
 test "case 2: with no floor, little is kept after a flood of mandatory traces" {
   var sampler = Sampler.new(default_policy)
   pass_a_flood(edit sampler)
-  expect rate_and_count(sampler.sample(batch_of(2))) == (1_073_741, 23)
-  expect rate_and_count(sampler.sample(batch_of(3))) == (2_684_354, 64)
+  expect rate_and_count(sampler.sample(ordinary_batch(2))) == (1_073_741, 23)
+  expect rate_and_count(sampler.sample(ordinary_batch(3))) == (2_684_354, 64)
 }
 
 test "case 2: a floor keeps the traffic in sight, and the debt is repaid more slowly" {
   var sampler = Sampler.new(Policy { ..default_policy, floor: Chance.one_in(400) })
   pass_a_flood(edit sampler)
   for (number, debt) in [(2, 3_506_000), (3, 2_980_000)] {
-    sample = sampler.sample(batch_of(u64(number)))
+    sample = sampler.sample(ordinary_batch(u64(number)))
     expect rate_and_count(sample) == (10_737_418, 237) and sampler.debt == debt
-
-    count = Estimate.count(sample.kept, _ => true)
-    expect count.value.to_fixed(2) == "94800.00" and count.standard_error().to_fixed(2) == "6150.22"
+    expect rounded(Estimate.count(sample.kept, _ => true), 2) == "94800.00 ± 6150.22"
   }
 }
 
 test "case 3: a floor keeps steady traffic over budget, and the debt is repaid once it's lowered" {
   var sampler = with_floor(30_000_000)
   for number, (count, over) in [(657, 314_000), (700, 400_000), (671, 342_000)] {
-    sample = sampler.sample(batch_of(u64(number)))
+    sample = sampler.sample(ordinary_batch(u64(number)))
     expect rate_and_count(sample) == (30_000_000, count) and excess(sample) == over
   }
 
   expect sampler.debt == 1_056_000
   sampler.policy.floor = Chance { parts: 1 }
-  expect rate_and_count(sampler.sample(batch_of(3))) == (15_805_479, 360)
+  expect rate_and_count(sampler.sample(ordinary_batch(3))) == (15_805_479, 360)
   expect sampler.debt == 776_000
 }
 
 test "case 4: factors multiply the floor" {
   var sampler = with_floor(25_000_000)
-  sample = sampler.sample(batch_of(0, [(99_900, usual), (100, Summary { ..usual, route: 7 })]))
+  sample = sampler.sample(batch_of(0, [(99_900, ordinary), (100, on_route(7))]))
   expect sample.settings.rate.parts == 25_000_000
   expect sample.settings.route_factor(0) == 1 and sample.settings.route_factor(7) == 31
   expect sample.kept.map(one => (Int(one.summary.route), Int(one.chance.parts)))
@@ -99,7 +79,7 @@ test "case 4: factors multiply the floor" {
 }
 
 test "case 5: a floor that's certain keeps everything" {
-  batch = batch_of(0, [(600, usual)])
+  batch = ordinary_batch(0, 600)
   var certain = Sampler.new(Policy { ..default_policy, floor: Chance.certain() })
   sample = certain.sample(batch)
   expect sample.kept.size == 600 and sample.kept.all(one => one.weight() == 1.0)
@@ -111,12 +91,12 @@ test "case 5: a floor that's certain keeps everything" {
 
 test "case 6: a new floor is announced at once" {
   var sampler = Sampler.new(default_policy)
-  _ = sampler.sample(batch_of(0))
+  _ = sampler.sample(ordinary_batch(0))
   expect announced_rate(sampler) == 21_474_836
 
   sampler.policy.floor = Chance { parts: 25_000_000 }
   expect announced_rate(sampler) == 25_000_000
-  sample = sampler.sample(batch_of(1))
+  sample = sampler.sample(ordinary_batch(1))
   expect rate_and_count(sample) == (25_000_000, 588) and excess(sample) == 176_000
 }
 
@@ -126,7 +106,7 @@ test "case 7: a floor announces nothing until a trace has been seen" {
   empty = sampler.sample(Batch.new())
   expect empty.kept.is_empty() and empty.overrun is none
   expect sampler.next_settings() is none
-  expect rate_and_count(sampler.sample(batch_of(1))) == (25_000_000, 588)
+  expect rate_and_count(sampler.sample(ordinary_batch(1))) == (25_000_000, 588)
 }
 
 test "the surge limit wins over the floor, by no more than it has to" {
@@ -134,10 +114,10 @@ test "the surge limit wins over the floor, by no more than it has to" {
   highest = 42_949_672
   floor = each(highest, highest + 1, 1 << 32)
   var sampler = with_floor(floor)
-  expect sampler.sample(batch_of(0)).settings.rate.parts == highest
+  expect sampler.sample(ordinary_batch(0)).settings.rate.parts == highest
 
   expect announced_rate(sampler) == floor
-  sample = sampler.sample(batch_of(1))
+  sample = sampler.sample(ordinary_batch(1))
   expect rate_and_count(sample) == (highest, 987)
   expect sample.kept.all(one => one.chance.parts == highest)
 }
@@ -147,8 +127,8 @@ test "an outage is still limited, unless the limit is off" {
   (surge_percent, rate) = each((some(200), 335_544), (none, 25_000_000))
   var sampler = with_floor(25_000_000)
   sampler.policy.surge_percent = surge_percent
-  _ = sampler.sample(batch_of(0))
-  outage = sampler.sample(batch_of(1, [(100_000, Summary { ..usual, is_error: true })]))
+  _ = sampler.sample(ordinary_batch(0))
+  outage = sampler.sample(batch_of(1, [(100_000, Summary { ..ordinary, is_error: true })]))
   expect outage.settings.rate.parts == rate
   expect outage.kept.all(one => one.chance.parts == 128 * rate)
 }

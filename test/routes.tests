@@ -5,34 +5,17 @@ import random
 import tracesample {
   Batch, Estimate, Overrun, Policy, Route, Sample, Sampler, Settings, Summary, TraceId, select,
 }
+import ./helpers {
+  batch_of, default_policy, next_settings, on_route, ordinary, ordinary_batch, ordinary_mandatory,
+  rounded,
+}
 import ./inputs
 import ./model
-
-const default_policy = Policy { budget: 1_000_000 }
-const usual = Summary { id: TraceId { low: 0 }, micros: 20_000, bytes: 2000 }
-
-fn on(route: Route) -> Summary { Summary { ..usual, route } }
-
-// Each run is a number of traces, and what they're like.
-fn batch_of(number: u64, runs: [(Int, Summary)]) -> Batch {
-  var batch = Batch.new()
-  for (count, like) in runs {
-    for _ in 0..count {
-      batch.add(Summary { ..like, id: TraceId { high: number, low: u64(batch.size()) } })
-    }
-  }
-
-  batch
-}
 
 fn lines(sample: Sample) -> List<(Int, Int, Int, Int, Int)> {
   sample.account.map(line => {
     (Int(line.route), line.traces, line.bytes, line.kept_traces, line.kept_bytes)
   })
-}
-
-fn next_settings(sampler: Sampler) -> Settings {
-  sampler.next_settings() else panic("it has seen traffic")
 }
 
 // Returns the routes whose factor isn't this one, with theirs.
@@ -43,16 +26,16 @@ fn factors_other_than(usual_factor: Int, settings: Settings) -> List<(Int, Int)>
 }
 
 fn counts(sample: Sample) -> List<Text> {
-  Estimate.count_by_route(sample.kept, _ => true).map(line => {
-    "{line.route}: {line.estimate.value.to_fixed(2)} ± {line.estimate.standard_error().to_fixed(2)}"
-  })
+  Estimate
+    .count_by_route(sample.kept, _ => true)
+    .map(line => { "{line.route}: {rounded(line.estimate, 2)}" })
 }
 
 test "case 1: traffic that's all on one route is sampled as if there were no routes" {
   route: Route = each(0, 4095)
   var sampler = Sampler.new(default_policy)
   for number, (rate, count) in [(21_474_836, 488), (21_474_836, 516), (21_303_037, 469)] {
-    sample = sampler.sample(batch_of(u64(number), [(100_000, on(route))]))
+    sample = sampler.sample(batch_of(u64(number), [(100_000, on_route(route))]))
     expect sample.settings.rate.parts == rate and sample.kept.size == count
     expect sample.kept.all(one => one.summary.route == route and one.chance.parts == rate)
     expect lines(sample) == [(Int(route), 100_000, 200_000_000, count, 2000 * count)]
@@ -61,7 +44,7 @@ test "case 1: traffic that's all on one route is sampled as if there were no rou
 
 test "case 2: a quiet route is favored" {
   var sampler = Sampler.new(default_policy)
-  sample = sampler.sample(batch_of(0, [(99_900, on(0)), (100, on(7))]))
+  sample = sampler.sample(batch_of(0, [(99_900, on_route(0)), (100, on_route(7))]))
   expect factors_other_than(64, sample.settings) == [(0, 1), (7, 31)]
   expect sample.settings.rate.parts == 20_849_355
   expect lines(sample) == [(0, 99_900, 199_800_000, 471, 942_000), (7, 100, 200_000, 12, 24_000)]
@@ -71,14 +54,14 @@ test "case 2: a quiet route is favored" {
 
 test "case 2: with a cap of 1, it isn't" {
   var sampler = Sampler.new(Policy { ..default_policy, quietest: 1 })
-  sample = sampler.sample(batch_of(0, [(99_900, on(0)), (100, on(7))]))
+  sample = sampler.sample(batch_of(0, [(99_900, on_route(0)), (100, on_route(7))]))
   expect sample.settings.rate.parts == 21_474_836
   expect sample.account.map(line => line.kept_traces) == [488, 0]
 }
 
 test "case 3: a route that has nothing kept is in the account, but has no estimate" {
   var sampler = Sampler.new(default_policy)
-  sample = sampler.sample(batch_of(0, [(99_999, on(0)), (1, on(4095))]))
+  sample = sampler.sample(batch_of(0, [(99_999, on_route(0)), (1, on_route(4095))]))
   expect sample.settings.route_factor(4095) == 64 and sample.settings.rate.parts == 21_461_315
   expect lines(sample) == [(0, 99_999, 199_998_000, 487, 974_000), (4095, 1, 2000, 0, 0)]
   expect Estimate.count_by_route(sample.kept, _ => true).map(line => line.route) == [0]
@@ -86,11 +69,11 @@ test "case 3: a route that has nothing kept is in the account, but has no estima
 
 test "case 4: a move to a new route is limited, and its factor then falls" {
   var sampler = Sampler.new(default_policy)
-  _ = sampler.sample(batch_of(0, [(100_000, on(0))]))
+  _ = sampler.sample(batch_of(0, [(100_000, on_route(0))]))
   announced = next_settings(sampler)
   expect announced.rate.parts == 21_474_836 and announced.route_factor(1) == 64
 
-  batch = batch_of(1, [(50_000, on(0)), (50_000, on(1))])
+  batch = batch_of(1, [(50_000, on_route(0)), (50_000, on_route(1))])
   surge = sampler.sample(batch)
   expect surge.settings.rate.parts == 1_321_528
   expect surge.settings == Settings { ..announced, rate: surge.settings.rate }
@@ -98,7 +81,7 @@ test "case 4: a move to a new route is limited, and its factor then falls" {
   expect surge.overrun == Overrun { excess_bytes: 930_000, mandatory_bytes: 0 }
   expect select(batch, surge.settings) == surge.kept
 
-  third = sampler.sample(batch_of(2, [(50_000, on(0)), (50_000, on(1))]))
+  third = sampler.sample(batch_of(2, [(50_000, on_route(0)), (50_000, on_route(1))]))
   expect factors_other_than(64, third.settings) == [(0, 1), (1, 2)]
   expect third.settings.rate.parts == 10_987_957
   expect third.account.map(line => line.kept_traces) == [116, 250]
@@ -107,15 +90,16 @@ test "case 4: a move to a new route is limited, and its factor then falls" {
 
 test "case 4: with the limit off, the new route floods in" {
   var sampler = Sampler.new(Policy { ..default_policy, surge_percent: none })
-  _ = sampler.sample(batch_of(0, [(100_000, on(0))]))
-  surge = sampler.sample(batch_of(1, [(50_000, on(0)), (50_000, on(1))]))
+  _ = sampler.sample(batch_of(0, [(100_000, on_route(0))]))
+  surge = sampler.sample(batch_of(1, [(50_000, on_route(0)), (50_000, on_route(1))]))
   expect surge.account.map(line => line.kept_traces) == [281, 16_060]
 }
 
 test "case 5: mandatory traces are in the account, but don't make their route busy" {
   var sampler = Sampler.new(default_policy)
-  mandatory = Summary { ..on(3), is_mandatory: true }
-  sample = sampler.sample(batch_of(0, [(99_000, on(0)), (300, mandatory), (100, on(3))]))
+  mandatory = Summary { ..on_route(3), is_mandatory: true }
+  sample =
+    sampler.sample(batch_of(0, [(99_000, on_route(0)), (300, mandatory), (100, on_route(3))]))
   expect sample.settings.route_factor(3) == 31 and sample.settings.rate.parts == 8_413_256
   expect lines(sample) == [(0, 99_000, 198_000_000, 203, 406_000), (3, 400, 800_000, 305, 610_000)]
   expect sample.overrun == Overrun { excess_bytes: 16_000, mandatory_bytes: 600_000 }
@@ -124,8 +108,8 @@ test "case 5: mandatory traces are in the account, but don't make their route bu
 
 test "case 6: while no route has recent bytes, every factor is 1" {
   var sampler = Sampler.new(default_policy)
-  first = sampler.sample(batch_of(0, [(10, Summary { ..usual, is_mandatory: true })]))
-  second = sampler.sample(batch_of(1, [(100_000, usual)]))
+  first = sampler.sample(batch_of(0, [(10, ordinary_mandatory)]))
+  second = sampler.sample(ordinary_batch(1))
   for sample in [first, second] { expect factors_other_than(1, sample.settings).is_empty() }
   expect second.settings.rate.parts == 2_684_354 and second.kept.size == 987
   expect second.kept.all(one => one.chance.parts == 42_949_664)
@@ -143,7 +127,7 @@ test "case 8: the account includes traces of no bytes" {
 test "an empty batch has no lines" {
   var sampler = Sampler.new(default_policy)
   expect sampler.sample(Batch.new()).account.is_empty()
-  _ = sampler.sample(batch_of(0, [(10, on(7))]))
+  _ = sampler.sample(batch_of(0, [(10, on_route(7))]))
   expect sampler.sample(Batch.new()).account.is_empty()
 }
 
@@ -159,7 +143,7 @@ test "long batches get the model's account, with routes or without" (seed: u32) 
 
 test "a new cap applies to the next batch" {
   var sampler = Sampler.new(default_policy)
-  batch = batch_of(0, [(900, on(1)), (1, on(2))])
+  batch = batch_of(0, [(900, on_route(1)), (1, on_route(2))])
   _ = sampler.sample(batch)
   (cap, factor) = each((1, 1), (29, 29), (30, 30), (1024, 30))
   sampler.policy.quietest = cap
@@ -170,8 +154,8 @@ test "a new cap applies to the next batch" {
 
 test "a route that has stopped is forgotten in the end" {
   var sampler = Sampler.new(default_policy)
-  _ = sampler.sample(batch_of(0, [(1, on(1)), (1, on(2))]))
-  for _ in 0..30 { _ = sampler.sample(batch_of(1, [(1, on(1))])) }
+  _ = sampler.sample(batch_of(0, [(1, on_route(1)), (1, on_route(2))]))
+  for _ in 0..30 { _ = sampler.sample(batch_of(1, [(1, on_route(1))])) }
   expect next_settings(sampler).route_factors.keys() == [1]
 }
 
@@ -246,7 +230,7 @@ fn use_when_spread_thinly(quietest: Int) -> List<Int> {
     var total = 0
     for _ in 0..100 {
       summaries = List.filled_by(20, _ => Summary {
-        ..on(u16(rng.below(512))),
+        ..on_route(u16(rng.below(512))),
         id: TraceId { low: rng.next() },
       })
 
@@ -270,7 +254,7 @@ Message is json.Json
 
 test "settings can be sent as JSON, and those from before routes still open" {
   var sampler = Sampler.new(default_policy)
-  settings = sampler.sample(batch_of(0, [(900, on(0)), (1, on(4095))])).settings
+  settings = sampler.sample(batch_of(0, [(900, on_route(0)), (1, on_route(4095))])).settings
   expect json.try_decode<Message>(json.encode(Message { settings })) == Message { settings }
 
   earlier = json.decode<Message>(`{"settings":{"rate":{"parts":1000},"seed":7}}`)

@@ -5,30 +5,12 @@ import tracesample {
   Batch, Chance, Discrepancy, Estimate, Policy, Sample, Sampler, Settings, Summary, TraceId, select,
   Warning,
 }
+import ./helpers { batch_of, default_policy, ordinary, ordinary_batch, ordinary_mandatory, rounded }
 import ./inputs
-
-const default_policy = Policy { budget: 1_000_000 }
-const usual = Summary { id: TraceId { low: 0 }, micros: 20_000, bytes: 2000 }
-
-// Each run is a number of traces, and what they're like.
-fn batch_of(number: u64, runs: [(Int, Summary)]) -> Batch {
-  var batch = Batch.new()
-  for (count, like) in runs {
-    for _ in 0..count {
-      batch.add(Summary { ..like, id: TraceId { high: number, low: u64(batch.size()) } })
-    }
-  }
-
-  batch
-}
 
 fn first_sample(batch: Batch, policy: Policy = default_policy) -> Sample {
   var sampler = Sampler.new(policy)
   sampler.sample(batch)
-}
-
-fn rounded(estimate: Estimate, places: Int) -> Text {
-  "{estimate.value.to_fixed(places)} ± {estimate.standard_error().to_fixed(places)}"
 }
 
 fn figures(discrepancy: Discrepancy?, places: Int) -> Text? {
@@ -48,13 +30,13 @@ fn count_of(sample: Sample) -> Text { rounded(Estimate.count(sample.kept, _ => t
 test "case 1: an outage that crowds out the ordinary traces warns of both totals" {
   var sampler = Sampler.new(default_policy)
   for number, kept in [488, 516] {
-    sample = sampler.sample(batch_of(u64(number), [(100_000, usual)]))
+    sample = sampler.sample(ordinary_batch(u64(number)))
     expect sample.kept.size == kept and sample.warning() is none
   }
 
-  timeout = Summary { ..usual, micros: 5_000_000, is_error: true, route: 3 }
+  timeout = Summary { ..ordinary, micros: 5_000_000, is_error: true, route: 3 }
   outage = [2, 3, 4].map(number => {
-    sampler.sample(batch_of(u64(number), [(90_000, usual), (10_000, timeout)]))
+    sampler.sample(batch_of(u64(number), [(90_000, ordinary), (10_000, timeout)]))
   })
 
   expect outage.map(sample => sample.kept.size) == [988, 345, 400]
@@ -64,7 +46,7 @@ test "case 1: an outage that crowds out the ordinary traces warns of both totals
 }
 
 test "case 2: a sample of nothing but mandatory traces warns of both totals" {
-  runs = [(100_000, usual), (50, Summary { ..usual, is_mandatory: true })]
+  runs = [(100_000, ordinary), (50, ordinary_mandatory)]
   var sampler = Sampler.new(Policy { budget: 100_000 })
   for number in 0..2 {
     sample = sampler.sample(batch_of(u64(number), runs))
@@ -77,7 +59,7 @@ test "case 2: a sample of nothing but mandatory traces warns of both totals" {
 }
 
 test "case 3: a sample that misses the large traces warns of the bytes alone" {
-  runs = [(100_000, usual), (400, Summary { ..usual, bytes: 500_000 })]
+  runs = [(100_000, ordinary), (400, Summary { ..ordinary, bytes: 500_000 })]
   var sampler = Sampler.new(default_policy)
   first = sampler.sample(batch_of(0, runs))
   expect first.kept.size == 260 and first.warning() is none
@@ -88,8 +70,8 @@ test "case 3: a sample that misses the large traces warns of the bytes alone" {
 }
 
 test "case 3: durations can be far out with no warning" {
-  long = Summary { ..usual, micros: 600_000_000, bytes: 2_000_000 }
-  sample = first_sample(batch_of(0, [(100_000, usual), (20, long)]))
+  long = Summary { ..ordinary, micros: 600_000_000, bytes: 2_000_000 }
+  sample = first_sample(batch_of(0, [(100_000, ordinary), (20, long)]))
   expect sample.kept.size == 75 and sample.warning() is none
   expect rounded(Estimate.total(sample.kept, summary => F64(summary.micros) / 1e6), 0)
     == "2220 ± 256"
@@ -97,7 +79,7 @@ test "case 3: durations can be far out with no warning" {
 
 test "case 4: sampling twice with one seed warns of both totals" {
   set_time_limit(120s)
-  kept = select(batch_of(0, [(1_000_000, usual)]), Settings { rate: Chance.one_in(10) })
+  kept = select(ordinary_batch(0, 1_000_000), Settings { rate: Chance.one_in(10) })
   batch = Batch.of(kept.map(one => one.summary))
 
   again = first_sample(batch)
@@ -109,15 +91,15 @@ test "case 4: sampling twice with one seed warns of both totals" {
 }
 
 test "case 4: identifiers of zero warn of both totals" {
-  var batch = batch_of(0, [(50_000, usual)])
-  for _ in 0..50_000 { batch.add(usual) }
+  var batch = ordinary_batch(0, 50_000)
+  for _ in 0..50_000 { batch.add(ordinary) }
   sample = first_sample(batch)
   expect warns_of_both(sample)
   expect count_warning(sample) == "46600.00 ± 3045.23 against 100000"
 }
 
 test "case 5: a little over four standard errors is a warning, and a little under isn't" {
-  batch = batch_of(0, [(1000, usual)])
+  batch = ordinary_batch(0, 1000)
   over = first_sample(batch, Policy { budget: 40_000, seed: 383 })
   expect over.kept.size == 8 and warns_of_both(over)
   expect count_warning(over) == "400.00 ± 140.00 against 1000"
@@ -128,21 +110,21 @@ test "case 5: a little over four standard errors is a warning, and a little unde
 }
 
 test "case 5: a sample that keeps nothing warns of both totals" {
-  sample = first_sample(batch_of(0, [(10, usual)]), Policy { budget: 0 })
+  sample = first_sample(ordinary_batch(0, 10), Policy { budget: 0 })
   expect sample.kept.is_empty() and warns_of_both(sample)
   expect count_warning(sample) == "0.00 ± 0.00 against 10"
 }
 
 test "case 5: an empty batch has no warning, and nor has one that's all kept" {
   size = each(0, 400)
-  sample = first_sample(batch_of(0, [(size, usual)]))
+  sample = first_sample(ordinary_batch(0, size))
   expect sample.kept.size == size and sample.warning() is none
 }
 
 test "exactly four standard errors isn't a warning" {
   // Two traces at 1 chance in 2 count 4 ± 2, and the others lose.
   half = Settings { rate: Chance.one_in(2) }
-  summaries = List.filled_by(100, n => Summary { ..usual, id: TraceId { low: u64(n) } })
+  summaries = List.filled_by(100, n => Summary { ..ordinary, id: TraceId { low: u64(n) } })
   (size, expected) = each((12, none), (13, some("4.00 ± 2.00 against 13")))
   batch = Batch.of(
     summaries.filter(one => half.keeps(one))[..2]
@@ -156,7 +138,7 @@ test "exactly four standard errors isn't a warning" {
 
 test "a batch that was all certain has no warning, even if its estimate is rounded" {
   set_time_limit(120s)
-  batch = batch_of(0, [(2_100_000, Summary { ..usual, bytes: u32.max_value() })])
+  batch = batch_of(0, [(2_100_000, Summary { ..ordinary, bytes: u32.max_value() })])
   sample = first_sample(batch, Policy { budget: Int.max_value() })
   expect Estimate.total(sample.kept, summary => F64(summary.bytes)).value != F64(sample.kept_bytes)
   expect sample.kept.size == batch.size() and sample.warning() is none
