@@ -151,53 +151,57 @@ test "generated policies and batches get the model's settings" (
   expect_the_models_settings(steps)
 }
 
-// Generated budgets are seldom near a batch's size, where debt, room and the reserve all matter.
-test "tight budgets get the model's settings" (seed: u32) {
-  var rng = random.new(seed)
-  expect_the_models_settings(List.filled_by(6, _ => {
-    summaries = inputs.odd_summaries(edit rng, rng.below(1 << rng.below(8)))
-    policy = Policy {
+// Generated budgets are seldom near a batch's size, where debt, room and the reserve all matter. So
+// this gives each batch a budget and a surge limit that are, and `varied` changes the rest.
+fn expect_the_models_settings_when_tight(
+  edit rng: random.Rng,
+  batches: [List<Summary>],
+  varied: fn(edit random.Rng, Policy) -> Policy,
+) {
+  expect_the_models_settings(batches.map(summaries => {
+    tight = Policy {
       budget: rng.below(2 + summaries.sum(summary => Int(summary.bytes))) >> rng.below(6),
-      favors: inputs.odd_settings(edit rng).favors,
-      rarest: 1 + rng.below(40),
-      reserve_percent: rng.below(101) >> rng.below(5),
       surge_percent: if rng.chance(0.25) { none } else { 100 + (rng.below(400) >> rng.below(10)) },
     }
 
-    (policy, summaries)
+    (varied(edit rng, tight), summaries)
   }))
+}
+
+// Each batch has its own share of one pool of traces, so routes come and go.
+fn batches_from_a_pool(edit rng: random.Rng) -> List<List<Summary>> {
+  pool = inputs.on_odd_routes(edit rng, inputs.odd_summaries(edit rng, 60))
+  List.filled_by(5, _ => {
+    share = rng.float()
+    pool.filter(_ => rng.chance(share))
+  })
+}
+
+test "tight budgets get the model's settings" (seed: u32) {
+  var rng = random.new(seed)
+  batches = List.filled_by(6, _ => inputs.odd_summaries(edit rng, rng.below(1 << rng.below(8))))
+  expect_the_models_settings_when_tight(edit rng, batches, (edit picks, tight) => Policy {
+    ..tight,
+    favors: inputs.odd_settings(edit picks).favors,
+    rarest: 1 + picks.below(40),
+    reserve_percent: picks.below(101) >> picks.below(5),
+  })
 }
 
 test "tight budgets get the model's settings as routes come and go" (seed: u32) {
   var rng = random.new(seed)
-  pool = inputs.on_odd_routes(edit rng, inputs.odd_summaries(edit rng, 60))
-  expect_the_models_settings(List.filled_by(5, _ => {
-    share = rng.float()
-    summaries = pool.filter(_ => rng.chance(share))
-    policy = Policy {
-      budget: rng.below(2 + summaries.sum(summary => Int(summary.bytes))) >> rng.below(6),
-      quietest: 1 + rng.below(1 << rng.below(11)),
-      surge_percent: if rng.chance(0.25) { none } else { 100 + (rng.below(400) >> rng.below(10)) },
-    }
-
-    (policy, summaries)
-  }))
+  batches = batches_from_a_pool(edit rng)
+  expect_the_models_settings_when_tight(edit rng, batches, (edit picks, tight) => {
+    Policy { ..tight, quietest: 1 + picks.below(1 << picks.below(11)) }
+  })
 }
 
 test "tight budgets get the model's settings as the floor moves" (seed: u32) {
   var rng = random.new(seed)
-  pool = inputs.on_odd_routes(edit rng, inputs.odd_summaries(edit rng, 60))
-  expect_the_models_settings(List.filled_by(5, _ => {
-    share = rng.float()
-    summaries = pool.filter(_ => rng.chance(share))
-    policy = Policy {
-      budget: rng.below(2 + summaries.sum(summary => Int(summary.bytes))) >> rng.below(6),
-      surge_percent: if rng.chance(0.25) { none } else { 100 + (rng.below(400) >> rng.below(10)) },
-      floor: inputs.odd_floor(edit rng),
-    }
-
-    (policy, summaries)
-  }))
+  batches = batches_from_a_pool(edit rng)
+  expect_the_models_settings_when_tight(edit rng, batches, (edit picks, tight) => {
+    Policy { ..tight, floor: inputs.odd_floor(edit picks) }
+  })
 }
 
 test "batches get the model's settings on either side of a debt of 100 budgets" (seed: u32) {

@@ -2,7 +2,7 @@ import random
 import tracesample {
   Batch, Chance, Estimate, Overrun, Policy, Sampler, Summary, SurgePercent, TraceId,
 }
-import ./helpers { mandatory, next_settings, ordinary }
+import ./helpers { expect_close, mandatory, next_settings, ordinary }
 import ./inputs
 import ./model
 
@@ -76,7 +76,7 @@ test "steady traffic comes close to the budget from the first batch, with honest
   }
 
   expect 20 * budget * 95 / 100 <= total <= 20 * budget * 101 / 100
-  expect (count.value - 100_000.0).abs() <= 3.0 * count.standard_error()
+  expect_close(count, 100_000)
 }
 
 // Returns the bytes kept from 3,000 batches. One in 25 has a trace of 50 budgets.

@@ -5,7 +5,8 @@ import tracesample {
   Batch, Chance, Estimate, Policy, Sample, Sampler, Settings, Summary, TraceId, select,
 }
 import ./helpers {
-  batch_of, default_policy, next_settings, on_route, ordinary, ordinary_mandatory, rate_and_count,
+  batch_of, default_policy, expect_unbiased, next_settings, on_route, ordinary, ordinary_mandatory,
+  rate_and_count,
 }
 import ./inputs
 
@@ -81,18 +82,15 @@ test "case 8: with the limit off, a batch gets the announced rate whatever the d
 }
 
 test "estimates from batches that debt holds tighter are unbiased" {
-  var rng = random.new(1), count = Estimate {}
+  var rng = random.new(1)
   batch = Batch.of(inputs.service_traffic(edit rng, 4000))
-  seeds = 100
-  for seed in 0..seeds {
-    var sampler = Sampler.new(Policy { budget: 100_000, seed: u32(seed) })
+  expect_unbiased([4000], seed => {
+    var sampler = Sampler.new(Policy { budget: 100_000, seed })
     _ = sampler.sample(batch_of(0, [(1, Summary { ..ordinary_mandatory, bytes: 20_000_000 })]))
     sample = sampler.sample(batch)
     expect sample.kept_bytes < 150_000
-    count.add(Estimate.count(sample.kept, _ => true))
-  }
-
-  expect (count.value - F64(4000 * seeds)).abs() <= 3.0 * count.standard_error()
+    [Estimate.count(sample.kept, _ => true)]
+  })
 }
 
 test "whatever comes, a deep debt is only expected to grow for the reserve or the floor" (

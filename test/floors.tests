@@ -4,8 +4,8 @@ import json
 import random
 import tracesample { Batch, Chance, Estimate, Policy, Sample, Sampler, Summary, TraceId }
 import ./helpers {
-  announced_rate, batch_of, default_policy, on_route, ordinary, ordinary_batch, ordinary_mandatory,
-  rate_and_count, rounded,
+  announced_rate, batch_of, default_policy, expect_unbiased, on_route, ordinary, ordinary_batch,
+  ordinary_mandatory, rate_and_count, rounded,
 }
 import ./inputs
 
@@ -158,11 +158,10 @@ test "raising the floor never removes a trace from the next sample" (seed: u32) 
 test "estimates are unbiased at the floor, and where the limit goes below it" {
   // This traffic reaches the budget at about 1 in 120, and the limit at about 1 in 60.
   (floor, is_limited) = each((Chance.one_in(80), false), (Chance.one_in(2), true))
-  var rng = random.new(1), count = Estimate {}
+  var rng = random.new(1)
   batch = Batch.of(inputs.service_traffic(edit rng, 4000))
-  seeds = 100
-  for seed in 0..seeds {
-    var sampler = Sampler.new(Policy { budget: 100_000, seed: u32(seed), floor })
+  expect_unbiased([4000], seed => {
+    var sampler = Sampler.new(Policy { budget: 100_000, seed, floor })
     sample = sampler.sample(batch)
     expect announced_rate(sampler) == floor.parts
     expect if is_limited {
@@ -171,10 +170,8 @@ test "estimates are unbiased at the floor, and where the limit goes below it" {
       sample.settings.rate == floor
     }
 
-    count.add(Estimate.count(sample.kept, _ => true))
-  }
-
-  expect (count.value - F64(4000 * seeds)).abs() <= 3.0 * count.standard_error()
+    [Estimate.count(sample.kept, _ => true)]
+  })
 }
 
 data Config { policy: Policy }

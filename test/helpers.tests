@@ -44,3 +44,20 @@ pub fn rate_and_count(sample: Sample) -> (Int, Int) {
 pub fn rounded(estimate: Estimate, places: Int) -> Text {
   "{estimate.value.to_fixed(places)} ± {estimate.standard_error().to_fixed(places)}"
 }
+
+pub fn expect_close(estimate: Estimate, truth: Int) {
+  expect (estimate.value - F64(truth)).abs() <= 3.0 * estimate.standard_error()
+}
+
+// `estimates_with` samples the same traffic under a seed, and returns an estimate of each truth.
+// Adding up many seeds shows a bias that's too small to see in one.
+pub fn expect_unbiased(truths: [Int], estimates_with: fn(u32) -> List<Estimate>) {
+  seeds = 100
+  var sums = List.filled(truths.size, Estimate {})
+  for seed in 0..seeds {
+    estimates = estimates_with(u32(seed))
+    for at, edit sum in sums { sum.add(estimates[at]) }
+  }
+
+  for at, sum in sums { expect_close(sum, seeds * truths[at]) }
+}

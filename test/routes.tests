@@ -6,8 +6,8 @@ import tracesample {
   Batch, Estimate, Overrun, Policy, Route, Sample, Sampler, Settings, Summary, TraceId, select,
 }
 import ./helpers {
-  batch_of, default_policy, next_settings, on_route, ordinary, ordinary_batch, ordinary_mandatory,
-  rounded,
+  batch_of, default_policy, expect_unbiased, next_settings, on_route, ordinary, ordinary_batch,
+  ordinary_mandatory, rounded,
 }
 import ./inputs
 import ./model
@@ -191,25 +191,24 @@ test "steady traffic on routes comes close to the budget" {
 }
 
 test "each route's estimates are unbiased, even in a limited batch" {
-  var rng = random.new(2), sums = [Estimate {}; 8]
+  var rng = random.new(2)
   summaries = routed_traffic(edit rng, 4000)
   batch = Batch.of(summaries)
-  seeds = 100
-  for seed in 0..seeds {
-    var sampler = Sampler.new(Policy { budget: 100_000, seed: u32(seed) })
+  truths = List.filled_by(8, route => summaries.count(summary => summary.route == route))
+  expect_unbiased(truths, seed => {
+    var sampler = Sampler.new(Policy { budget: 100_000, seed })
     _ = sampler.sample(Batch.of(summaries[..100]))
     announced = next_settings(sampler)
     sample = sampler.sample(batch)
     expect sample.settings.rate.parts < announced.rate.parts
-    for line in Estimate.count_by_route(sample.kept, _ => true) {
-      sums[line.route].add(line.estimate)
-    }
-  }
 
-  for route, sum in sums {
-    truth = seeds * summaries.count(summary => summary.route == route)
-    expect (sum.value - F64(truth)).abs() <= 3.0 * sum.standard_error()
-  }
+    var by_route = List.filled(truths.size, Estimate {})
+    for line in Estimate.count_by_route(sample.kept, _ => true) {
+      by_route[line.route] = line.estimate
+    }
+
+    by_route
+  })
 }
 
 test "a batch that's counted in pieces gets the model's settings and account" {

@@ -1,5 +1,6 @@
 import random
 import tracesample { Batch, Chance, Estimate, Settings, Summary, select }
+import ./helpers { expect_close }
 import ./inputs
 import ./model
 
@@ -59,7 +60,7 @@ test "estimates are unbiased, and their standard errors are honest" {
     covered += Int((estimate.value - 4000.0).abs() <= 2.0 * estimate.standard_error())
   }
 
-  expect (sum.value - F64(4000 * seeds)).abs() <= 3.0 * sum.standard_error()
+  expect_close(sum, 4000 * seeds)
 
   // It should be 191 of the 200, with a standard deviation of 3.
   expect 182 <= covered < seeds

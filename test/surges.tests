@@ -5,8 +5,8 @@ import tracesample {
   Batch, Chance, Estimate, Overrun, Policy, Sample, Sampler, Summary, TraceId, select,
 }
 import ./helpers {
-  announced_rate, batch_of, default_policy, ordinary, ordinary_batch, ordinary_mandatory,
-  rate_and_count,
+  announced_rate, batch_of, default_policy, expect_unbiased, ordinary, ordinary_batch,
+  ordinary_mandatory, rate_and_count,
 }
 import ./inputs
 
@@ -130,19 +130,14 @@ test "identifiers play no part in a limited batch's settings" (seed: u32) {
 }
 
 test "estimates from limited batches are unbiased" {
-  var rng = random.new(1), count = Estimate {}, errors = Estimate {}
+  var rng = random.new(1)
   summaries = inputs.service_traffic(edit rng, 4000)
   batch = Batch.of(summaries)
-  seeds = 100
-  for seed in 0..seeds {
-    var sampler = unprepared(Policy { budget: 100_000, seed: u32(seed) })
+  expect_unbiased([4000, summaries.count(summary => summary.is_error)], seed => {
+    var sampler = unprepared(Policy { budget: 100_000, seed })
     sample = sampler.sample(batch)
     expect sample.settings.rate.parts < full_rate / 20
-    count.add(Estimate.count(sample.kept, _ => true))
-    errors.add(Estimate.count(sample.kept, summary => summary.is_error))
-  }
-
-  error_count = summaries.count(summary => summary.is_error)
-  expect (count.value - F64(4000 * seeds)).abs() <= 3.0 * count.standard_error()
-  expect (errors.value - F64(error_count * seeds)).abs() <= 3.0 * errors.standard_error()
+    errors = Estimate.count(sample.kept, summary => summary.is_error)
+    [Estimate.count(sample.kept, _ => true), errors]
+  })
 }
