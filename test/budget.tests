@@ -100,7 +100,8 @@ test "with no limit, traffic with a rare large trace comes close to the budget i
   expect 3000 * 4000 * 90 / 100 <= total <= 3000 * 4000 * 110 / 100
 }
 
-// Each large trace is a surge, and the batches after it leave room for another. See NOTES.md.
+// Each large trace is a surge, and the batches after it leave room for another. See rule 9 in
+// NOTES.md.
 test "with the limit, traffic with a rare large trace uses about 60% of the budget" {
   total = total_with_rare_large_traces(200)
   expect 3000 * 4000 * 50 / 100 <= total <= 3000 * 4000 * 70 / 100

@@ -1,4 +1,4 @@
-// Batches that start 100 budgets in debt. Tests that are named for a case have the owner's numbers.
+// Batches that start 100 budgets in debt. The exact figures are the owner's.
 
 import random
 import tracesample {
@@ -18,7 +18,7 @@ fn thinly_spread(number: Int) -> Batch {
   }))
 }
 
-test "case 6: thinly spread traffic stops overspending at a debt of 100 budgets" {
+test "thinly spread traffic stops overspending at a debt of 100 budgets" {
   set_time_limit(120s)
   var sampler = Sampler.new(Policy { budget: 40_000 }), total = 0
   for number in 0..1000 {
@@ -43,7 +43,7 @@ fn on_a_new_route(mandatory_traces: Int = 0) -> Batch {
   batch_of(1, [(100_000, on_route(7)), (mandatory_traces, ordinary_mandatory)])
 }
 
-test "case 7: at a debt of exactly 100 budgets, a batch is held to the budget" {
+test "at a debt of exactly 100 budgets, a batch is held to the budget" {
   var sampler = in_debt()
   announced = next_settings(sampler)
   expect sampler.debt == 100_000_000 and announced.rate.parts == 1_073_741
@@ -56,26 +56,26 @@ test "case 7: at a debt of exactly 100 budgets, a batch is held to the budget" {
   expect select(batch, sample.settings) == sample.kept
 }
 
-test "case 7: with a byte less of debt, it's only held to the surge limit" {
+test "a byte short of 100 budgets in debt, a batch is only held to the surge limit" {
   var sampler = in_debt(bytes_spared: 1)
   expect sampler.debt == 99_999_999
   expect rate_and_count(sampler.sample(on_a_new_route())) == (671_088, 987)
 }
 
-test "case 8: a batch's own mandatory bytes come out of its allowance, down to the reserve" {
+test "a batch's own mandatory bytes come out of its allowance, down to the reserve" {
   (mandatory_traces, expected) = each((200, (201_326, 522)), (600, (16_777, 628)))
   var sampler = in_debt()
   expect rate_and_count(sampler.sample(on_a_new_route(mandatory_traces))) == expected
 }
 
-test "case 8: debt doesn't take a rate below the floor, but the surge limit still does" {
+test "debt doesn't take a rate below the floor, but the surge limit still does" {
   (parts, expected) = each((500_000, (500_000, 748)), (900_000, (671_088, 987)))
   var sampler = in_debt()
   sampler.policy.floor = Chance { parts }
   expect rate_and_count(sampler.sample(on_a_new_route())) == expected
 }
 
-test "case 8: with the limit off, a batch gets the announced rate whatever the debt" {
+test "with the limit off, a batch gets the announced rate whatever the debt" {
   var sampler = in_debt()
   sampler.policy.surge_percent = none
   expect rate_and_count(sampler.sample(on_a_new_route())) == (1_073_741, 1579)

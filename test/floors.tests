@@ -1,4 +1,4 @@
-// The floor under the rate. Tests that are named for a case have the owner's numbers.
+// The floor under the rate. The exact figures are the owner's.
 
 import json
 import random
@@ -17,14 +17,14 @@ fn excess(sample: Sample) -> Int { sample.overrun?.excess_bytes else 0 }
 
 expect default_policy.floor == Chance { parts: 1 }
 
-test "case 1: a rate that's at or above the floor stays as it is" {
+test "a rate that's at or above the floor stays as it is" {
   var sampler = each(Sampler.new(default_policy), with_floor(20_000_000), with_floor(21_303_037))
   for number, expected in [(21_474_836, 488), (21_474_836, 516), (21_303_037, 469)] {
     expect rate_and_count(sampler.sample(ordinary_batch(u64(number)))) == expected
   }
 }
 
-test "case 1: a rate that's one part below the floor is raised to it" {
+test "a rate that's one part below the floor is raised to it" {
   var sampler = with_floor(21_303_038)
   expect rate_and_count(sampler.sample(ordinary_batch(0))) == (21_474_836, 488)
   expect rate_and_count(sampler.sample(ordinary_batch(1))) == (21_474_836, 516)
@@ -38,14 +38,14 @@ fn pass_a_flood(edit sampler: Sampler) {
   expect sampler.debt == 4_032_000
 }
 
-test "case 2: with no floor, little is kept after a flood of mandatory traces" {
+test "with no floor, little is kept after a flood of mandatory traces" {
   var sampler = Sampler.new(default_policy)
   pass_a_flood(edit sampler)
   expect rate_and_count(sampler.sample(ordinary_batch(2))) == (1_073_741, 23)
   expect rate_and_count(sampler.sample(ordinary_batch(3))) == (2_684_354, 64)
 }
 
-test "case 2: a floor keeps the traffic in sight, and the debt is repaid more slowly" {
+test "a floor keeps the traffic in sight, and the debt is repaid more slowly" {
   var sampler = Sampler.new(Policy { ..default_policy, floor: Chance.one_in(400) })
   pass_a_flood(edit sampler)
   for (number, debt) in [(2, 3_506_000), (3, 2_980_000)] {
@@ -55,7 +55,7 @@ test "case 2: a floor keeps the traffic in sight, and the debt is repaid more sl
   }
 }
 
-test "case 3: a floor keeps steady traffic over budget, and the debt is repaid once it's lowered" {
+test "a floor keeps steady traffic over budget, and the debt is repaid once it's lowered" {
   var sampler = with_floor(30_000_000)
   for number, (count, over) in [(657, 314_000), (700, 400_000), (671, 342_000)] {
     sample = sampler.sample(ordinary_batch(u64(number)))
@@ -68,7 +68,7 @@ test "case 3: a floor keeps steady traffic over budget, and the debt is repaid o
   expect sampler.debt == 776_000
 }
 
-test "case 4: factors multiply the floor" {
+test "a route's factor multiplies the floor" {
   var sampler = with_floor(25_000_000)
   sample = sampler.sample(batch_of(0, [(99_900, ordinary), (100, on_route(7))]))
   expect sample.settings.rate.parts == 25_000_000
@@ -78,7 +78,7 @@ test "case 4: factors multiply the floor" {
   expect excess(sample) == 156_000
 }
 
-test "case 5: a floor that's certain keeps everything" {
+test "a floor that's certain keeps everything" {
   batch = ordinary_batch(0, 600)
   var certain = Sampler.new(Policy { ..default_policy, floor: Chance.certain() })
   sample = certain.sample(batch)
@@ -89,7 +89,7 @@ test "case 5: a floor that's certain keeps everything" {
   expect rate_and_count(without.sample(batch)) == (3_579_139_413, 512)
 }
 
-test "case 6: a new floor is announced at once" {
+test "a new floor is announced at once" {
   var sampler = Sampler.new(default_policy)
   _ = sampler.sample(ordinary_batch(0))
   expect announced_rate(sampler) == 21_474_836
@@ -100,7 +100,7 @@ test "case 6: a new floor is announced at once" {
   expect rate_and_count(sample) == (25_000_000, 588) and excess(sample) == 176_000
 }
 
-test "case 7: a floor announces nothing until a trace has been seen" {
+test "a floor announces nothing until a trace has been seen" {
   var sampler = with_floor(25_000_000)
   expect sampler.next_settings() is none
   empty = sampler.sample(Batch.new())

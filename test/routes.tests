@@ -1,4 +1,4 @@
-// Routes, from a Sampler's side. Tests that are named for a case have the owner's numbers.
+// Routes, from a Sampler's side. The exact figures are the owner's.
 
 import json
 import random
@@ -31,7 +31,7 @@ fn counts(sample: Sample) -> List<Text> {
     .map(line => { "{line.route}: {rounded(line.estimate, 2)}" })
 }
 
-test "case 1: traffic that's all on one route is sampled as if there were no routes" {
+test "traffic that's all on one route is sampled as if there were no routes" {
   route: Route = each(0, 4095)
   var sampler = Sampler.new(default_policy)
   for number, (rate, count) in [(21_474_836, 488), (21_474_836, 516), (21_303_037, 469)] {
@@ -42,7 +42,7 @@ test "case 1: traffic that's all on one route is sampled as if there were no rou
   }
 }
 
-test "case 2: a quiet route is favored" {
+test "a quiet route is favored" {
   var sampler = Sampler.new(default_policy)
   sample = sampler.sample(batch_of(0, [(99_900, on_route(0)), (100, on_route(7))]))
   expect factors_other_than(64, sample.settings) == [(0, 1), (7, 31)]
@@ -52,14 +52,14 @@ test "case 2: a quiet route is favored" {
   expect counts(sample) == ["0: 97026.00 ± 4459.86", "7: 79.74 ± 21.22"]
 }
 
-test "case 2: with a cap of 1, it isn't" {
+test "with a cap of 1, a quiet route isn't favored" {
   var sampler = Sampler.new(Policy { ..default_policy, quietest: 1 })
   sample = sampler.sample(batch_of(0, [(99_900, on_route(0)), (100, on_route(7))]))
   expect sample.settings.rate.parts == 21_474_836
   expect sample.account.map(line => line.kept_traces) == [488, 0]
 }
 
-test "case 3: a route that has nothing kept is in the account, but has no estimate" {
+test "a route that has nothing kept is in the account, but has no estimate" {
   var sampler = Sampler.new(default_policy)
   sample = sampler.sample(batch_of(0, [(99_999, on_route(0)), (1, on_route(4095))]))
   expect sample.settings.route_factor(4095) == 64 and sample.settings.rate.parts == 21_461_315
@@ -67,7 +67,7 @@ test "case 3: a route that has nothing kept is in the account, but has no estima
   expect Estimate.count_by_route(sample.kept, _ => true).map(line => line.route) == [0]
 }
 
-test "case 4: a move to a new route is limited, and its factor then falls" {
+test "a move to a new route is limited, and its factor then falls" {
   var sampler = Sampler.new(default_policy)
   _ = sampler.sample(batch_of(0, [(100_000, on_route(0))]))
   announced = next_settings(sampler)
@@ -88,14 +88,14 @@ test "case 4: a move to a new route is limited, and its factor then falls" {
   expect sampler.debt == 662_000
 }
 
-test "case 4: with the limit off, the new route floods in" {
+test "with the limit off, a move to a new route floods in" {
   var sampler = Sampler.new(Policy { ..default_policy, surge_percent: none })
   _ = sampler.sample(batch_of(0, [(100_000, on_route(0))]))
   surge = sampler.sample(batch_of(1, [(50_000, on_route(0)), (50_000, on_route(1))]))
   expect surge.account.map(line => line.kept_traces) == [281, 16_060]
 }
 
-test "case 5: mandatory traces are in the account, but don't make their route busy" {
+test "mandatory traces are in the account, but don't make their route busy" {
   var sampler = Sampler.new(default_policy)
   mandatory = Summary { ..on_route(3), is_mandatory: true }
   sample =
@@ -106,7 +106,7 @@ test "case 5: mandatory traces are in the account, but don't make their route bu
   expect counts(sample)[1] == "3: 382.34 ± 35.69"
 }
 
-test "case 6: while no route has recent bytes, every factor is 1" {
+test "while no route has recent bytes, every factor is 1" {
   var sampler = Sampler.new(default_policy)
   first = sampler.sample(batch_of(0, [(10, ordinary_mandatory)]))
   second = sampler.sample(ordinary_batch(1))
@@ -115,7 +115,7 @@ test "case 6: while no route has recent bytes, every factor is 1" {
   expect second.kept.all(one => one.chance.parts == 42_949_664)
 }
 
-test "case 8: the account includes traces of no bytes" {
+test "the account includes traces of no bytes" {
   ids: List<u64> = [0, 1, 2]
   batch = Batch.of_columns([0; 3], ids, [20_000; 3], [0, 10, 0], [false; 3], [false; 3], [5, 0, 5])
   var sampler = Sampler.new(default_policy)
@@ -240,7 +240,7 @@ fn use_when_spread_thinly(quietest: Int) -> List<Int> {
   })
 }
 
-// Each batch is mostly on routes with few recent bytes, so it's a surge. See NOTES.md.
+// Each batch is mostly on routes with few recent bytes, so it's a surge. See rule 9 in NOTES.md.
 test "traffic that's spread thinly runs ahead of the budget until debt stops it, unless the cap is low" {
   set_time_limit(120s)
   usually = use_when_spread_thinly(64)

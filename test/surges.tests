@@ -1,4 +1,4 @@
-// The surge limit. The first eight tests are the owner's cases, with the owner's numbers.
+// The surge limit. The exact figures in the first eight tests are the owner's.
 
 import random
 import tracesample {

@@ -1,4 +1,4 @@
-// Warnings of estimates that are far out. Tests that are named for a case have the owner's numbers.
+// Warnings of estimates that are far out. The exact figures are the owner's.
 
 import random
 import tracesample {
@@ -27,7 +27,7 @@ fn warns_of_both(sample: Sample) -> Bool {
 
 fn count_of(sample: Sample) -> Text { rounded(Estimate.count(sample.kept, _ => true), 2) }
 
-test "case 1: an outage that crowds out the ordinary traces warns of both totals" {
+test "an outage that crowds out the ordinary traces warns of both totals" {
   var sampler = Sampler.new(default_policy)
   for number, kept in [488, 516] {
     sample = sampler.sample(ordinary_batch(u64(number)))
@@ -45,7 +45,7 @@ test "case 1: an outage that crowds out the ordinary traces warns of both totals
   expect bytes_warning(outage[0]) == "19764825 ± 596543 against 200000000"
 }
 
-test "case 2: a sample of nothing but mandatory traces warns of both totals" {
+test "a sample of nothing but mandatory traces warns of both totals" {
   runs = [(100_000, ordinary), (50, ordinary_mandatory)]
   var sampler = Sampler.new(Policy { budget: 100_000 })
   for number in 0..2 {
@@ -58,7 +58,7 @@ test "case 2: a sample of nothing but mandatory traces warns of both totals" {
   expect bytes_warning(third) == "100000 ± 0 against 200100000"
 }
 
-test "case 3: a sample that misses the large traces warns of the bytes alone" {
+test "a sample that misses the large traces warns of the bytes alone" {
   runs = [(100_000, ordinary), (400, Summary { ..ordinary, bytes: 500_000 })]
   var sampler = Sampler.new(default_policy)
   first = sampler.sample(batch_of(0, runs))
@@ -69,7 +69,7 @@ test "case 3: a sample that misses the large traces warns of the bytes alone" {
   expect bytes_warning(second) == "215369179 ± 13139386 against 400000000"
 }
 
-test "case 3: durations can be far out with no warning" {
+test "durations can be far out with no warning" {
   long = Summary { ..ordinary, micros: 600_000_000, bytes: 2_000_000 }
   sample = first_sample(batch_of(0, [(100_000, ordinary), (20, long)]))
   expect sample.kept.size == 75 and sample.warning() is none
@@ -77,7 +77,7 @@ test "case 3: durations can be far out with no warning" {
     == "2220 ± 256"
 }
 
-test "case 4: sampling twice with one seed warns of both totals" {
+test "sampling twice with one seed warns of both totals" {
   set_time_limit(120s)
   kept = select(ordinary_batch(0, 1_000_000), Settings { rate: Chance.one_in(10) })
   batch = Batch.of(kept.map(one => one.summary))
@@ -90,7 +90,7 @@ test "case 4: sampling twice with one seed warns of both totals" {
   expect reseeded.kept.size == 500 and reseeded.warning() is none
 }
 
-test "case 4: identifiers of zero warn of both totals" {
+test "identifiers of zero warn of both totals" {
   var batch = ordinary_batch(0, 50_000)
   for _ in 0..50_000 { batch.add(ordinary) }
   sample = first_sample(batch)
@@ -98,7 +98,7 @@ test "case 4: identifiers of zero warn of both totals" {
   expect count_warning(sample) == "46600.00 ± 3045.23 against 100000"
 }
 
-test "case 5: a little over four standard errors is a warning, and a little under isn't" {
+test "a little over four standard errors is a warning, and a little under isn't" {
   batch = ordinary_batch(0, 1000)
   over = first_sample(batch, Policy { budget: 40_000, seed: 383 })
   expect over.kept.size == 8 and warns_of_both(over)
@@ -109,13 +109,13 @@ test "case 5: a little over four standard errors is a warning, and a little unde
   expect count_of(under) == "450.00 ± 148.49"
 }
 
-test "case 5: a sample that keeps nothing warns of both totals" {
+test "a sample that keeps nothing warns of both totals" {
   sample = first_sample(ordinary_batch(0, 10), Policy { budget: 0 })
   expect sample.kept.is_empty() and warns_of_both(sample)
   expect count_warning(sample) == "0.00 ± 0.00 against 10"
 }
 
-test "case 5: an empty batch has no warning, and nor has one that's all kept" {
+test "an empty batch has no warning, and nor has one that's all kept" {
   size = each(0, 400)
   sample = first_sample(ordinary_batch(0, size))
   expect sample.kept.size == size and sample.warning() is none
