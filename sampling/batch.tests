@@ -43,7 +43,16 @@ test "a column of another size is refused" {
   ) fails UnevenColumns { .. }
 }
 
-fn on_route(route: Route) -> Summary {
+test "a refusal prints each column's size" {
+  _ = Batch.of_columns([1; 2], [2; 2], [3; 3], [4; 2], [false; 2], [false; 2]) catch e {
+    expect "{e}" == "a batch's columns must be equally long, but their sizes are [2, 2, 3, 2, 2, 2]"
+    return
+  }
+
+  expect false
+}
+
+fn summary_on(route: Route) -> Summary {
   Summary { id: TraceId { high: 1, low: 2 }, micros: 3, bytes: 4, route }
 }
 
@@ -53,8 +62,8 @@ fn three_columns(take routes: List<Route>?) -> Batch {
 
 test "routes make the same batch however they're given, wherever the first one comes" {
   routes: List<Route> = [each(0, 5), each(0, 4095), each(0, 5)]
-  summaries = routes.map(on_route)
-  var batch = Batch.of([on_route(9)])
+  summaries = routes.map(summary_on)
+  var batch = Batch.of([summary_on(9)])
   batch.clear()
   for summary in summaries { batch.add(summary) }
   expect List.filled_by(3, position => batch.at(position)) == summaries

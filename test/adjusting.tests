@@ -3,7 +3,7 @@
 
 import random
 import tracesample { Batch, Chance, Policy, Sampler, Settings, Summary, TraceId }
-import ./helpers { mandatory, next_settings }
+import ./helpers { default_policy, mandatory, next_settings, ordinary_batch, rate_and_count }
 import ./inputs
 import ./model
 
@@ -111,6 +111,15 @@ test "an empty batch teaches nothing" {
   _ = sampler.sample(Batch.of([quick(flood_bytes)]))
   _ = sampler.sample(Batch.new())
   expect aim(next_settings(sampler)) == 1000.0
+}
+
+test "a new seed changes which traces the next batch keeps, but not its rate" {
+  (seed, count, first_position) = each((0, 516, 373), (7, 486, 212))
+  var sampler = Sampler.new(default_policy)
+  _ = sampler.sample(ordinary_batch(0))
+  sampler.policy.seed = u32(seed)
+  sample = sampler.sample(ordinary_batch(1))
+  expect rate_and_count(sample) == (21_474_836, count) and sample.kept[0].position == first_position
 }
 
 test "steady traffic ends up with the same settings, whatever came before it" (seed: u32) {

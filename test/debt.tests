@@ -5,8 +5,8 @@ import tracesample {
   Batch, Chance, Estimate, Policy, Sample, Sampler, Settings, Summary, TraceId, select,
 }
 import ./helpers {
-  batch_of, default_policy, expect_unbiased, next_settings, on_route, ordinary, ordinary_mandatory,
-  rate_and_count,
+  batch_of, default_policy, expect_unbiased, figures, next_settings, on_route, ordinary,
+  ordinary_mandatory, rate_and_count,
 }
 import ./inputs
 
@@ -39,8 +39,8 @@ fn in_debt(bytes_spared: u32 = 0) -> Sampler {
   sampler
 }
 
-fn on_a_new_route(mandatory_traces: Int = 0) -> Batch {
-  batch_of(1, [(100_000, on_route(7)), (mandatory_traces, ordinary_mandatory)])
+fn on_a_new_route(number: u64 = 1, mandatory_traces: Int = 0) -> Batch {
+  batch_of(number, [(100_000, on_route(7)), (mandatory_traces, ordinary_mandatory)])
 }
 
 test "at a debt of exactly 100 budgets, a batch is held to the budget" {
@@ -65,7 +65,7 @@ test "a byte short of 100 budgets in debt, a batch is only held to the surge lim
 test "a batch's own mandatory bytes come out of its allowance, down to the reserve" {
   (mandatory_traces, expected) = each((200, (201_326, 522)), (600, (16_777, 628)))
   var sampler = in_debt()
-  expect rate_and_count(sampler.sample(on_a_new_route(mandatory_traces))) == expected
+  expect rate_and_count(sampler.sample(on_a_new_route(1, mandatory_traces))) == expected
 }
 
 test "debt doesn't take a rate below the floor, but the surge limit still does" {
@@ -79,6 +79,33 @@ test "with the limit off, a batch gets the announced rate whatever the debt" {
   var sampler = in_debt()
   sampler.policy.surge_percent = none
   expect rate_and_count(sampler.sample(on_a_new_route())) == (1_073_741, 1579)
+}
+
+test "the tighter hold ends once an empty batch has repaid some of the debt" {
+  var sampler = in_debt()
+  _ = sampler.sample(Batch.new())
+  expect sampler.debt == 99_000_000
+  expect rate_and_count(sampler.sample(on_a_new_route(2))) == (671_088, 966)
+  expect sampler.debt == 99_932_000
+}
+
+test "the debt is measured in the budget that holds now" {
+  (bytes_spared, budget, expected) =
+    each((0, 1_000_001, (671_089, 987)), (1, 999_999, (335_543, 516)))
+  var sampler = in_debt(u32(bytes_spared))
+  sampler.policy.budget = budget
+  expect rate_and_count(sampler.sample(on_a_new_route())) == expected
+}
+
+test "with no reserve, mandatory traces that are over the budget leave the others nothing" {
+  var sampler = in_debt()
+  sampler.policy.reserve_percent = 0
+  sample = sampler.sample(on_a_new_route(mandatory_traces: 600))
+  expect rate_and_count(sample) == (1, 600) and sample.kept.all(one => one.summary.is_mandatory)
+  expect sample.overrun?.excess_bytes == 200_000 and sampler.debt == 100_200_000
+
+  warning = sample.warning() else panic("it lost all the others")
+  expect figures(warning.count, 2) == "600.00 ± 0.00 against 100600" and warning.bytes is not none
 }
 
 test "estimates from batches that debt holds tighter are unbiased" {

@@ -1,6 +1,8 @@
 // The traces, batches and checks that several test files share. Random ones are in inputs.tests.
 
-import tracesample { Batch, Estimate, Policy, Route, Sample, Sampler, Settings, Summary, TraceId }
+import tracesample {
+  Batch, Discrepancy, Estimate, Policy, Route, Sample, Sampler, Settings, Summary, TraceId,
+}
 
 // This budget holds 500 ordinary traces.
 pub const default_policy = Policy { budget: 1_000_000 }
@@ -43,6 +45,10 @@ pub fn rate_and_count(sample: Sample) -> (Int, Int) {
 
 pub fn rounded(estimate: Estimate, places: Int) -> Text {
   "{estimate.value.to_fixed(places)} ± {estimate.standard_error().to_fixed(places)}"
+}
+
+pub fn figures(discrepancy: Discrepancy?, places: Int) -> Text? {
+  discrepancy.map(found => "{rounded(found.estimate, places)} against {found.exact}")
 }
 
 pub fn expect_close(estimate: Estimate, truth: Int) {

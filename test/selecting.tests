@@ -1,6 +1,6 @@
 import random
-import tracesample { Batch, Chance, Estimate, Settings, Summary, select }
-import ./helpers { expect_close }
+import tracesample { AccountLine, Batch, Chance, Estimate, Sampler, Settings, Summary, select }
+import ./helpers { default_policy, expect_close, ordinary_batch, rate_and_count }
 import ./inputs
 import ./model
 
@@ -34,6 +34,24 @@ test "a decision doesn't depend on the rest of the batch" (seed: u32, cut: u8) {
   whole = select(Batch.of(summaries), settings)
   expect pieces.map(kept => (kept.summary, kept.chance))
     == whole.map(kept => (kept.summary, kept.chance))
+}
+
+test "a summary that's given twice is decided alike, and counted both times" {
+  var batch = ordinary_batch(0, 50_000), sampler = Sampler.new(default_policy)
+  for position in 0..50_000 { batch.add(batch.at(position)) }
+  sample = sampler.sample(batch)
+  expect rate_and_count(sample) == (21_474_836, 466)
+  expect sample.kept[..233].map(one => one.position + 50_000)
+    == sample.kept[233..].map(one => Int(one.position))
+  expect sample.account == [
+    AccountLine {
+      route: 0,
+      traces: 100_000,
+      bytes: 200_000_000,
+      kept_traces: 466,
+      kept_bytes: 932_000,
+    },
+  ]
 }
 
 test "a sample can be thinned later by lowering the rate" (seed: u32) {

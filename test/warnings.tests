@@ -5,16 +5,14 @@ import tracesample {
   Batch, Chance, Discrepancy, Estimate, Policy, Sample, Sampler, Settings, Summary, TraceId, select,
   Warning,
 }
-import ./helpers { batch_of, default_policy, ordinary, ordinary_batch, ordinary_mandatory, rounded }
+import ./helpers {
+  batch_of, default_policy, figures, ordinary, ordinary_batch, ordinary_mandatory, rounded,
+}
 import ./inputs
 
 fn first_sample(batch: Batch, policy: Policy = default_policy) -> Sample {
   var sampler = Sampler.new(policy)
   sampler.sample(batch)
-}
-
-fn figures(discrepancy: Discrepancy?, places: Int) -> Text? {
-  discrepancy.map(found => "{rounded(found.estimate, places)} against {found.exact}")
 }
 
 fn count_warning(sample: Sample) -> Text? { figures(sample.warning()?.count, 2) }
@@ -96,6 +94,16 @@ test "identifiers of zero warn of both totals" {
   sample = first_sample(batch)
   expect warns_of_both(sample)
   expect count_warning(sample) == "46600.00 ± 3045.23 against 100000"
+}
+
+test "traces of no bytes that share an identifier warn of the count alone" {
+  var batch = ordinary_batch(0)
+  for _ in 0..100_000 { batch.add(Summary { ..ordinary, bytes: 0 }) }
+  sample = first_sample(batch)
+  warning = sample.warning() else panic("the count is half the truth")
+  expect sample.kept.size == 488 and warning.bytes is none
+  expect "{warning}"
+    == "estimated 97600.00 traces with a standard error of 4407.09, but there were 200000"
 }
 
 test "a little over four standard errors is a warning, and a little under isn't" {
