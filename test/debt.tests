@@ -1,4 +1,4 @@
-// Batches that start 100 budgets in debt. The exact figures are the owner's.
+// Batches that start 100 budgets in debt. Most of the exact figures are the owner's.
 
 import random
 import tracesample {

@@ -1,4 +1,4 @@
-// The floor under the rate. The exact figures are the owner's.
+// The floor under the rate. Most of the exact figures are the owner's.
 
 import json
 import random

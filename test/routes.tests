@@ -1,4 +1,4 @@
-// Routes, from a Sampler's side. The exact figures are the owner's.
+// Routes, from a Sampler's side. Most of the exact figures are the owner's.
 
 import json
 import random

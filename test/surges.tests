@@ -1,4 +1,4 @@
-// The surge limit. The exact figures in the first eight tests are the owner's.
+// The surge limit. Most of the exact figures are the owner's.
 
 import random
 import tracesample {

@@ -1,4 +1,4 @@
-// Warnings of estimates that are far out. The exact figures are the owner's.
+// Warnings of estimates that are far out. Most of the exact figures are the owner's.
 
 import random
 import tracesample {
