@@ -6,6 +6,7 @@ import ./sampling/answer {
 import ./sampling/batch { Batch }
 import ./sampling/chance { Chance }
 import ./sampling/estimates { Estimate }
+import ./sampling/policy { deep_debt_budgets }
 import ./sampling/settings { Settings }
 import ./sampling/trace { Summary, TraceId }
 import ./sampling/sampler { Sample, Sampler }
@@ -72,6 +73,9 @@ proof fn capping_twice_is_capping_once(parts: Int, factor: Int) {
   require factor >= 1
   claim min(min(parts, 1 << 32) * factor, 1 << 32) == min(parts * factor, 1 << 32)
 }
+
+// The claims about debt use the code's constant, so this holds it to README.md's own number.
+pub proof fn a_deep_debt_is_as_documented() { claim deep_debt_budgets == 100 }
 
 // The rest are about `select` and `sample` themselves, with their vector loops and threads.
 

@@ -8,6 +8,7 @@ import ./sampling/batch
 import ./sampling/chance
 import ./sampling/estimates
 import ./sampling/kinds
+import ./sampling/policy
 import ./sampling/sampler
 import ./sampling/scan
 import ./sampling/settings
@@ -22,7 +23,7 @@ pub type Batch = batch.Batch
 pub type UnevenColumns = batch.UnevenColumns
 
 // Sampling to a budget.
-pub type Policy = sampler.Policy
+pub type Policy = policy.Policy
 pub type Sampler = sampler.Sampler
 
 // What a decision depends on.
@@ -45,10 +46,10 @@ pub type ByteCount = traffic.ByteCount
 pub type Factor = settings.Factor
 pub type Kind = kinds.Kind
 pub type Parts = chance.Parts
-pub type Percent = sampler.Percent
+pub type Percent = policy.Percent
 pub type Route = trace.Route
 pub type SlowMicros = settings.SlowMicros
-pub type SurgePercent = sampler.SurgePercent
+pub type SurgePercent = policy.SurgePercent
 
 // Returns the traces that fixed settings keep, in the batch's order.
 pub fn select(batch: Batch, settings: Settings) -> List<Kept> {

@@ -9,89 +9,15 @@ import ./batch { Batch }
 import ./breakdown { Breakdown, cost_ignores_the_rate, cost_rises }
 import ./chance { Chance, all_parts }
 import ./estimates { Kept }
+import ./limits {
+  allowance_applies, is_within_allowance, is_within_surge_limit, limited_rate, meets_both_limits,
+}
+import ./policy { Policy, deep_debt_budgets }
 import ./routes { RouteIndex }
 import ./scan { scan }
-import ./settings { Factor, Favors, Settings }
+import ./settings { Settings }
 import ./traffic { ByteCount }
 import ./warning { Warning }
-
-pub type Percent = Int where 0 <= it <= 100
-pub type SurgePercent = Int where it >= 100
-
-pub data Policy {
-  // The bytes to keep from each batch, including mandatory traces.
-  budget: ByteCount,
-  seed: u32 = 0,
-  favors: Favors = Favors {},
-  // The most that a trace is favored for being rare.
-  rarest: Factor = 16,
-  // The most that a trace is favored for being on a quiet route.
-  quietest: Factor = 64,
-  // The share of the budget that other traces get even if mandatory ones or debt leave them less.
-  // Without it, a flood would leave nothing to estimate the rest from.
-  reserve_percent: Percent = 5,
-  // The surge limit, as a share of the budget. A batch gets a lower rate than was announced if its
-  // traces that aren't mandatory would be expected to take more. At a debt of 100 budgets, it's
-  // held to the budget too. With none, there's neither limit, and debt may grow without end.
-  surge_percent: SurgePercent? = 200,
-  // The lowest rate to plan for a batch, whatever the budget and the debt. Only the surge limit can
-  // take a batch below it.
-  floor: Chance = Chance { parts: 1 },
-}
-
-// The limit is off, or a batch with this cost is within it. A cost is in bytes times `all_parts`.
-spec fn Policy.allows(self, cost: Int) -> Bool {
-  percent = @surge_percent else return true
-  cost <= (@budget * percent / 100) * all_parts
-}
-
-// The limit is on, and the debt is deep enough that a batch is held to its allowance.
-spec fn Policy.holds_tighter(self, debt: Int) -> Bool {
-  @surge_percent is not none and debt >= 100 * @budget
-}
-
-// A batch with this cost is within its allowance, which is what its mandatory traces leave of the
-// budget, or the reserve if that's more.
-spec fn Policy.affords(self, cost: Int, mandatory_bytes: Int) -> Bool {
-  cost <= (@budget - mandatory_bytes) * all_parts
-    or cost <= (@budget * @reserve_percent).ceil_div(100) * all_parts
-}
-
-// Neither the limit nor the debt rules out a rate of `parts`, at which a batch has this cost.
-spec fn Policy.permits(self, parts: Int, cost: Int, mandatory_bytes: Int, debt: Int) -> Bool {
-  @allows(cost)
-    and if @holds_tighter(debt) { parts <= @floor.parts or @affords(cost, mandatory_bytes) }
-}
-
-fn Policy.reserve(self) -> ByteCount { Int((i128(@budget) * @reserve_percent + 99) / 100) }
-
-// Returns the rate for a batch with this traffic, which is the announced one unless it's a surge.
-// The weights stay honest, since neither traffic nor debt depends on the batch's identifiers.
-fn Policy.limited_rate(self, announced: Settings, traffic: Breakdown, debt: ByteCount) -> Chance {
-  claim result.parts <= announced.rate.parts
-  claim result.parts == 1
-    or @permits(result.parts, traffic.cost(announced, result.parts), traffic.mandatory_bytes, debt)
-  claim every higher in result.parts + 1..=announced.rate.parts {
-    not @permits(higher, traffic.cost(announced, higher), traffic.mandatory_bytes, debt)
-  }
-
-  // So traffic that the rate was planned for is never limited. In deep debt, a plan has only the
-  // reserve.
-  spec room = if @holds_tighter(debt) { @reserve() } else { @budget }
-  claim if traffic.fits(announced, announced.rate.parts, room) { result == announced.rate }
-
-  percent = @surge_percent else return announced.rate
-  limited = traffic.rate_within(announced, i128(@budget) * percent / 100)
-  if debt < i128(@budget) * 100 { return limited }
-
-  // Debt can't lower the plan any further, and traffic that keeps surprising the plan would
-  // otherwise take the whole limit for good.
-  allowance = max(@budget - traffic.mandatory_bytes, @reserve())
-  held = max(traffic.rate_within(announced, allowance).parts, @floor.parts)
-  rate = Chance { parts: min(limited.parts, held) }
-  proof cost_rises(traffic.cells, announced, rate.parts, limited.parts, traffic.cells.size)
-  rate
-}
 
 // What was kept from one batch.
 pub data Sample {
@@ -133,8 +59,8 @@ pub fn Sampler.new(policy: Policy) -> Sampler {
   Sampler { policy, debt: 0, history: none }
 }
 
-// Samples a batch under settings that come from earlier batches, or at a lower rate if it's a
-// surge, and learns from it for the next.
+// Samples a batch under settings that come from earlier batches, or at a lower rate if the
+// surge limit or the allowance calls for one, and learns from it for the next.
 pub fn Sampler.sample(edit self, batch: Batch) -> Sample {
   spec planned = (old self).planned_for(batch)
   spec all_mandatory_bytes = mandatory_bytes_in(batch, 0, batch.size())
@@ -148,20 +74,25 @@ pub fn Sampler.sample(edit self, batch: Batch) -> Sample {
   // The traces that aren't mandatory are never expected to take more than the surge limit, unless
   // the rate is already the lowest.
   claim result.settings.rate.parts == 1
-    or @policy.allows(
-      expected_cost(batch, result.settings, result.settings.rate.parts, batch.size())
+    or is_within_surge_limit(
+      @policy,
+      expected_cost(batch, result.settings, result.settings.rate.parts, batch.size()),
     )
 
   // With the limit on, a batch that starts 100 budgets in debt is never expected to add to it,
   // unless the others take no more than their reserve, or the rate is no higher than the floor.
-  claim if @policy.holds_tighter(old @debt) {
+  claim if allowance_applies(@policy, old @debt) {
     cost = expected_cost(batch, result.settings, result.settings.rate.parts, batch.size())
-    @policy.affords(cost, all_mandatory_bytes) or result.settings.rate.parts <= @policy.floor.parts
+    is_within_allowance(@policy, cost, all_mandatory_bytes)
+      or result.settings.rate.parts <= @policy.floor.parts
   }
 
   // The rate is never below the floor, unless the batch would be over the surge limit there.
   claim result.settings.rate.parts >= @policy.floor.parts
-    or not @policy.allows(expected_cost(batch, planned, @policy.floor.parts, batch.size()))
+    or not is_within_surge_limit(
+      @policy,
+      expected_cost(batch, planned, @policy.floor.parts, batch.size()),
+    )
 
   // The settings are the ones that were planned, and their rate is only lower if the limit is on.
   claim identical(result.settings, Settings { ..planned, rate: result.settings.rate })
@@ -171,7 +102,7 @@ pub fn Sampler.sample(edit self, batch: Batch) -> Sample {
   // It's lowered no more than it has to be.
   claim every higher in result.settings.rate.parts + 1..=planned.rate.parts {
     cost = expected_cost(batch, planned, higher, batch.size())
-    not @policy.permits(higher, cost, all_mandatory_bytes, old @debt)
+    not meets_both_limits(@policy, old @debt, higher, cost, all_mandatory_bytes)
   }
 
   // A batch with the same bytes of each kind on each route as the latest one is never limited,
@@ -213,10 +144,10 @@ pub fn Sampler.sample(edit self, batch: Batch) -> Sample {
   var settings = @planned_for(batch)
   var found = scan(batch, settings)
 
-  // A scan measures the batch too, so only a surge takes a second one.
+  // A scan measures the batch too, so only a limited batch takes a second one.
   index = RouteIndex.of(batch.routes)
   traffic = Breakdown.of(batch, index, found.traffic)
-  rate = @policy.limited_rate(settings, traffic, @debt)
+  rate = limited_rate(@policy, @debt, settings, traffic)
   prove every parts in 1..=all_parts {
     traffic.cost(settings, parts) == expected_cost(batch, settings, parts, batch.size())
   } by {
@@ -255,7 +186,7 @@ pub fn Sampler.sample(edit self, batch: Batch) -> Sample {
 }
 
 // Returns the settings for the next batch, or none until a trace has been seen. Their rate is the
-// most that it will get, since the surge limit may lower it.
+// most that it will get, since the surge limit or the allowance may lower it.
 pub fn Sampler.next_settings(self) -> Settings? {
   claim (result is none) == (@history is none)
   claim if @history is some(history) and result is some(settings) { @are_suited(settings, history) }
@@ -282,7 +213,7 @@ spec fn Sampler.fits(self, settings: Settings, parts: Int, history: History) -> 
     and history.average.fits(settings, parts, @room_beside(history.average))
 }
 
-// Returns the settings that a batch gets unless the surge limit lowers their rate.
+// Returns the settings that a batch gets unless the surge limit or the allowance lowers their rate.
 fn Sampler.planned_for(self, batch: Batch) -> Settings {
   claim if @next_settings() is some(announced) { identical(result, announced) }
 
@@ -337,20 +268,20 @@ fn Sampler.room_beside(self, traffic: Breakdown) -> ByteCount {
   // However deep the debt, the other traces get their reserve.
   claim 100 * result >= @policy.budget * @policy.reserve_percent
 
-  // Only a deep debt takes more than half of their room.
-  claim 2 * result >= left or result >= left - @debt / 100
+  // Only the least repayment ever takes more than half of their room.
+  claim 2 * result >= left or result >= left - @debt / deep_debt_budgets
 
   // Only the reserve is ever a reason to aim over the budget.
   claim result <= max(left, promised)
 
-  // A debt of 100 budgets leaves them nothing more.
-  claim if @debt >= 100 * @policy.budget { result == promised }
+  // A deep debt leaves them nothing more.
+  claim if @debt >= deep_debt_budgets * @policy.budget { result == promised }
 
   // Only debt is a reason to aim under the budget.
   claim if @debt == 0 { result >= left }
 
   room = max(@policy.budget - traffic.mandatory_bytes, 0)
-  repayment = max(min(@debt.ceil_div(4), room / 2), @debt / 100)
+  repayment = max(min(@debt.ceil_div(4), room / 2), @debt / deep_debt_budgets)
   max(room - repayment, @policy.reserve())
 }
 
