@@ -6,13 +6,15 @@ import ./answer {
   winners,
 }
 import ./batch { Batch }
-import ./breakdown { Breakdown, cost_ignores_the_rate, cost_rises }
+import ./breakdown { Breakdown }
 import ./chance { Chance, all_parts }
 import ./estimates { Kept }
+import ./history { History, remember }
 import ./limits {
   allowance_applies, is_within_allowance, is_within_surge_limit, limited_rate, meets_both_limits,
 }
-import ./policy { Policy, deep_debt_budgets }
+import ./planning { are_suited, plan, plan_first }
+import ./policy { Policy }
 import ./routes { RouteIndex }
 import ./scan { scan }
 import ./settings { Settings }
@@ -49,8 +51,6 @@ pub type Sampler {
   pub readonly debt: ByteCount,
   history: History?,
 }
-
-type History { latest: Breakdown, average: Breakdown }
 
 pub fn Sampler.new(policy: Policy) -> Sampler {
   claim result.debt == 0 and result.policy == policy
@@ -114,7 +114,7 @@ pub fn Sampler.sample(edit self, batch: Batch) -> Sample {
   // The same goes for the first batch, whose settings are suited to the batch itself.
   claim if old @history is none and @history is some(first) {
     first.average == first.latest
-      and (old self).are_suited(planned, first)
+      and are_suited(planned, @policy, old @debt, first)
       and (result.settings == planned or planned.rate == @policy.floor)
   }
 
@@ -169,7 +169,7 @@ pub fn Sampler.sample(edit self, batch: Batch) -> Sample {
   }
 
   // A pause in traffic says nothing about the next batch, so it mustn't raise the rate.
-  if batch.size() > 0 { @remember(traffic) }
+  if batch.size() > 0 { remember(edit @history, traffic) }
 
   kept_bytes = found.kept.sum(kept => Int(kept.summary.bytes))
   excess_bytes = kept_bytes - @policy.budget
@@ -189,116 +189,16 @@ pub fn Sampler.sample(edit self, batch: Batch) -> Sample {
 // most that it will get, since the surge limit or the allowance may lower it.
 pub fn Sampler.next_settings(self) -> Settings? {
   claim (result is none) == (@history is none)
-  claim if @history is some(history) and result is some(settings) { @are_suited(settings, history) }
+  claim if @history is some(history) and result is some(settings) {
+    are_suited(settings, @policy, @debt, history)
+  }
 
-  @settings_after(try @history)
-}
-
-// The settings follow the policy, rank kinds and routes by the running average, and have the
-// highest rate that fits both it and the latest batch, or the floor if that's higher or none fits.
-spec fn Sampler.are_suited(self, settings: Settings, history: History) -> Bool {
-  settings.seed == @policy.seed
-    and settings.favors == @policy.favors
-    and history.average.ranks_kinds(settings.rarity, @policy.rarest)
-    and history.average.ranks_routes(
-      settings.route_factors, settings.unlisted_route_factor, @policy.quietest,
-    )
-    and settings.rate.parts >= @policy.floor.parts
-    and (settings.rate == @policy.floor or @fits(settings, settings.rate.parts, history))
-    and every higher in settings.rate.parts + 1..=all_parts { not @fits(settings, higher, history) }
-}
-
-spec fn Sampler.fits(self, settings: Settings, parts: Int, history: History) -> Bool {
-  history.latest.fits(settings, parts, @room_beside(history.latest))
-    and history.average.fits(settings, parts, @room_beside(history.average))
+  plan(@policy, @debt, try @history)
 }
 
 // Returns the settings that a batch gets unless the surge limit or the allowance lowers their rate.
 fn Sampler.planned_for(self, batch: Batch) -> Settings {
   claim if @next_settings() is some(announced) { identical(result, announced) }
 
-  @next_settings() else @first_settings(batch)
-}
-
-// With no earlier batch to go by, the first is measured before it's sampled. The weights stay
-// honest, since a measurement doesn't depend on identifiers.
-fn Sampler.first_settings(self, batch: Batch) -> Settings {
-  by_kind = scan(batch, Settings { rate: Chance { parts: 1 } }).traffic
-  traffic = Breakdown.of(batch, RouteIndex.of(batch.routes), by_kind)
-  @settings_after(History { latest: traffic, average: traffic })
-}
-
-// The rate has to fit both the latest batch and the average, so it falls at once and rises slowly.
-// It stops falling at the floor.
-fn Sampler.settings_after(self, history: History) -> Settings {
-  claim @are_suited(result, history)
-
-  (route_factors, unlisted_route_factor) = history.average.route_factors(@policy.quietest)
-  var settings = Settings {
-    rate: Chance.certain(),
-    seed: @policy.seed,
-    favors: @policy.favors,
-    rarity: history.average.rarity(@policy.rarest),
-    route_factors,
-    unlisted_route_factor,
-  }
-
-  latest = history.latest.rate_that_fits(settings, @room_beside(history.latest))
-  average = history.average.rate_that_fits(settings, @room_beside(history.average))
-  spec draft = settings
-  fitting = min(latest.parts, average.parts)
-  settings.rate = Chance { parts: max(fitting, @policy.floor.parts) }
-  proof {
-    cost_ignores_the_rate(history.latest.cells, draft, settings.rate, history.latest.cells.size)
-    cost_ignores_the_rate(history.average.cells, draft, settings.rate, history.average.cells.size)
-    cost_rises(history.latest.cells, draft, fitting, latest.parts, history.latest.cells.size)
-    cost_rises(history.average.cells, draft, fitting, average.parts, history.average.cells.size)
-  }
-
-  settings
-}
-
-// Returns the bytes to aim for with the traces that aren't mandatory. A batch repays a quarter of
-// the debt, or half of its room if that's less, so that one surge doesn't spoil the next estimates.
-// But it always repays a hundredth, or overruns that keep coming could outrun it.
-fn Sampler.room_beside(self, traffic: Breakdown) -> ByteCount {
-  spec left = @policy.budget - traffic.mandatory_bytes
-  spec promised = (@policy.budget * @policy.reserve_percent + 99) / 100
-
-  // However deep the debt, the other traces get their reserve.
-  claim 100 * result >= @policy.budget * @policy.reserve_percent
-
-  // Only the least repayment ever takes more than half of their room.
-  claim 2 * result >= left or result >= left - @debt / deep_debt_budgets
-
-  // Only the reserve is ever a reason to aim over the budget.
-  claim result <= max(left, promised)
-
-  // A deep debt leaves them nothing more.
-  claim if @debt >= deep_debt_budgets * @policy.budget { result == promised }
-
-  // Only debt is a reason to aim under the budget.
-  claim if @debt == 0 { result >= left }
-
-  room = max(@policy.budget - traffic.mandatory_bytes, 0)
-  repayment = max(min(@debt.ceil_div(4), room / 2), @debt / deep_debt_budgets)
-  max(room - repayment, @policy.reserve())
-}
-
-fn Sampler.remember(edit self, take traffic: Breakdown) {
-  claim @policy == old @policy, @debt == old @debt
-  claim @history is some(after)
-    and after.latest == traffic
-    and if old @history is some(before) {
-      after.average.has_followed(before.average, traffic)
-    } else {
-      after.average == traffic
-    }
-
-  if edit @history is some(history) {
-    history.average.blend(traffic)
-    history.latest = traffic
-  } else {
-    @history = History { latest: traffic, average: traffic }
-  }
+  @next_settings() else plan_first(@policy, @debt, batch)
 }
