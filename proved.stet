@@ -1,15 +1,18 @@
 // Rules that aren't about just one call.
 
 import ./sampling/answer {
-  expected_cost_ignores_the_rate, has_position, is_all_certain, the_list_shows_certainty,
+  expected_cost, expected_cost_ignores_the_rate, has_position, is_all_certain, mandatory_bytes_in,
+  the_list_shows_certainty,
 }
 import ./sampling/batch { Batch }
 import ./sampling/chance { Chance }
 import ./sampling/estimates { Estimate }
+import ./sampling/limits { allowance_applies, is_within_allowance, is_within_surge_limit }
 import ./sampling/policy { deep_debt_budgets }
 import ./sampling/settings { Settings }
 import ./sampling/trace { Summary, TraceId }
-import ./sampling/sampler { Sample, Sampler }
+import ./sampling/sample { Sample }
+import ./sampling/sampler { Sampler }
 import ./sampling/warning { Discrepancy, estimated_bytes, estimated_count }
 import ./tracesample { select }
 
@@ -119,6 +122,51 @@ pub fn select_repeats_a_sample(edit sampler: Sampler, batch: Batch) -> Bool {
 
   sample = sampler.sample(batch)
   select(batch, sample.settings) == sample.kept
+}
+
+pub fn a_sample_keeps_mandatory_traces(edit sampler: Sampler, batch: Batch) -> Sample {
+  claim every position in 0..batch.size() {
+    if batch.is_mandatory[position] { has_position(result.kept, position) }
+  }
+
+  sampler.sample(batch)
+}
+
+// The traces that aren't mandatory are never expected to take more than the surge limit, unless the
+// rate is already the lowest.
+pub fn the_surge_limit_holds(edit sampler: Sampler, batch: Batch) -> Sample {
+  spec parts = result.settings.rate.parts
+  claim parts == 1
+    or is_within_surge_limit(
+      sampler.policy,
+      expected_cost(batch, result.settings, parts, batch.size()),
+    )
+
+  sampler.sample(batch)
+}
+
+// With the surge limit on, a batch that starts in deep debt is never expected to add to it, unless
+// the others take no more than their reserve, or the rate is no higher than the floor.
+pub fn the_allowance_holds(edit sampler: Sampler, batch: Batch) -> Sample {
+  spec parts = result.settings.rate.parts
+  claim if allowance_applies(sampler.policy, old sampler.debt) {
+    cost = expected_cost(batch, result.settings, parts, batch.size())
+    is_within_allowance(sampler.policy, cost, mandatory_bytes_in(batch, 0, batch.size()))
+      or parts <= sampler.policy.floor.parts
+  }
+
+  sampler.sample(batch)
+}
+
+pub fn only_the_surge_limit_goes_below_the_floor(edit sampler: Sampler, batch: Batch) -> Sample {
+  spec floor = (old sampler).policy.floor.parts
+  claim result.settings.rate.parts >= floor
+    or not is_within_surge_limit(
+      sampler.policy,
+      expected_cost(batch, result.settings, floor, batch.size()),
+    )
+
+  sampler.sample(batch)
 }
 
 // Whatever a sample has, the announced settings would have kept too.

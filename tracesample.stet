@@ -9,6 +9,7 @@ import ./sampling/chance
 import ./sampling/estimates
 import ./sampling/kinds
 import ./sampling/policy
+import ./sampling/sample
 import ./sampling/sampler
 import ./sampling/scan
 import ./sampling/settings
@@ -32,8 +33,8 @@ pub type Favors = settings.Favors
 pub type Chance = chance.Chance
 
 // What comes out.
-pub type Sample = sampler.Sample
-pub type Overrun = sampler.Overrun
+pub type Sample = sample.Sample
+pub type Overrun = sample.Overrun
 pub type Warning = warning.Warning
 pub type Discrepancy = warning.Discrepancy
 pub type AccountLine = account.AccountLine

@@ -1,5 +1,7 @@
 // What a Sampler remembers of the traffic that it has seen.
 
+import ./answer { describes }
+import ./batch { Batch }
 import ./breakdown { Breakdown }
 
 // The latest batch is the last one that wasn't empty, and the average is a running one.
@@ -9,9 +11,15 @@ pub data History { latest: Breakdown, average: Breakdown }
 pub fn History.of(take first: Breakdown) -> History { History { latest: first, average: first } }
 
 // The running average has followed the latest batch, or starts from it if that's the first.
-pub spec fn History.follows(self, before: History?) -> Bool {
+spec fn History.follows(self, before: History?) -> Bool {
   earlier = before else return @average == @latest
   @average.has_followed(earlier.average, @latest)
+}
+
+// Any batch that has a trace becomes the latest, and an empty one teaches nothing.
+pub spec fn has_learned(now: History?, before: History?, batch: Batch) -> Bool {
+  if batch.size() == 0 { return now == before }
+  now is some(after) and describes(after.latest, batch) and after.follows(before)
 }
 
 pub fn remember(edit history: History?, take latest: Breakdown) {

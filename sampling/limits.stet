@@ -2,6 +2,8 @@
 // its traces that aren't mandatory are expected to take: the surge limit, and in deep debt, the
 // allowance. A cost here is in bytes times `all_parts`.
 
+import ./answer { expected_cost, mandatory_bytes_in }
+import ./batch { Batch }
 import ./breakdown { Breakdown, cost_rises }
 import ./chance { Chance, all_parts }
 import ./policy { Policy, deep_debt_budgets }
@@ -28,7 +30,7 @@ pub spec fn is_within_allowance(policy: Policy, cost: Int, mandatory_bytes: Int)
 
 // Neither limit rules out a rate of `parts`, at which a batch has this cost. Unlike the surge
 // limit, the allowance gives way to the floor.
-pub spec fn meets_both_limits(
+spec fn meets_both_limits(
   policy: Policy,
   debt: Int,
   parts: Int,
@@ -38,6 +40,27 @@ pub spec fn meets_both_limits(
   is_within_surge_limit(policy, cost)
     and if allowance_applies(policy, debt) {
       parts <= policy.floor.parts or is_within_allowance(policy, cost, mandatory_bytes)
+    }
+}
+
+// The settings are the planned ones, with a rate that's lowered just as far as the limits require.
+pub spec fn are_limited_from(
+  settings: Settings,
+  planned: Settings,
+  batch: Batch,
+  policy: Policy,
+  debt: Int,
+) -> Bool {
+  parts = settings.rate.parts
+  mandatory = mandatory_bytes_in(batch, 0, batch.size())
+  cost = expected_cost(batch, planned, parts, batch.size())
+  identical(settings, Settings { ..planned, rate: settings.rate })
+    and parts <= planned.rate.parts
+    and (policy.surge_percent is not none or settings == planned)
+    and (parts == 1 or meets_both_limits(policy, debt, parts, cost, mandatory))
+    and every higher in parts + 1..=planned.rate.parts {
+      higher_cost = expected_cost(batch, planned, higher, batch.size())
+      not meets_both_limits(policy, debt, higher, higher_cost, mandatory)
     }
 }
 

@@ -105,6 +105,16 @@ pub fn scan(
   found
 }
 
+// Replaces a scan with one at a lower rate, whose list has no room to spare.
+pub fn rescan(edit found: Scan, batch: Batch, settings: Settings) {
+  claim found.covers(batch, settings, batch.size()), is_selection(found.kept, batch, settings)
+
+  // The first list may have the whole batch, so it's freed before the second is made.
+  _ = found.kept.take()
+  found = scan(batch, settings)
+  found.kept.shrink_to_fit()
+}
+
 // Like the scans that it calls, this appends the winners to `kept`, and returns the traffic.
 fn scan_span(
   batch: Batch,

@@ -2,7 +2,16 @@
 
 part of answer
 
-pub proof fn cost_is_by_trace(traffic: Breakdown, batch: Batch, settings: Settings, parts: Int) {
+pub proof fn every_cost_is_by_trace(traffic: Breakdown, batch: Batch, settings: Settings) {
+  require describes(traffic, batch)
+  claim every parts in 1..=all_parts {
+    traffic.cost(settings, parts) == expected_cost(batch, settings, parts, batch.size())
+  } by {
+    cost_is_by_trace(traffic, batch, settings, parts)
+  }
+}
+
+proof fn cost_is_by_trace(traffic: Breakdown, batch: Batch, settings: Settings, parts: Int) {
   require describes(traffic, batch), 1 <= parts <= all_parts
   claim traffic.cost(settings, parts) == expected_cost(batch, settings, parts, batch.size())
 
