@@ -1,4 +1,5 @@
 // Cuts a batch into pieces that idle cores can count by route, each into a table of its own.
+// A scan cuts its own pieces, in scan.stet, since they have to be whole blocks.
 
 const most_pieces = 4
 pub type PieceCount = Int where 1 <= it <= most_pieces

@@ -1,7 +1,7 @@
 // Decides on every trace of a batch, and measures the batch in the same pass.
 // `plain_scan` says what the answer is, and `scan` gets the same one with vector loops and threads.
 
-part proofs/parts
+part proofs/pieces
 
 import ./answer {
   bytes_of_kind, is_measurable, is_selection, mandatory_bytes_in, measures, ranges_join, winners,
@@ -54,12 +54,12 @@ fn scan_singly(batch: Batch, settings: Settings, from: Size, edit found: Scan) {
   }
 }
 
-// A large batch is cut into parts of this many blocks, which idle cores share. Tests choose less.
-const default_part_blocks = 128
-type PartBlocks = Int where 1 <= it <= default_part_blocks
+// A large batch is cut into pieces of this many blocks, which idle cores share. Tests choose less.
+const default_piece_blocks = 128
+type PieceBlocks = Int where 1 <= it <= default_piece_blocks
 
-// With fewer parts, waking the other cores and joining their results takes longer than it saves.
-const fewest_parts = 8
+// With fewer pieces, waking the other cores and joining their results takes longer than it saves.
+const fewest_pieces = 8
 
 // Within a span of this many traces, no total can overflow, however large they are. So only joining
 // spans can, and only where the plain scan would. Nearly every batch is one span.
@@ -72,7 +72,7 @@ spec fn is_span(batch: Batch, from: Int, to: Int) -> Bool {
 pub fn scan(
   batch: Batch,
   settings: Settings,
-  part_blocks: PartBlocks = default_part_blocks,
+  piece_blocks: PieceBlocks = default_piece_blocks,
 ) -> Scan {
   claim same as plain_scan
   claim result.covers(batch, settings, batch.size())
@@ -92,7 +92,7 @@ pub fn scan(
 
     to = min(from + longest_span, end)
     cutoffs = Cutoffs.of(settings, batch.has_routes())
-    traffic = scan_span(batch, from, to, cutoffs, part_blocks, edit found.kept)
+    traffic = scan_span(batch, from, to, cutoffs, piece_blocks, edit found.kept)
     proof ranges_join(batch, settings, 0, from, to)
     proof ranges_join(batch, settings, 0, to, batch.size())
 
@@ -121,7 +121,7 @@ fn scan_span(
   from: Size,
   to: Size,
   cutoffs: Cutoffs,
-  part_blocks: PartBlocks,
+  piece_blocks: PieceBlocks,
   edit kept: List<Kept>,
 ) -> Traffic {
   proved require is_span(batch, from, to), cutoffs.has_routes() == batch.has_routes()
@@ -130,16 +130,16 @@ fn scan_span(
   claim measures(result, batch, from, to)
 
   // A short preview shows about how many traces will be kept.
-  start = min(from + part_blocks.ceil_div(4) * block_size, to)
+  start = min(from + piece_blocks.ceil_div(4) * block_size, to)
   kept_before = kept.size
   var traffic = scan_blocks(batch, from, start, cutoffs, edit kept)
   if start == to { return traffic }
   preview = Preview { scanned: start - from, kept: kept.size - kept_before }
 
   proof ranges_join(batch, cutoffs.settings, from, start, to)
-  part_size = part_blocks * block_size
-  if to - start >= fewest_parts * part_size and preview.is_sparse() {
-    traffic.merge(scan_in_parts(batch, start, to, cutoffs, part_size, preview, edit kept))
+  piece_size = piece_blocks * block_size
+  if to - start >= fewest_pieces * piece_size and preview.is_sparse() {
+    traffic.merge(scan_in_pieces(batch, start, to, cutoffs, piece_size, preview, edit kept))
   } else {
     room = preview.room_for(to - start)
     kept.reserve_exact(room)
@@ -150,111 +150,118 @@ fn scan_span(
   traffic
 }
 
-// Until they're joined, kept traces take twice their space, so only this many parts run at a time.
-const parts_per_wave = 32
+// Until they're joined, kept traces take twice their space, so only this many pieces run at a time.
+const pieces_per_wave = 32
 
-fn scan_in_parts(
+fn scan_in_pieces(
   batch: Batch,
   from: Size,
   to: Size,
   cutoffs: Cutoffs,
-  part_size: Size,
+  piece_size: Size,
   preview: Preview,
   edit kept: List<Kept>,
 ) -> Traffic {
-  require part_size > 0, from < to
+  require piece_size > 0, from < to
   proved require cutoffs.has_routes() == batch.has_routes()
-  proved require is_span(batch, from, to), part_size <= longest_span, part_size % block_size == 0
+  proved require is_span(batch, from, to), piece_size <= longest_span, piece_size % block_size == 0
   claim never panics
   claim kept == old kept + winners(batch, cutoffs.settings, from, to)
   claim measures(result, batch, from, to)
 
-  // The parts' lists are allocated here, since each thread that allocated would keep its own heap.
-  var parts = List.filled(min((to - from).ceil_div(part_size), parts_per_wave), Scan {})
-  for edit part in parts { part.kept.reserve_exact(preview.room_for(part_size)) }
+  // The pieces' lists are allocated here, since each thread that allocated would keep its own heap.
+  var pieces = List.filled(min((to - from).ceil_div(piece_size), pieces_per_wave), Scan {})
+  for edit piece in pieces { piece.kept.reserve_exact(preview.room_for(piece_size)) }
 
-  wave_size = parts.size * part_size
+  wave_size = pieces.size * piece_size
   var room = 0
-  proof multiples_are_whole_blocks(parts.size, part_size)
+  proof multiples_are_whole_blocks(pieces.size, piece_size)
   for start in from..to by wave_size {
-    invariant parts.size * part_size == wave_size, parts.size <= parts_per_wave
+    invariant pieces.size * piece_size == wave_size, pieces.size <= pieces_per_wave
     invariant (start - from) % block_size == 0
     invariant kept == old kept + winners(batch, cutoffs.settings, from, min(start, to))
-    invariant have_measured(parts, batch, from, min(start, to))
+    invariant have_measured(pieces, batch, from, min(start, to))
 
-    proof every_part_has_room(parts, batch, from, start, to)
-    scan_wave(batch, start, to, cutoffs, part_size, edit parts)
+    proof every_piece_has_room(pieces, batch, from, start, to)
+    scan_wave(batch, start, to, cutoffs, piece_size, edit pieces)
     proof ranges_join(batch, cutoffs.settings, from, start, min(start + wave_size, to))
 
     // The first wave is a much better guide than the preview was.
     if start == from {
-      proof sum_bounds(parts, part => part.kept.size, 0, 1 << 56)
+      proof sum_bounds(pieces, piece => piece.kept.size, 0, 1 << 56)
       wave = Preview {
         scanned: min(wave_size, to - start),
-        kept: parts.sum(part => part.kept.size),
+        kept: pieces.sum(piece => piece.kept.size),
       }
 
       room = wave.kept + wave.room_for(batch.size() - start - wave.scanned)
       kept.reserve_exact(room)
     }
 
-    for number, part in parts {
-      spec done = min(start + number * part_size, to)
+    for number, piece in pieces {
+      spec done = min(start + number * piece_size, to)
 
       invariant kept == old kept + winners(batch, cutoffs.settings, from, done)
 
-      kept.extend(part.kept)
-      proof ranges_join(batch, cutoffs.settings, from, done, min(done + part_size, to))
+      kept.extend(piece.kept)
+      proof ranges_join(batch, cutoffs.settings, from, done, min(done + piece_size, to))
     }
   }
 
   release_if_unused(edit kept, room)
 
   var traffic = Traffic {}
-  for number, part in parts {
-    invariant is_total(traffic, parts[..number])
+  for number, piece in pieces {
+    invariant is_total(traffic, pieces[..number])
 
-    proof a_prefix_has_no_more(parts, number)
-    traffic.merge(part.traffic)
+    proof a_prefix_has_no_more(pieces, number)
+    traffic.merge(piece.traffic)
   }
 
   traffic
 }
 
-// Gives each part the next traces from `start`, for as long as there are any before `end`.
+// Gives each piece the next traces from `start`, for as long as there are any before `end`.
 fn scan_wave(
   batch: Batch,
   start: Size,
   end: Size,
   cutoffs: Cutoffs,
-  part_size: Size,
-  edit parts: [Scan],
+  piece_size: Size,
+  edit pieces: [Scan],
 ) {
   proved require cutoffs.has_routes() == batch.has_routes()
   proved require is_span(batch, start, end),
-    0 < part_size <= longest_span,
-    part_size % block_size == 0
-  proved require parts.size <= parts_per_wave,
-    every part in parts { has_room(part.traffic, end - start) }
+    0 < piece_size <= longest_span,
+    piece_size % block_size == 0
+  proved require pieces.size <= pieces_per_wave,
+    every piece in pieces { has_room(piece.traffic, end - start) }
   claim never panics
-  claim have_added(parts, old parts, batch, start, min(start + parts.size * part_size, end))
-  claim every number in 0..parts.size {
-    has_winners(parts[number], batch, cutoffs.settings, start + number * part_size, part_size, end)
+  claim have_added(pieces, old pieces, batch, start, min(start + pieces.size * piece_size, end))
+  claim every number in 0..pieces.size {
+    has_winners(
+      pieces[number],
+      batch,
+      cutoffs.settings,
+      start + number * piece_size,
+      piece_size,
+      end,
+    )
   }
 
-  parts.parallel_each((number, edit part) => {
-    invariant have_added(parts, old parts, batch, start, min(start + number * part_size, end))
+  pieces.parallel_each((number, edit piece) => {
+    invariant have_added(pieces, old pieces, batch, start, min(start + number * piece_size, end))
     invariant every k in 0..number {
-      has_winners(parts[k], batch, cutoffs.settings, start + k * part_size, part_size, end)
+      has_winners(pieces[k], batch, cutoffs.settings, start + k * piece_size, piece_size, end)
     }
 
-    from = start + number * part_size
-    part.kept.clear()
+    from = start + number * piece_size
+    piece.kept.clear()
     if from < end {
-      to = min(from + part_size, end)
-      proof multiples_are_whole_blocks(number, part_size)
+      to = min(from + piece_size, end)
+      proof multiples_are_whole_blocks(number, piece_size)
       proof ranges_join(batch, cutoffs.settings, start, from, to)
-      part.traffic.merge(scan_blocks(batch, from, to, cutoffs, edit part.kept))
+      piece.traffic.merge(scan_blocks(batch, from, to, cutoffs, edit piece.kept))
     }
   })
 }
@@ -262,7 +269,7 @@ fn scan_wave(
 // What was kept from some traces, as a guide to the rest.
 data Preview { scanned: Size where it > 0, kept: Size }
 
-// Where more than a quarter are kept, joining the parts would take longer than sharing them saves.
+// Where more than a quarter are kept, joining the pieces would take longer than sharing them saves.
 fn Preview.is_sparse(self) -> Bool { 4 * @kept <= @scanned }
 
 // Returns how many of `count` more traces to make room for, with a margin for chance. Any of the

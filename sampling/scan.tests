@@ -28,13 +28,13 @@ test "the vector version agrees with the plain one on batches with routes" (seed
   }
 }
 
-test "cutting a batch with routes into parts changes nothing" (seed: u32) {
+test "cutting a batch with routes into pieces changes nothing" (seed: u32) {
   var rng = random.new(seed)
   loser = Summary { id: TraceId { low: 1 }, micros: 0, bytes: 1 }
   summaries = inputs.on_odd_routes(edit rng, inputs.odd_summaries(edit rng, 10 * block_size))
   batch = Batch.of(List.filled(block_size, loser) + summaries)
   settings = inputs.odd_settings_for(edit rng, summaries)
-  expect scan(batch, settings, part_blocks: 1) == plain_scan(batch, settings)
+  expect scan(batch, settings, piece_blocks: 1) == plain_scan(batch, settings)
 }
 
 test "a lane finds the same kind as the plain version" (summary: Summary, settings: Settings) {
@@ -75,43 +75,44 @@ test "any number of winners in a block are all kept" {
   expect kept.all(one => batch.at(one.position) == one.summary and one.summary.is_mandatory)
 }
 
-// Its preview keeps nothing, so it's cut into parts, however many of the other traces are kept.
-fn batch_for_parts(edit rng: random.Rng, count: Size, settings: Settings) -> Batch {
+// Its preview keeps nothing, so it's cut into pieces, however many of the other traces are kept.
+fn batch_for_pieces(edit rng: random.Rng, count: Size, settings: Settings) -> Batch {
   loser = Summary { id: TraceId { low: 0 }, micros: 0, bytes: 1 }
   losers = List.filled_by(1000, n => Summary { ..loser, id: TraceId { low: u64(n) } })
   preview = List.filled(block_size, losers.first_where(one => not settings.keeps(one)) else loser)
   Batch.of(preview + inputs.odd_summaries(edit rng, count))
 }
 
-test "cutting a batch into parts changes nothing" (seed: u32, extra: u8) {
+test "cutting a batch into pieces changes nothing" (seed: u32, extra: u8) {
   var rng = random.new(seed)
-  part_blocks = 1 + rng.below(3)
+  piece_blocks = 1 + rng.below(3)
   settings = inputs.odd_settings(edit rng)
-  batch = batch_for_parts(edit rng, fewest_parts * part_blocks * block_size + Int(extra), settings)
-  expect scan(batch, settings, part_blocks) == plain_scan(batch, settings)
+  batch =
+    batch_for_pieces(edit rng, fewest_pieces * piece_blocks * block_size + Int(extra), settings)
+  expect scan(batch, settings, piece_blocks) == plain_scan(batch, settings)
 }
 
-test "the last wave of parts may be of any length" {
-  wave_size = parts_per_wave * block_size
+test "the last wave of pieces may be of any length" {
+  wave_size = pieces_per_wave * block_size
   count = wave_size + each(-1, 0, 1, block_size, wave_size, wave_size + 3 * block_size + 1)
   var rng = random.new(count)
   settings = Settings { rate: Chance.one_in(100) }
-  batch = batch_for_parts(edit rng, count, settings)
-  expect scan(batch, settings, part_blocks: 1) == plain_scan(batch, settings)
+  batch = batch_for_pieces(edit rng, count, settings)
+  expect scan(batch, settings, piece_blocks: 1) == plain_scan(batch, settings)
 }
 
 test "a preview that's far out changes nothing" {
   is_dense_first = each(false, true)
-  part_blocks = each(4, default_part_blocks)
+  piece_blocks = each(4, default_piece_blocks)
   batch = Batch.of(List.filled_by(4096, n => Summary {
     id: TraceId { low: u64(n) },
     micros: 1,
     bytes: 1,
-    is_mandatory: (n < part_blocks * block_size / 4) == is_dense_first,
+    is_mandatory: (n < piece_blocks * block_size / 4) == is_dense_first,
   }))
 
   settings = Settings { rate: Chance { parts: 1 } }
-  expect scan(batch, settings, part_blocks) == plain_scan(batch, settings)
+  expect scan(batch, settings, piece_blocks) == plain_scan(batch, settings)
 }
 
 // Random traces would hit this tie only once in 2^32.

@@ -12,10 +12,10 @@ pub data Discrepancy { estimate: Estimate, exact: Int }
 
 Warning is Shown {
   fn text(self) -> Text {
-    var parts = List<Text>()
-    if @count is some(count) { parts.push(count.described("traces", places: 2)) }
-    if @bytes is some(bytes) { parts.push(bytes.described("bytes", places: 0)) }
-    parts.join("; ")
+    var clauses = List<Text>()
+    if @count is some(count) { clauses.push(count.described("traces", places: 2)) }
+    if @bytes is some(bytes) { clauses.push(bytes.described("bytes", places: 0)) }
+    clauses.join("; ")
   }
 }
 

@@ -29,10 +29,10 @@ test "a decision doesn't depend on the rest of the batch" (seed: u32, cut: u8) {
   var rng = random.new(seed)
   summaries = inputs.odd_summaries(edit rng, 256)
   settings = inputs.odd_settings(edit rng)
-  pieces =
+  joined =
     select(Batch.of(summaries[..cut]), settings) + select(Batch.of(summaries[cut..]), settings)
   whole = select(Batch.of(summaries), settings)
-  expect pieces.map(kept => (kept.summary, kept.chance))
+  expect joined.map(kept => (kept.summary, kept.chance))
     == whole.map(kept => (kept.summary, kept.chance))
 }
 
