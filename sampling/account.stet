@@ -126,7 +126,7 @@ fn count_traces(batch: Batch, index: RouteIndex, from: Size, to: Size) -> List<A
 
 fn add_traces(edit lines: [AccountLine], more: [AccountLine]) {
   require more.size == lines.size
-  claim have_added(lines, old lines, more, lines.size)
+  claim have_gained(lines, old lines, more, lines.size)
 
   for slot in 0..lines.size {
     lines[slot].traces += more[slot].traces

@@ -19,8 +19,8 @@ pub const key_count = route_count * kind_count
 pub type CellKey = Int where 0 <= it < key_count
 
 pub fn key_of(route: Route, kind: Kind) -> CellKey { Int(route) * kind_count + kind }
-pub fn route_of(key: CellKey) -> Route { u16(key / kind_count) }
-pub fn kind_of(key: CellKey) -> Kind { key % kind_count }
+pub fn route_in_key(key: CellKey) -> Route { u16(key / kind_count) }
+pub fn kind_in_key(key: CellKey) -> Kind { key % kind_count }
 
 // The bytes of one kind within one route, leaving out mandatory traces.
 pub data Cell { key: CellKey, bytes: ByteCount }

@@ -17,7 +17,7 @@ fn breakdown_of(entries: [(Route, Kind, Int)], mandatory_bytes: ByteCount = 0) -
   Breakdown { cells, mandatory_bytes }
 }
 
-fn traffic_of(entries: [(Kind, Int)], mandatory_bytes: ByteCount = 0) -> Breakdown {
+fn unrouted_breakdown(entries: [(Kind, Int)], mandatory_bytes: ByteCount = 0) -> Breakdown {
   breakdown_of(entries.map(((kind, bytes)) => (Route(0), kind, bytes)), mandatory_bytes)
 }
 
@@ -29,12 +29,12 @@ fn measured(summaries: [Summary]) -> Breakdown {
 }
 
 test "a key gives back its route and kind" (route: Route, kind: Kind) {
-  expect route_of(key_of(route, kind)) == route and kind_of(key_of(route, kind)) == kind
+  expect route_in_key(key_of(route, kind)) == route and kind_in_key(key_of(route, kind)) == kind
 }
 
 test "a breakdown has each route's bytes of each kind, and mandatory ones apart" (seed: u32) {
   var rng = random.new(seed)
-  unrouted = inputs.odd_summaries(edit rng, rng.below(3 * stretch_size) >> rng.below(8))
+  unrouted = inputs.odd_summaries(edit rng, rng.below(3 * classified_at_once) >> rng.below(8))
   for summaries in [inputs.on_odd_routes(edit rng, unrouted), unrouted] {
     others = summaries.filter(summary => not summary.is_mandatory)
     expect measured(summaries) == breakdown_of(
@@ -50,9 +50,9 @@ test "traces that are mandatory or have no bytes make no cells" {
 }
 
 test "the average moves a quarter of the way" {
-  var average = traffic_of([(0, 400)], mandatory_bytes: 100)
-  average.blend(traffic_of([(1, 400)], mandatory_bytes: 500))
-  expect average == traffic_of([(0, 300), (1, 100)], mandatory_bytes: 200)
+  var average = unrouted_breakdown([(0, 400)], mandatory_bytes: 100)
+  average.blend(unrouted_breakdown([(1, 400)], mandatory_bytes: 500))
+  expect average == unrouted_breakdown([(0, 300), (1, 100)], mandatory_bytes: 200)
 }
 
 test "each route's average of a kind moves by itself, and is dropped when it reaches zero" {
@@ -67,7 +67,7 @@ test "a kind's bytes are its sum over the routes" {
 }
 
 test "rarity is the square root of how much scarcer a kind is, up to the limit" {
-  factors = traffic_of([(0, 5000), (1, 10_000), (2, 2500), (3, 100), (4, 1)]).rarity(16)
+  factors = unrouted_breakdown([(0, 5000), (1, 10_000), (2, 2500), (3, 100), (4, 1)]).rarity(16)
   expect factors[..6] == [1, 1, 2, 10, 16, 16]
 }
 
@@ -77,43 +77,43 @@ test "a rarer kind never gets a lower factor" (traffic: Traffic, rarest: Factor,
 }
 
 test "expected bytes count each kind at its chance, leave out mandatory traces, and round up" {
-  traffic = traffic_of([(0, 1000), (first_error_kind, 100)], mandatory_bytes: 7)
-  expect traffic.expected_bytes(Settings { rate: Chance.certain() }) == 1100
-  expect traffic.expected_bytes(Settings { rate: Chance.one_in(2) }) == 500 + 100
-  expect traffic.expected_bytes(Settings { rate: Chance.one_in(32) }) == 32 + 25
-  expect traffic.expected_bytes(Settings { rate: Chance { parts: 1 } }) == 1
+  breakdown = unrouted_breakdown([(0, 1000), (first_error_kind, 100)], mandatory_bytes: 7)
+  expect breakdown.expected_bytes(Settings { rate: Chance.certain() }) == 1100
+  expect breakdown.expected_bytes(Settings { rate: Chance.one_in(2) }) == 500 + 100
+  expect breakdown.expected_bytes(Settings { rate: Chance.one_in(32) }) == 32 + 25
+  expect breakdown.expected_bytes(Settings { rate: Chance { parts: 1 } }) == 1
 }
 
 test "expected bytes may be more than an Int holds" {
-  traffic = on_route_0(Traffic { bytes_by_kind: [Int.max_value(); kind_count] })
-  expect traffic.expected_bytes(plain_settings) == i128(Int.max_value()) * kind_count
+  breakdown = on_route_0(Traffic { bytes_by_kind: [Int.max_value(); kind_count] })
+  expect breakdown.expected_bytes(plain_settings) == i128(Int.max_value()) * kind_count
 }
 
 test "room that a certain kind can't use goes to the others" {
-  traffic = traffic_of([(0, 1000), (first_error_kind, 100)])
-  expect traffic.rate_that_fits(plain_settings, 600) == Chance.one_in(2)
-  expect traffic.rate_that_fits(plain_settings, 1100) == Chance.certain()
-  expect traffic.rate_that_fits(plain_settings, 0) == Chance { parts: 1 }
+  breakdown = unrouted_breakdown([(0, 1000), (first_error_kind, 100)])
+  expect breakdown.rate_that_fits(plain_settings, 600) == Chance.one_in(2)
+  expect breakdown.rate_that_fits(plain_settings, 1100) == Chance.certain()
+  expect breakdown.rate_that_fits(plain_settings, 0) == Chance { parts: 1 }
 }
 
-expect traffic_of([]).rate_that_fits(plain_settings, 0) == Chance.certain()
+expect unrouted_breakdown([]).rate_that_fits(plain_settings, 0) == Chance.certain()
 
-fn fits(traffic: Breakdown, settings: Settings, parts: Int, room: Int) -> Bool {
+fn fits(breakdown: Breakdown, settings: Settings, parts: Int, room: Int) -> Bool {
   tried = Settings { ..settings, rate: Chance { parts } }
   var cost: i128 = 0
-  for cell in traffic.cells {
+  for cell in breakdown.cells {
     parts_on_route =
-      tried.chance_of_kind(kind_of(cell.key)).parts * tried.route_factor(route_of(cell.key))
+      tried.chance_of_kind(kind_in_key(cell.key)).parts * tried.route_factor(route_in_key(cell.key))
     cost += i128(cell.bytes) * min(parts_on_route, all_parts)
   }
 
   cost <= i128(room) * all_parts
 }
 
-fn expect_highest_fit(traffic: Breakdown, settings: Settings, room: Int) {
-  parts = traffic.rate_that_fits(settings, room).parts
-  expect parts == 1 or fits(traffic, settings, parts, room)
-  expect parts == all_parts or not fits(traffic, settings, parts + 1, room)
+fn expect_highest_fit(breakdown: Breakdown, settings: Settings, room: Int) {
+  parts = breakdown.rate_that_fits(settings, room).parts
+  expect parts == 1 or fits(breakdown, settings, parts, room)
+  expect parts == all_parts or not fits(breakdown, settings, parts + 1, room)
 }
 
 test "the rate is the highest that fits" (traffic: Traffic, settings: Settings, room: ByteCount) {
@@ -129,10 +129,11 @@ test "the rate is the highest that fits, with each route's factor" (seed: u32) {
 
 test "the rate is the highest that fits, past many bends" (seed: u32) {
   var rng = random.new(seed)
-  traffic =
-    traffic_of(List.filled_by(100, _ => (rng.below(kind_count), rng.below(1 << rng.below(40)))))
-  settings = Settings { ..plain_settings, rarity: traffic.rarity(max(rng.below(1025), 1)) }
-  expect_highest_fit(traffic, settings, rng.below(1 << rng.below(42)))
+  breakdown = unrouted_breakdown(
+    List.filled_by(100, _ => (rng.below(kind_count), rng.below(1 << rng.below(40))))
+  )
+  settings = Settings { ..plain_settings, rarity: breakdown.rarity(max(rng.below(1025), 1)) }
+  expect_highest_fit(breakdown, settings, rng.below(1 << rng.below(42)))
 }
 
 // This kind becomes certain between 31 and 32 parts, and the line through 31 fills the room at
@@ -144,10 +145,11 @@ test "the rate gets past a bend that lies between two whole rates" {
   }
 
   settings.rarity[223] = 581
-  traffic = traffic_of([(223, 1_833_105_289_571_681_329)])
-  expect traffic.rate_that_fits(settings, 1_877_148_554_401_637_476) == Chance.certain()
+  breakdown = unrouted_breakdown([(223, 1_833_105_289_571_681_329)])
+  expect breakdown.rate_that_fits(settings, 1_877_148_554_401_637_476) == Chance.certain()
 }
 
 test "room for all of the traffic keeps all of it" (settings: Settings, kind: Kind, bytes: u32) {
-  expect traffic_of([(kind, Int(bytes))]).rate_that_fits(settings, bytes) == Chance.certain()
+  expect unrouted_breakdown([(kind, Int(bytes))]).rate_that_fits(settings, bytes)
+    == Chance.certain()
 }

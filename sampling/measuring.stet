@@ -83,7 +83,7 @@ fn add_tallies(edit totals: [ByteCount], more: [ByteCount]) {
 }
 
 // Vectors find the kinds of this many traces, which are then tallied one by one.
-const stretch_size = 256
+const classified_at_once = 256
 
 simd fn tally_piece(
   batch: Batch,
@@ -98,9 +98,9 @@ simd fn tally_piece(
 
   width = columns.kinds.size
   var tallies = List<ByteCount>.filled(index.routes.size * width, 0)
-  var found = [u8(0); stretch_size], counted = [u32(0); stretch_size]
-  for start in from..to by stretch_size {
-    end = min(start + stretch_size, to)
+  var found = [u8(0); classified_at_once], counted = [u32(0); classified_at_once]
+  for start in from..to by classified_at_once {
+    end = min(start + classified_at_once, to)
     classify(batch, start, end, edit found, edit counted)
     for k, route in batch.routes[start..end] {
       invariant has_tallied(tallies, index, columns, batch, from, start + k)
@@ -117,10 +117,10 @@ inline fn classify(
   batch: Batch,
   start: Size,
   end: Size,
-  edit found: [u8; stretch_size],
-  edit counted: [u32; stretch_size],
+  edit found: [u8; classified_at_once],
+  edit counted: [u32; classified_at_once],
 ) {
-  require start <= end <= batch.size(), end - start <= stretch_size
+  require start <= end <= batch.size(), end - start <= classified_at_once
   claim every k in 0..end - start {
     found[k] == batch.at(start + k).kind() and counted[k] == counted_bytes(batch.at(start + k))
   }

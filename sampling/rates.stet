@@ -4,7 +4,7 @@ part of breakdown
 
 // What the rate is multiplied by for a cell's traces.
 pub spec fn boost_at(settings: Settings, key: CellKey) -> Int {
-  settings.boost(kind_of(key)) * settings.route_factor(route_of(key))
+  settings.boost(kind_in_key(key)) * settings.route_factor(route_in_key(key))
 }
 
 // What the traces of the first `count` cells would be expected to take at a rate of `parts`, in
@@ -46,12 +46,12 @@ fn Breakdown.boosts(self, settings: Settings) -> List<CellBoost> {
     invariant boosts.size == at,
       every done in 0..at { boosts[done] == boost_at(settings, @cells[done].key) }
 
-    if route_of(cell.key) != route {
-      route = route_of(cell.key)
+    if route_in_key(cell.key) != route {
+      route = route_in_key(cell.key)
       factor = settings.route_factor(route)
     }
 
-    kind = kind_of(cell.key)
+    kind = kind_in_key(cell.key)
     if by_kind[kind] == 0 { by_kind[kind] = settings.boost(kind) }
     boosts.push(by_kind[kind] * factor)
   }

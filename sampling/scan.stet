@@ -237,7 +237,13 @@ fn scan_wave(
   proved require pieces.size <= pieces_per_wave,
     every piece in pieces { has_room(piece.traffic, end - start) }
   claim never panics
-  claim have_added(pieces, old pieces, batch, start, min(start + pieces.size * piece_size, end))
+  claim have_also_measured(
+    pieces,
+    old pieces,
+    batch,
+    start,
+    min(start + pieces.size * piece_size, end),
+  )
   claim every number in 0..pieces.size {
     has_winners(
       pieces[number],
@@ -250,7 +256,13 @@ fn scan_wave(
   }
 
   pieces.parallel_each((number, edit piece) => {
-    invariant have_added(pieces, old pieces, batch, start, min(start + number * piece_size, end))
+    invariant have_also_measured(
+      pieces,
+      old pieces,
+      batch,
+      start,
+      min(start + number * piece_size, end),
+    )
     invariant every k in 0..number {
       has_winners(pieces[k], batch, cutoffs.settings, start + k * piece_size, piece_size, end)
     }

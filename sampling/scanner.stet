@@ -289,10 +289,10 @@ inline fn Scanner.absorb_and_tally(edit self, columns: Columns, seed: u32) {
   proved require @is_in_range()
   claim never panics
   claim has_absorbed(@hashes, columns, seed, 0, columns.bytes.size)
-  claim has_tallied(@tallies, old @tallies, columns, columns.bytes.size)
+  claim has_added_shares(@tallies, old @tallies, columns, columns.bytes.size)
 
   for row in 0..columns.bytes.size / row_size {
-    invariant has_tallied(@tallies, old @tallies, columns, row * row_size)
+    invariant has_added_shares(@tallies, old @tallies, columns, row * row_size)
 
     at = row * row_size
     columns.prefetch_row(at + stretch_size)
@@ -302,7 +302,7 @@ inline fn Scanner.absorb_and_tally(edit self, columns: Columns, seed: u32) {
     }
 
     for k in 0..row_size {
-      invariant has_tallied(@tallies, old @tallies, columns, at + k)
+      invariant has_added_shares(@tallies, old @tallies, columns, at + k)
 
       @tallies[k % tallies_per_kind][@kinds[at + k]] += columns.bytes[at + k]
     }

@@ -2,22 +2,22 @@
 
 part of answer
 
-pub proof fn every_cost_is_by_trace(traffic: Breakdown, batch: Batch, settings: Settings) {
-  require describes(traffic, batch)
+pub proof fn every_cost_is_by_trace(breakdown: Breakdown, batch: Batch, settings: Settings) {
+  require describes(breakdown, batch)
   claim every parts in 1..=all_parts {
-    traffic.cost(settings, parts) == expected_cost(batch, settings, parts, batch.size())
+    breakdown.cost(settings, parts) == expected_cost(batch, settings, parts, batch.size())
   } by {
-    cost_is_by_trace(traffic, batch, settings, parts)
+    cost_is_by_trace(breakdown, batch, settings, parts)
   }
 }
 
-proof fn cost_is_by_trace(traffic: Breakdown, batch: Batch, settings: Settings, parts: Int) {
-  require describes(traffic, batch), 1 <= parts <= all_parts
-  claim traffic.cost(settings, parts) == expected_cost(batch, settings, parts, batch.size())
+proof fn cost_is_by_trace(breakdown: Breakdown, batch: Batch, settings: Settings, parts: Int) {
+  require describes(breakdown, batch), 1 <= parts <= all_parts
+  claim breakdown.cost(settings, parts) == expected_cost(batch, settings, parts, batch.size())
 
-  cells_by_key(traffic.cells, settings, parts, traffic.cells.size)
+  cells_by_key(breakdown.cells, settings, parts, breakdown.cells.size)
   traces_by_key(batch, settings, parts, batch.size())
-  keys_agree(traffic, batch, settings, parts, key_count)
+  keys_agree(breakdown, batch, settings, parts, key_count)
 }
 
 spec fn parts_at(settings: Settings, parts: Int, key: CellKey) -> Int {
@@ -46,13 +46,19 @@ spec fn cost_of_keys(batch: Batch, settings: Settings, parts: Int, to: Int, coun
     + bytes_in_cell(batch, key, 0, to) * parts_at(settings, parts, key)
 }
 
-proof fn keys_agree(traffic: Breakdown, batch: Batch, settings: Settings, parts: Int, count: Int) {
-  require describes(traffic, batch), count <= key_count
+proof fn keys_agree(
+  breakdown: Breakdown,
+  batch: Batch,
+  settings: Settings,
+  parts: Int,
+  count: Int,
+) {
+  require describes(breakdown, batch), count <= key_count
   decreases count
-  claim cost_of_cell_keys(traffic.cells, settings, parts, count)
+  claim cost_of_cell_keys(breakdown.cells, settings, parts, count)
     == cost_of_keys(batch, settings, parts, batch.size(), count)
 
-  if count > 0 { keys_agree(traffic, batch, settings, parts, count - 1) }
+  if count > 0 { keys_agree(breakdown, batch, settings, parts, count - 1) }
 }
 
 proof fn cells_by_key(cells: [Cell], settings: Settings, parts: Int, to: Int) {

@@ -8,7 +8,7 @@ spec fn are_for(lines: [AccountLine], index: RouteIndex) -> Bool {
 }
 
 // The first `count` lines have gained the traces and bytes of `more`.
-spec fn have_added(
+spec fn have_gained(
   now: [AccountLine],
   before: [AccountLine],
   more: [AccountLine],

@@ -156,7 +156,7 @@ spec fn share(columns: Columns, turn: Int, kind: Int, is_mandatory: Bool, end: I
 }
 
 // All the traces before `end` have been added.
-spec fn has_tallied(now: Tallies, before: Tallies, columns: Columns, end: Int) -> Bool {
+spec fn has_added_shares(now: Tallies, before: Tallies, columns: Columns, end: Int) -> Bool {
   end <= columns.bytes.size and every turn in 0..tallies_per_kind {
     every kind in 0..kind_count {
       now[turn][kind]

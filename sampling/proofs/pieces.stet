@@ -40,7 +40,7 @@ spec fn have_measured(pieces: [Scan], batch: Batch, from: Int, to: Int) -> Bool 
     }
 }
 
-spec fn have_added(now: [Scan], before: [Scan], batch: Batch, from: Int, to: Int) -> Bool {
+spec fn have_also_measured(now: [Scan], before: [Scan], batch: Batch, from: Int, to: Int) -> Bool {
   0 <= from <= to <= batch.size()
     and mandatory_total(now) == mandatory_total(before) + mandatory_bytes_in(batch, from, to)
     and every kind in 0..kind_count {

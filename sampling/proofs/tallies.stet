@@ -28,7 +28,7 @@ spec fn has_places(batch: Batch, index: RouteIndex, columns: KindColumns) -> Boo
 }
 
 spec fn has_place(index: RouteIndex, columns: KindColumns, key: CellKey) -> Bool {
-  index.has(route_of(key)) and columns.has(kind_of(key))
+  index.has(route_in_key(key)) and columns.has(kind_in_key(key))
 }
 
 spec fn tally_at(
@@ -38,7 +38,9 @@ spec fn tally_at(
   key: CellKey,
 ) -> Int {
   if not has_place(index, columns, key) { return 0 }
-  tallies.get(index.slot(route_of(key)) * columns.kinds.size + columns.of_kind[kind_of(key)]) else 0
+  tallies.get(
+    index.slot(route_in_key(key)) * columns.kinds.size + columns.of_kind[kind_in_key(key)]
+  ) else 0
 }
 
 spec fn has_tallied(
@@ -64,8 +66,8 @@ spec fn comes_before(
   column: Int,
 ) -> Bool {
   has_place(index, columns, key)
-    and (index.slot(route_of(key)) < slot
-      or (index.slot(route_of(key)) == slot and columns.of_kind[kind_of(key)] < column))
+    and (index.slot(route_in_key(key)) < slot
+      or (index.slot(route_in_key(key)) == slot and columns.of_kind[kind_in_key(key)] < column))
 }
 
 // The cells are those of the tallies before this row and column.
@@ -93,7 +95,7 @@ proof fn no_cell_has_more_than_its_kind(batch: Batch, to: Int) {
   require 0 <= to <= batch.size()
   decreases to
   claim every key in 0..key_count {
-    bytes_in_cell(batch, key, 0, to) <= answer.bytes_of_kind(batch, kind_of(key), 0, to)
+    bytes_in_cell(batch, key, 0, to) <= answer.bytes_of_kind(batch, kind_in_key(key), 0, to)
   }
 
   if to > 0 { no_cell_has_more_than_its_kind(batch, to - 1) }
