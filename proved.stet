@@ -1,18 +1,19 @@
 // Rules that aren't about just one call.
 
-import ./sampling/answer {
-  expected_cost, expected_cost_ignores_the_rate, has_position, is_all_certain, mandatory_bytes_in,
-  the_list_shows_certainty,
-}
 import ./sampling/batch { Batch }
 import ./sampling/chance { Chance }
 import ./sampling/estimates { Estimate }
 import ./sampling/limits { allowance_applies, is_within_allowance, is_within_surge_limit }
 import ./sampling/policy { deep_debt_budgets }
-import ./sampling/settings { Settings }
-import ./sampling/trace { Summary, TraceId }
+import ./sampling/proofs/costs { expected_cost_ignores_the_rate }
+import ./sampling/proofs/selections { the_list_shows_certainty }
 import ./sampling/sample { Sample }
 import ./sampling/sampler { Sampler }
+import ./sampling/settings { Settings, capping_twice_is_capping_once }
+import ./sampling/specs/expected { expected_cost }
+import ./sampling/specs/selection { has_position, is_all_certain }
+import ./sampling/specs/totals { mandatory_bytes_in }
+import ./sampling/trace { Summary, TraceId }
 import ./sampling/warning { Discrepancy, estimated_bytes, estimated_count }
 import ./tracesample { select }
 
@@ -70,11 +71,6 @@ pub proof fn a_chance_is_as_documented(settings: Settings, summary: Summary) {
   }
 
   capping_twice_is_capping_once(on_any_route, route)
-}
-
-proof fn capping_twice_is_capping_once(parts: Int, factor: Int) {
-  require factor >= 1
-  claim min(min(parts, 1 << 32) * factor, 1 << 32) == min(parts * factor, 1 << 32)
 }
 
 // The claims about debt use the code's constant, so this holds it to README.md's own number.

@@ -3,7 +3,6 @@
 pub module
 
 import ./sampling/account
-import ./sampling/answer
 import ./sampling/batch
 import ./sampling/chance
 import ./sampling/estimates
@@ -13,6 +12,7 @@ import ./sampling/sample
 import ./sampling/sampler
 import ./sampling/scan
 import ./sampling/settings
+import ./sampling/specs/selection { is_selection, winners }
 import ./sampling/trace
 import ./sampling/traffic
 import ./sampling/warning
@@ -54,8 +54,8 @@ pub type SurgePercent = policy.SurgePercent
 
 // Returns the traces that fixed settings keep, in the batch's order.
 pub fn select(batch: Batch, settings: Settings) -> List<Kept> {
-  claim answer.is_selection(result, batch, settings)
-  claim result == answer.winners(batch, settings, 0, batch.size())
+  claim is_selection(result, batch, settings)
+  claim result == winners(batch, settings, 0, batch.size())
 
   scan.scan(batch, settings).kept
 }

@@ -1,14 +1,14 @@
 // Counts exactly what each route had in a batch, and what was kept of it.
 
-part proofs/lines
+part proofs/accounts
 
 import parallel
-import ./answer { bytes_of_kind, mandatory_bytes_in, measures }
 import ./batch { Batch }
 import ./estimates { Kept }
 import ./kinds { kind_count }
 import ./pieces { Pieces }
 import ./routes { RouteIndex }
+import ./specs/totals { bytes_of_kind, mandatory_bytes_in, measures }
 import ./trace { Route }
 import ./traffic { ByteCount, Traffic }
 

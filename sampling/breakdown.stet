@@ -1,16 +1,17 @@
 // Breaks traffic down by route and kind. Of the million pairs, only those that have bytes are
 // stored.
 
-part factors, measuring, rates, proofs/rates, proofs/tallies
+part factors, measuring, rates, proofs/factors, proofs/rates, proofs/tallies
 
 import parallel
-import ./answer { bytes_in_cell, cell_ranges_join, describes, measures }
 import ./batch { Batch }
 import ./chance { Chance, all_parts }
 import ./kinds { Kind, kind_count }
 import ./pieces { Pieces }
+import ./proofs/ranges { cell_ranges_join }
 import ./routes { RouteIndex }
 import ./settings { Factor, Settings }
+import ./specs/totals { bytes_in_cell, bytes_of_kind, describes, measures }
 import ./trace { Route, Summary, route_count }
 import ./traffic { ByteCount, Traffic }
 

@@ -49,14 +49,6 @@ fn scarcity_factor(bytes: ByteCount, most_bytes: ByteCount, cap: Factor) -> Fact
   if bytes == 0 { cap } else { min((most_bytes / bytes).isqrt(), cap) }
 }
 
-proof fn fewer_bytes_never_get_less(most_bytes: ByteCount, cap: Factor) {
-  claim every more in 0..=most_bytes {
-    every fewer in 0..=more {
-      scarcity_factor(fewer, most_bytes, cap) >= scarcity_factor(more, most_bytes, cap)
-    }
-  }
-}
-
 spec fn cell_bytes_of_route(cells: [Cell], route: Route) -> Int {
   cells.sum(cell => if route_in_key(cell.key) == route { cell.bytes } else { 0 })
 }

@@ -1,8 +1,8 @@
 // What a Sampler remembers of the traffic that it has seen.
 
-import ./answer { describes }
 import ./batch { Batch }
 import ./breakdown { Breakdown }
+import ./specs/totals { describes }
 
 // The latest batch is the last one that wasn't empty, and the average is a running one.
 pub data History { latest: Breakdown, average: Breakdown }

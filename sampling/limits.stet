@@ -2,12 +2,13 @@
 // its traces that aren't mandatory are expected to take: the surge limit, and in deep debt, the
 // allowance. A cost here is in bytes times `all_parts`.
 
-import ./answer { expected_cost, mandatory_bytes_in }
 import ./batch { Batch }
 import ./breakdown { Breakdown, cost_rises }
 import ./chance { Chance, all_parts }
 import ./policy { Policy, deep_debt_budgets }
 import ./settings { Settings }
+import ./specs/expected { expected_cost }
+import ./specs/totals { mandatory_bytes_in }
 import ./traffic { ByteCount }
 
 // The surge limit is off, or this cost is within it.

@@ -1,11 +1,12 @@
 // What a Sampler returns for each batch.
 
 import ./account { AccountLine, account_by_route, account_of_route_0, is_exact }
-import ./answer { is_selection, mandatory_bytes_in, measures, winners }
 import ./batch { Batch }
 import ./estimates { Kept }
 import ./routes { RouteIndex }
 import ./settings { Settings }
+import ./specs/selection { is_selection, winners }
+import ./specs/totals { mandatory_bytes_in, measures }
 import ./traffic { ByteCount, Traffic }
 import ./warning { Warning }
 

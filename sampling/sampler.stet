@@ -1,16 +1,17 @@
 // Takes each batch through its steps, and keeps the debt and the history between batches.
 
-import ./answer { describes, every_cost_is_by_trace }
 import ./batch { Batch }
 import ./breakdown { Breakdown }
 import ./history { History, has_learned, remember }
 import ./limits { are_limited_from, limited_rate }
 import ./planning { are_suited, plan, plan_first }
 import ./policy { Policy }
+import ./proofs/costs { every_cost_is_by_trace }
 import ./routes { RouteIndex }
 import ./sample { Sample, is_true_to }
 import ./scan { rescan, scan }
 import ./settings { Settings }
+import ./specs/totals { describes }
 import ./traffic { ByteCount }
 
 pub type Sampler {

@@ -3,14 +3,15 @@
 
 part proofs/pieces
 
-import ./answer {
-  bytes_of_kind, is_measurable, is_selection, mandatory_bytes_in, measures, ranges_join, winners,
-}
 import ./batch { Batch }
 import ./estimates { Kept }
 import ./kinds { kind_count }
+import ./proofs/ranges { ranges_join }
+import ./proofs/selections { winners_are_the_selection }
 import ./scanner { Columns, Cutoffs, Scanner, block_size, stretch_size }
 import ./settings { Settings }
+import ./specs/selection { is_selection, winners }
+import ./specs/totals { bytes_of_kind, is_measurable, mandatory_bytes_in, measures }
 import ./traffic { Traffic }
 
 pub data Scan { kept: List<Kept> = [], traffic: Traffic = Traffic {} }
@@ -24,9 +25,7 @@ spec fn Scan.covers(self, batch: Batch, settings: Settings, to: Int) -> Bool {
 
 pub fn plain_scan(batch: Batch, settings: Settings) -> Scan {
   claim result.covers(batch, settings, batch.size())
-  claim is_selection(result.kept, batch, settings) by {
-    answer.winners_are_the_selection(batch, settings)
-  }
+  claim is_selection(result.kept, batch, settings) by { winners_are_the_selection(batch, settings) }
 
   var found = Scan {}
   scan_singly(batch, settings, 0, edit found)
@@ -76,9 +75,7 @@ pub fn scan(
 ) -> Scan {
   claim same as plain_scan
   claim result.covers(batch, settings, batch.size())
-  claim is_selection(result.kept, batch, settings) by {
-    answer.winners_are_the_selection(batch, settings)
-  }
+  claim is_selection(result.kept, batch, settings) by { winners_are_the_selection(batch, settings) }
 
   // `same as` only covers batches on which the plain scan returns.
   prove if plain_scan(batch, settings) returns plain {

@@ -4,12 +4,14 @@
 part proofs/passes
 
 import masks
-import ./answer { bytes_of_kind, mandatory_bytes_in, measures, winners }
 import ./batch { Batch }
 import ./chance { Chance }
 import ./estimates { Kept }
 import ./kinds { kind_count }
+import ./proofs/ranges { ranges_join }
 import ./settings { Factor, Settings, max_factor, scaled }
+import ./specs/selection { winners }
+import ./specs/totals { bytes_of_kind, mandatory_bytes_in, measures }
 import ./trace { Route, Summary, TraceId, avalanche, route_count }
 import ./traffic { ByteCount, Traffic }
 
@@ -512,7 +514,7 @@ inline fn Scanner.keep_winners(
 
       // It was tallied under its kind, like any other trace.
       proof shares_only_grow(columns, at % tallies_per_kind, kind, at + 1, size)
-      proof answer.ranges_join(batch, cutoffs.settings, start, start + at + 1, start + size)
+      proof ranges_join(batch, cutoffs.settings, start, start + at + 1, start + size)
       prove @tallies[at % tallies_per_kind][kind] >= summary.bytes
       @tallies[at % tallies_per_kind][kind] -= summary.bytes
       @mandatory_bytes += summary.bytes

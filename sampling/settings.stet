@@ -1,5 +1,7 @@
 // The plain version of the decision, for one trace at a time.
 
+part proofs/chances
+
 import ./chance { Chance, all_parts }
 import ./kinds { Kind, kind_count }
 import ./trace { Route, Summary }

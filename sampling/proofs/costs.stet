@@ -1,6 +1,14 @@
 // A batch's expected bytes come to the same, whether they're added up by trace or by cell.
 
-part of answer
+import ../batch { Batch }
+import ../breakdown {
+  Breakdown, Cell, CellKey, boost_at, bytes_at, cost_of_cells, key_count, key_of,
+}
+import ../chance { Chance, all_parts }
+import ../settings { Settings }
+import ../specs/expected { expected_cost }
+import ../specs/totals { bytes_in_cell, describes }
+import ../trace { Summary }
 
 pub proof fn every_cost_is_by_trace(breakdown: Breakdown, batch: Batch, settings: Settings) {
   require describes(breakdown, batch)

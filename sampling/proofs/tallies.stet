@@ -95,7 +95,7 @@ proof fn no_cell_has_more_than_its_kind(batch: Batch, to: Int) {
   require 0 <= to <= batch.size()
   decreases to
   claim every key in 0..key_count {
-    bytes_in_cell(batch, key, 0, to) <= answer.bytes_of_kind(batch, kind_in_key(key), 0, to)
+    bytes_in_cell(batch, key, 0, to) <= bytes_of_kind(batch, kind_in_key(key), 0, to)
   }
 
   if to > 0 { no_cell_has_more_than_its_kind(batch, to - 1) }
