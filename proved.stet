@@ -1,4 +1,10 @@
-// Rules that aren't about just one call.
+// The rules that follow from the package's calls, by subject. README.md leads from each rule to its
+// claim, which is either here or on the function that's responsible for it, such as
+// `Sampler.sample`.
+//
+// The words that claims use are in sampling/specs if they describe a batch trace by trace, and
+// otherwise beside the code that they're about. sampling/proofs has the lemmas, and the words that
+// only the steps of a proof need.
 
 import ./sampling/batch { Batch }
 import ./sampling/chance { Chance }
@@ -16,6 +22,8 @@ import ./sampling/specs/totals { mandatory_bytes_in }
 import ./sampling/trace { Summary, TraceId }
 import ./sampling/warning { Discrepancy, estimated_bytes, estimated_count }
 import ./tracesample { select }
+
+// ---- One trace, in the plain version ----
 
 pub proof fn lowering_the_rate_only_removes(settings: Settings, lower: Chance, summary: Summary) {
   require lower.parts <= settings.rate.parts
@@ -43,7 +51,9 @@ pub proof fn favored_traces_never_lose(settings: Settings, better: Summary, wors
   claim settings.chance(better).parts >= settings.chance(worse).parts
 }
 
-// The other claims use `kind` and `chance`, so these two hold them to README.md's own numbers.
+// ---- The documented numbers ----
+// The other claims use the code's own kind, chance and depth of debt, so these hold them to
+// README.md.
 
 pub proof fn a_kind_is_as_documented(summary: Summary, band: Int) {
   require 0 <= band <= 31
@@ -73,16 +83,23 @@ pub proof fn a_chance_is_as_documented(settings: Settings, summary: Summary) {
   capping_twice_is_capping_once(on_any_route, route)
 }
 
-// The claims about debt use the code's constant, so this holds it to README.md's own number.
 pub proof fn a_deep_debt_is_as_documented() { claim deep_debt_budgets == 100 }
 
-// The rest are about `select` and `sample` themselves, with their vector loops and threads.
+// ---- Whole batches, with the vector loops and threads ----
 
 pub proof fn select_keeps_mandatory_traces(batch: Batch, settings: Settings, position: Size) {
   require position < batch.size(), batch.is_mandatory[position]
   claim any one in select(batch, settings) {
     one.position == position and one.chance.parts == 1 << 32
   }
+}
+
+pub fn a_sample_keeps_mandatory_traces(edit sampler: Sampler, batch: Batch) -> Sample {
+  claim every position in 0..batch.size() {
+    if batch.is_mandatory[position] { has_position(result.kept, position) }
+  }
+
+  sampler.sample(batch)
 }
 
 pub proof fn a_lower_rate_selects_a_subset(batch: Batch, settings: Settings, lower: Chance) {
@@ -120,13 +137,7 @@ pub fn select_repeats_a_sample(edit sampler: Sampler, batch: Batch) -> Bool {
   select(batch, sample.settings) == sample.kept
 }
 
-pub fn a_sample_keeps_mandatory_traces(edit sampler: Sampler, batch: Batch) -> Sample {
-  claim every position in 0..batch.size() {
-    if batch.is_mandatory[position] { has_position(result.kept, position) }
-  }
-
-  sampler.sample(batch)
-}
+// ---- The surge limit and the allowance ----
 
 // The traces that aren't mandatory are never expected to take more than the surge limit, unless the
 // rate is already the lowest.
@@ -154,6 +165,18 @@ pub fn the_allowance_holds(edit sampler: Sampler, batch: Batch) -> Sample {
   sampler.sample(batch)
 }
 
+// Whatever a sample has, the announced settings would have kept too.
+pub fn the_limits_only_remove(edit sampler: Sampler, batch: Batch) -> ProofOnly<Bool> {
+  claim result
+
+  announced = sampler.next_settings() else return proof_only(true)
+  sample = sampler.sample(batch)
+  unlimited = select(batch, announced)
+  proof_only(every one in sample.kept { has_position(unlimited, one.position) })
+}
+
+// ---- The floor ----
+
 pub fn only_the_surge_limit_goes_below_the_floor(edit sampler: Sampler, batch: Batch) -> Sample {
   spec floor = (old sampler).policy.floor.parts
   claim result.settings.rate.parts >= floor
@@ -165,15 +188,48 @@ pub fn only_the_surge_limit_goes_below_the_floor(edit sampler: Sampler, batch: B
   sampler.sample(batch)
 }
 
-// Whatever a sample has, the announced settings would have kept too.
-pub fn the_limit_only_removes(edit sampler: Sampler, batch: Batch) -> ProofOnly<Bool> {
+// A higher floor changes nothing that's announced but the rate, and that only if it was lower.
+pub fn a_floor_only_raises_the_rate(sampler: Sampler, floor: Chance) -> Bool {
+  require floor.parts >= sampler.policy.floor.parts
   claim result
 
-  announced = sampler.next_settings() else return proof_only(true)
-  sample = sampler.sample(batch)
-  unlimited = select(batch, announced)
-  proof_only(every one in sample.kept { has_position(unlimited, one.position) })
+  after = with_floor(sampler, floor).next_settings()
+  before = sampler.next_settings() else return after is none
+  after == Settings { ..before, rate: Chance { parts: max(before.rate.parts, floor.parts) } }
 }
+
+// This includes a first batch, and one that the surge limit takes below either floor.
+pub fn raising_the_floor_never_removes(
+  sampler: Sampler,
+  floor: Chance,
+  batch: Batch,
+) -> ProofOnly<Bool> {
+  require floor.parts >= sampler.policy.floor.parts
+  claim result
+
+  before = sample_once(sampler, batch)
+  after = sample_once(with_floor(sampler, floor), batch)
+
+  // The earlier rate is still within the limit and the plan, so the limit can't go below it.
+  spec parts = before.settings.rate.parts
+  prove identical(before.settings, Settings { ..after.settings, rate: before.settings.rate })
+  proof expected_cost_ignores_the_rate(batch, after.settings, parts, batch.size())
+  prove after.settings.rate.parts >= parts
+  prove every one in before.kept { after.settings.keeps(batch.at(one.position)) } by {
+    lowering_the_rate_only_removes(after.settings, before.settings.rate, one.summary)
+  }
+
+  proof_only(every one in before.kept { has_position(after.kept, one.position) })
+}
+
+fn with_floor(take sampler: Sampler, floor: Chance) -> Sampler {
+  sampler.policy.floor = floor
+  sampler
+}
+
+fn sample_once(take sampler: Sampler, batch: Batch) -> Sample { sampler.sample(batch) }
+
+// ---- The warning ----
 
 // The truth here comes from the batch itself, and not from the sample's account.
 pub fn a_sample_warns_of_what_is_far_out(edit sampler: Sampler, batch: Batch) -> ProofOnly<Bool> {
@@ -211,45 +267,4 @@ pub fn losing_everything_is_never_silent(edit sampler: Sampler, batch: Batch) ->
   prove 4.0 * Estimate {}.standard_error() == 0.0
   prove (0.0 - F64(batch.size())).abs() > 0.0
   not sample.kept.is_empty() or sample.warning()?.count is not none
-}
-
-fn with_floor(take sampler: Sampler, floor: Chance) -> Sampler {
-  sampler.policy.floor = floor
-  sampler
-}
-
-// A higher floor changes nothing that's announced but the rate, and that only if it was lower.
-pub fn a_floor_only_raises_the_rate(sampler: Sampler, floor: Chance) -> Bool {
-  require floor.parts >= sampler.policy.floor.parts
-  claim result
-
-  after = with_floor(sampler, floor).next_settings()
-  before = sampler.next_settings() else return after is none
-  after == Settings { ..before, rate: Chance { parts: max(before.rate.parts, floor.parts) } }
-}
-
-fn sample_once(take sampler: Sampler, batch: Batch) -> Sample { sampler.sample(batch) }
-
-// This includes a first batch, and one that the surge limit takes below either floor.
-pub fn raising_the_floor_never_removes(
-  sampler: Sampler,
-  floor: Chance,
-  batch: Batch,
-) -> ProofOnly<Bool> {
-  require floor.parts >= sampler.policy.floor.parts
-  claim result
-
-  before = sample_once(sampler, batch)
-  after = sample_once(with_floor(sampler, floor), batch)
-
-  // The earlier rate is still within the limit and the plan, so the limit can't go below it.
-  spec parts = before.settings.rate.parts
-  prove identical(before.settings, Settings { ..after.settings, rate: before.settings.rate })
-  proof expected_cost_ignores_the_rate(batch, after.settings, parts, batch.size())
-  prove after.settings.rate.parts >= parts
-  prove every one in before.kept { after.settings.keeps(batch.at(one.position)) } by {
-    lowering_the_rate_only_removes(after.settings, before.settings.rate, one.summary)
-  }
-
-  proof_only(every one in before.kept { has_position(after.kept, one.position) })
 }
