@@ -37,6 +37,8 @@ pub fn Batch.of(summaries: [Summary]) -> Batch {
   var batch = Batch.new()
   batch.reserve(summaries.size)
   for summary in summaries { batch.push(summary) }
+
+  // The routes weren't reserved, so they're the one column that may have grown past its size.
   batch.routes.shrink_to_fit()
   batch
 }
@@ -145,6 +147,7 @@ inline fn push_route(edit routes: List<Route>, route: Route) {
   if not routes.is_empty() { routes.push(route) } else if route != 0 { fail FirstRoute {} }
 }
 
+// This leaves out the routes, since a batch that turns out to have none mustn't pay for them.
 inline fn Batch.reserve(edit self, more: Size) {
   @id_highs.reserve_exact(more)
   @id_lows.reserve_exact(more)

@@ -10,7 +10,7 @@ import ./kinds { Kind, kind_count }
 import ./pieces { Pieces }
 import ./proofs/ranges { cell_ranges_join }
 import ./routes { RouteIndex }
-import ./settings { Factor, Settings }
+import ./settings { Factor, Settings, max_factor }
 import ./specs/totals { bytes_in_cell, bytes_of_kind, describes, measures }
 import ./trace { Route, Summary, route_count }
 import ./traffic { ByteCount, Traffic }

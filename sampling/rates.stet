@@ -27,7 +27,9 @@ pub spec fn Breakdown.fits(self, settings: Settings, parts: Int, room: Int) -> B
   @cost(settings, parts) <= room * all_parts
 }
 
-type CellBoost = Int where 1 <= it <= 1 << 40
+// A cell's boost is the product of four factors: error, slowness, rarity and route.
+const max_cell_boost = max_factor * max_factor * max_factor * max_factor
+type CellBoost = Int where 1 <= it <= max_cell_boost
 
 // A kind's boost takes a division and a route's factor a search, so each is only worked out once.
 fn Breakdown.boosts(self, settings: Settings) -> List<CellBoost> {

@@ -185,7 +185,8 @@ fn scan_in_pieces(
 
     // The first wave is a much better guide than the preview was.
     if start == from {
-      proof sum_bounds(pieces, piece => piece.kept.size, 0, 1 << 56)
+      // Each list's size is a Size, so a wave's worth of them can't overflow.
+      proof sum_bounds(pieces, piece => piece.kept.size, 0, Size.largest())
       wave = Preview {
         scanned: min(wave_size, to - start),
         kept: pieces.sum(piece => piece.kept.size),

@@ -68,6 +68,8 @@ pub inline fn Columns.of(batch: Batch, start: Size, end: Size) -> Columns {
     bytes: batch.bytes[start..end],
     is_error: batch.is_error[start..end],
     is_mandatory: batch.is_mandatory[start..end],
+    // Without routes the list is empty, so `start..end` isn't in it. All of it makes the empty
+    // slice that `Columns.has_routes` looks for.
     routes: if batch.has_routes() { batch.routes[start..end] } else { batch.routes[..] },
   }
 }

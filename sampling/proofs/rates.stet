@@ -18,7 +18,10 @@ spec fn certain_bytes(cells: [Cell], settings: Settings, parts: Int, count: Int)
 spec fn slope_at(cells: [Cell], settings: Settings, parts: Int, count: Int) -> Int {
   require count <= cells.size
   decreases count
-  claim 0 <= result <= max(count, 0) * (1 << 103)
+
+  // A cell adds at most its bytes times its boost, which is under 2^103. So the slope of all 2^20
+  // cells fits in the i128 that `rate_that_fits` adds it up in.
+  claim 0 <= result <= max(count, 0) * Int.max_value() * max_cell_boost
 
   if count <= 0 { return 0 }
   last = cells[count - 1]
