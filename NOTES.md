@@ -30,10 +30,13 @@ None.
 ## Other rules
 README.md gives most of the rules. These are the ones that it leaves out.
 - A Sampler's first batch is measured before it's sampled, as there's no earlier one to go by.
+- A batch with the same bytes of each kind on each route as the latest one, and the same mandatory bytes,
+  is never limited, unless its announced rate is the floor.
 - A limited batch is learned from in whole, like any other. An empty batch repays debt, but isn't
   learned from.
 - There's a running average for each kind within each route, and one for mandatory traces. Each moves a
-  quarter of the way toward each batch, by a step that's rounded up to a whole byte.
+  quarter of the way toward each batch, by a step that's rounded up to a whole byte. A kind's recent
+  bytes are its sum over the routes, and a route's are its sum over the kinds.
 - A kind with no recent bytes counts as the rarest.
 - A batch aims to repay a quarter of the debt, or half of the room that mandatory traces leave if that's
   less. But it repays at least a hundredth of the debt, as far as the reserve and the floor allow.
@@ -42,8 +45,7 @@ README.md gives most of the rules. These are the ones that it leaves out.
   draws play no part in them.
 - If a column of routes is given, even an empty one has to be as long as the others.
 - Estimates by route cover each route in the list of kept traces, in order of route, even one where
-  nothing matches.
+  nothing matches. Each is exactly what asking about that route alone would give.
 - A warning goes by the figures that `Estimate` gives, rounding and all, unless every chance was certain.
   It changes no decision, weight or later rate.
-- A summary that's given twice is decided twice, alike.
-- A summary's size is a u32, so a trace is under 4 GiB. Each factor is from 1 to 1,024.
+- A summary that's given twice is decided twice, alike, and the account counts both.
