@@ -213,6 +213,8 @@ pub fn raising_the_floor_never_removes(
   // The earlier rate is still within the limit and the plan, so the limit can't go below it.
   spec parts = before.settings.rate.parts
   prove identical(before.settings, Settings { ..after.settings, rate: before.settings.rate })
+
+  // Both samples' settings put the same cost on that rate, as only their own rates differ.
   proof expected_cost_ignores_the_rate(batch, after.settings, parts, batch.size())
   prove after.settings.rate.parts >= parts
   prove every one in before.kept { after.settings.keeps(batch.at(one.position)) } by {
@@ -261,8 +263,10 @@ pub fn losing_everything_is_never_silent(edit sampler: Sampler, batch: Batch) ->
 
   sample = sampler.sample(batch)
 
-  // Nothing kept counts 0 ± 0, and the truth is at least 1.
+  // Nothing kept counts 0 ± 0.
   prove if sample.kept.is_empty() { identical(estimated_count(sample.kept), Estimate {}) }
+
+  // The truth is at least 1, which is more than four of those standard errors away.
   prove F64(batch.size()) >= 1.0
   prove 4.0 * Estimate {}.standard_error() == 0.0
   prove (0.0 - F64(batch.size())).abs() > 0.0

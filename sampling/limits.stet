@@ -3,7 +3,7 @@
 // allowance. A cost here is in bytes times `all_parts`.
 
 import ./batch { Batch }
-import ./breakdown { Breakdown, cost_rises }
+import ./breakdown { Breakdown }
 import ./chance { Chance, all_parts }
 import ./policy { Policy, deep_debt_budgets }
 import ./settings { Settings }
@@ -97,12 +97,7 @@ pub fn limited_rate(
   for_surge = breakdown.rate_within(planned, i128(policy.budget) * percent / 100)
   if debt < i128(policy.budget) * deep_debt_budgets { return for_surge }
 
-  rate = Chance {
-    parts: min(for_surge.parts, rate_for_allowance(policy, planned, breakdown).parts),
-  }
-
-  proof cost_rises(breakdown.cells, planned, rate.parts, for_surge.parts, breakdown.cells.size)
-  rate
+  Chance { parts: min(for_surge.parts, rate_for_allowance(policy, planned, breakdown).parts) }
 }
 
 // Without an allowance, traffic that keeps surprising the plan would take the whole surge limit for
